@@ -1,0 +1,14 @@
+# Notes
+
+## Open questions
+- **Are fractions needed?** SPEC.md only speaks of whole numbers, so those are the only numbers here, and they have 64 bits. A fraction has to be given in a smaller unit, such as cents or millicores.
+- **Where does a step count from?** From 0, so a step of 5 means the multiples of 5 whatever the minimum is. A schema can give an offset to count from instead.
+- **Is there a schema format to read?** SPEC.md names none, so schemas are built in code.
+
+## Rules that must always hold
+1. The merged schema accepts a value exactly when every one of my schemas does.
+2. I'm told of a contradiction exactly when no value could satisfy all of my schemas.
+3. Nothing impossible is left in the merged schema. An impossible alternative is gone, an impossible optional field is forbidden, and an impossible required field makes its whole record impossible.
+4. Whole-number steps and bounds are combined exactly, however large they are.
+5. The constraints that I'm shown really clash, and each is in the schema that it's blamed on, at the place that's named.
+6. I'm never shown a constraint that plays no part in the clash.
