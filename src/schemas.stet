@@ -1,0 +1,93 @@
+// Schemas, and which values each one accepts.
+
+import ./lengths { Lengths }
+import ./values { Literal, Value }
+import ./wholes { Wholes }
+
+pub type Schema =
+  | anything
+  | nothing
+  | one_of(List<Literal>)
+  | whole(Wholes)
+  | text(Lengths)  // A text's length is its number of Unicode code points.
+  | list(ListSchema)
+  | record(RecordSchema)
+  | any_of(List<Schema>)
+
+pub data ListSchema { items: Schema, lengths: Lengths }
+
+// `others` applies to each of a value's fields that `fields` doesn't name.
+pub data RecordSchema { fields: Map<Text, Field>, others: Schema }
+
+pub type Field = required(Schema) | optional(Schema) | forbidden
+
+// What a schema means. The package's claims are all stated in terms of this.
+pub spec fn allows(schema: Schema, value: Value) -> Bool {
+  match schema {
+    :anything => true
+    :nothing => false
+    :one_of(literals) => value.literal() is some(literal) and literals.has(literal)
+    :whole(wholes) => value is :whole(number) and wholes.includes(number)
+    :text(lengths) => value is :text(text) and lengths.includes(text.char_count())
+    :list(list) => value is :list(items) and list_allows(list, items)
+    :record(record) => value is :record(members) and record_allows(record, members)
+    :any_of(branches) => any branch in branches { allows(branch, value) }
+  }
+}
+
+pub spec fn list_allows(list: ListSchema, items: [Value]) -> Bool {
+  list.lengths.includes(items.size) and every item in items { allows(list.items, item) }
+}
+
+pub spec fn record_allows(record: RecordSchema, members: Map<Text, Value>) -> Bool {
+  (every name, field in record.fields { field_allows(field, members.get(name)) })
+    and every name, member in members { record.fields.has(name) or allows(record.others, member) }
+}
+
+// `member` is none if the field is absent.
+pub spec fn field_allows(field: Field, member: Value?) -> Bool {
+  match field {
+    :required(schema) => member is some(value) and allows(schema, value)
+    :optional(schema) => if member is some(value) { allows(schema, value) }
+    :forbidden => member is none
+  }
+}
+
+// Returns true if the value satisfies the schema.
+pub fn Schema.accepts(self, value: Value) -> Bool {
+  claim result == allows(self, value)
+
+  match self {
+    :anything => true
+    :nothing => false
+    :one_of(literals) => value.literal() is some(literal) and literals.has(literal)
+    :whole(wholes) => value is :whole(number) and wholes.has(number)
+    :text(lengths) => value is :text(text) and lengths.has(text.char_count())
+    :list(list) => value is :list(items) and list.accepts(items)
+    :record(record) => value is :record(members) and record.accepts(members)
+    :any_of(branches) => branches.any(branch => branch.accepts(value))
+  }
+}
+
+fn ListSchema.accepts(self, items: [Value]) -> Bool {
+  claim result == list_allows(self, items)
+
+  @lengths.has(items.size) and items.all(item => @items.accepts(item))
+}
+
+fn RecordSchema.accepts(self, members: Map<Text, Value>) -> Bool {
+  claim result == record_allows(self, members)
+
+  @fields.all((name, field) => field.accepts(members.get(name)))
+    and members.all((name, member) => @fields.has(name) or @others.accepts(member))
+}
+
+fn Field.accepts(self, member: read Value?) -> Bool {
+  claim result == field_allows(self, member)
+
+  value = member else return self is not :required(_)
+  match self {
+    :required(schema) | :optional(schema) => schema.accepts(value)
+    :forbidden => false
+  }
+}
