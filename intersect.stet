@@ -4,6 +4,7 @@ pub module
 
 import ./src/lengths
 import ./src/schemas
+import ./src/steps
 import ./src/values
 import ./src/wholes
 
@@ -15,7 +16,7 @@ pub type ListSchema = schemas.ListSchema
 pub type RecordSchema = schemas.RecordSchema
 pub type Lengths = lengths.Lengths
 pub type Wholes = wholes.Wholes
-pub type Step = wholes.Step
+pub type Step = steps.Step
 
 pub fn null() -> Schema { :one_of([:null]) }
 pub fn boolean() -> Schema { :one_of([:boolean(false), :boolean(true)]) }

@@ -1,6 +1,6 @@
 // Sets of whole numbers that are given by bounds and a step.
 
-pub type Step = Int where it >= 1
+import ./steps { Step, divides }
 
 // The numbers from `min` to `max`, both included, that are a whole number of steps from `offset`.
 pub data Wholes { min: Int? = none, max: Int? = none, step: Step = 1, offset: Int = 0 }
@@ -8,7 +8,7 @@ pub data Wholes { min: Int? = none, max: Int? = none, step: Step = 1, offset: In
 pub spec fn Wholes.includes(self, number: Int) -> Bool {
   (if @min is some(min) { min <= number })
     and (if @max is some(max) { number <= max })
-    and (number - @offset) % @step == 0
+    and divides(@step, number - @offset)
 }
 
 pub fn Wholes.has(self, number: Int) -> Bool {
