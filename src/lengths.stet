@@ -12,3 +12,22 @@ pub fn Lengths.has(self, length: Size) -> Bool {
 
   @min <= length and not (@max is some(max) and length > max)
 }
+
+// Returns the lengths that are in both, or none if there are none.
+pub fn overlap(a: Lengths, b: Lengths) -> Lengths? {
+  claim every length: Size {
+    (result is some(both) and both.includes(length)) == (a.includes(length) and b.includes(length))
+  }
+
+  claim if result is some(both) { both.includes(both.min) }
+
+  both = Lengths {
+    min: max(a.min, b.min),
+    max: match (a.max, b.max) {
+      (some(x), some(y)) => min(x, y)
+      (x, y) => x else y
+    },
+  }
+
+  if both.has(both.min) { both } else { none }
+}

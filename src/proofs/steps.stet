@@ -133,3 +133,13 @@ proof fn common_multiples(a: Int, b: Int, gcd: Int, x: Int, y: Int, number: Int)
     divides_multiple(lcm, x * j + y * i)
   }
 }
+
+pub proof fn are_a_step_apart(step: Int, offset: Int, lower: Int, higher: Int) {
+  claim if lower < higher and divides(step, lower - offset) and divides(step, higher - offset) {
+    lower + step <= higher
+  }
+
+  if divides(step, lower - offset) and divides(step, higher - offset) {
+    divides_combination(step, higher - offset, 1, lower - offset, -1)
+  }
+}
