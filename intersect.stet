@@ -4,6 +4,7 @@ pub module
 
 import ./src/lengths
 import ./src/schemas
+import ./src/simplify as simplifier
 import ./src/steps
 import ./src/values
 import ./src/wholes
@@ -17,6 +18,18 @@ pub type RecordSchema = schemas.RecordSchema
 pub type Lengths = lengths.Lengths
 pub type Wholes = wholes.Wholes
 pub type Step = steps.Step
+
+// Returns a schema that accepts the same values, with its bounds tightened and its impossible parts
+// pruned. It's `:nothing` if no value is accepted.
+pub fn simplify(schema: Schema) -> Schema {
+  claim every value: Value {
+    schemas.allows(result, value) == schemas.allows(schema, value)
+  }
+
+  claim schemas.is_pruned(result)
+
+  simplifier.simplify(schema)
+}
 
 pub fn null() -> Schema { :one_of([:null]) }
 pub fn boolean() -> Schema { :one_of([:boolean(false), :boolean(true)]) }

@@ -53,6 +53,30 @@ pub spec fn field_allows(field: Field, member: Value?) -> Bool {
   }
 }
 
+// True if nothing impossible is left in the schema, unless the whole of it is plainly `:nothing`.
+pub spec fn is_pruned(schema: Schema) -> Bool {
+  match schema {
+    :anything | :nothing => true
+    :one_of(literals) => literals.size > 0
+    :whole(wholes) => wholes.is_tight()
+    :text(lengths) => lengths.includes(lengths.min)
+    :list(list) => is_pruned(list.items)
+      and list.lengths.includes(list.lengths.min)
+      and (list.items is :nothing) == (list.lengths.max == 0)
+    :record(record) => is_pruned(record.others)
+      and every _, field in record.fields { is_field_pruned(field) }
+    :any_of(branches) => branches.size >= 2
+      and every branch in branches { is_pruned(branch) and branch is not :nothing }
+  }
+}
+
+pub spec fn is_field_pruned(field: Field) -> Bool {
+  match field {
+    :required(schema) | :optional(schema) => is_pruned(schema) and schema is not :nothing
+    :forbidden => true
+  }
+}
+
 // Returns true if the value satisfies the schema.
 pub fn Schema.accepts(self, value: Value) -> Bool {
   claim result == allows(self, value)

@@ -1,0 +1,76 @@
+// Joins alternatives into one schema.
+
+import ./schemas { Schema, allows, is_pruned }
+import ./values { Literal, Value }
+
+// Returns a schema that accepts what any of the branches does. It has no impossible or nested
+// alternatives, and the allowed values of all the branches are together in its last one.
+pub fn union(branches: [Schema]) -> Schema {
+  claim every value: Value {
+    allows(result, value) == any branch in branches { allows(branch, value) }
+  }
+
+  claim if every branch in branches { is_pruned(branch) } { is_pruned(result) }
+
+  var gathered = Gathered {}
+  for at, branch in branches {
+    invariant every value: Value {
+      gathered.allows(value) == any done in branches[..at] { allows(done, value) }
+    }
+
+    invariant if every done in branches[..at] { is_pruned(done) } { gathered.is_pruned() }
+
+    gathered.add(branch)
+  }
+
+  gathered.finish()
+}
+
+type Gathered { shapes: List<Schema> = [], literals: Set<Literal> = Set() }
+
+spec fn Gathered.allows(self, value: Value) -> Bool {
+  (any shape in @shapes { allows(shape, value) })
+    or (value.literal() is some(literal) and @literals.has(literal))
+}
+
+spec fn Gathered.is_pruned(self) -> Bool {
+  every shape in @shapes { is_pruned(shape) and shape is not :nothing }
+}
+
+fn Gathered.add(edit self, branch: Schema) {
+  claim every value: Value {
+    @allows(value) == ((old self).allows(value) or allows(branch, value))
+  }
+
+  claim if (old self).is_pruned() and is_pruned(branch) { @is_pruned() }
+
+  match branch {
+    :nothing => {}
+    :one_of(literals) => @literals.extend(literals)
+    :any_of(nested) => for at, inner in nested {
+      invariant every value: Value {
+        @allows(value)
+          == ((old self).allows(value) or any done in nested[..at] { allows(done, value) })
+      }
+
+      invariant if (old self).is_pruned() and is_pruned(branch) { @is_pruned() }
+
+      @add(inner)
+    }
+    :anything | :whole(_) | :text(_) | :list(_) | :record(_) => @shapes.push(branch)
+  }
+}
+
+fn Gathered.finish(take self) -> Schema {
+  claim every value: Value { allows(result, value) == (old self).allows(value) }
+  claim if (old self).is_pruned() { is_pruned(result) }
+
+  literals = @literals.keys()
+  var branches = take @shapes
+  if not literals.is_empty() { branches.push(:one_of(literals)) }
+  match branches {
+    [] => :nothing
+    [only] => only
+    else => :any_of(branches)
+  }
+}
