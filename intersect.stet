@@ -3,7 +3,8 @@
 pub module
 
 import ./src/lengths
-import ./src/schemas
+import ./src/meet
+import ./src/schemas { allows, is_pruned }
 import ./src/simplify as simplifier
 import ./src/steps
 import ./src/values
@@ -19,14 +20,24 @@ pub type Lengths = lengths.Lengths
 pub type Wholes = wholes.Wholes
 pub type Step = steps.Step
 
+// Returns a simplified schema that accepts just what all of these accept. It's `:nothing` if they
+// contradict each other, and `:anything` if there are none.
+pub fn intersection(inputs: [Schema]) -> Schema {
+  claim every value: Value {
+    allows(result, value) == every input in inputs { allows(input, value) }
+  }
+
+  claim is_pruned(result)
+
+  meet.intersection(inputs)
+}
+
 // Returns a schema that accepts the same values, with its bounds tightened and its impossible parts
 // pruned. It's `:nothing` if no value is accepted.
 pub fn simplify(schema: Schema) -> Schema {
-  claim every value: Value {
-    schemas.allows(result, value) == schemas.allows(schema, value)
-  }
+  claim every value: Value { allows(result, value) == allows(schema, value) }
 
-  claim schemas.is_pruned(result)
+  claim is_pruned(result)
 
   simplifier.simplify(schema)
 }

@@ -115,3 +115,35 @@ fn Field.accepts(self, member: read Value?) -> Bool {
     :forbidden => false
   }
 }
+
+const no_value: Schema = :nothing
+
+// Returns the schema that a field has to satisfy if it's present, whether or not the record names
+// it.
+pub fn schema_at(record: RecordSchema, name: Str) -> read Schema {
+  match record.fields.get(name) {
+    some(:required(schema) | :optional(schema)) => schema
+    some(:forbidden) => no_value
+    none => record.others
+  }
+}
+
+pub fn requires(record: RecordSchema, name: Str) -> Bool {
+  record.fields.get(name) is some(:required(_))
+}
+
+// What a record asks of one field, whether or not it names it.
+pub spec fn allows_at(record: RecordSchema, name: Text, member: Value?) -> Bool {
+  if record.fields.get(name) is some(field) {
+    field_allows(field, member)
+  } else if member is some(value) {
+    allows(record.others, value)
+  } else {
+    true
+  }
+}
+
+pub proof fn field_by_field(record: RecordSchema, members: Map<Text, Value>) {
+  claim record_allows(record, members)
+    == every name: Text { allows_at(record, name, members.get(name)) }
+}

@@ -1,0 +1,120 @@
+// The intersection itself. The meet of two schemas accepts what both of them accept.
+
+import ./alternatives { union }
+import ./lengths
+import ./schemas {
+  Field, RecordSchema, Schema, allows, allows_at, field_allows, is_field_pruned, is_pruned,
+  record_allows, requires, schema_at,
+}
+import ./simplify { pruned_field, pruned_list, pruned_literals, pruned_wholes, simplify }
+import ./values { Literal, Value }
+import ./wholes
+
+pub fn intersection(inputs: [Schema]) -> Schema {
+  claim every value: Value {
+    allows(result, value) == every input in inputs { allows(input, value) }
+  }
+
+  claim is_pruned(result)
+
+  var merged: Schema = :anything
+  for at, input in inputs {
+    invariant every value: Value {
+      allows(merged, value) == every done in inputs[..at] { allows(done, value) }
+    }
+
+    invariant is_pruned(merged)
+
+    merged = meet(merged, simplify(input))
+  }
+
+  merged
+}
+
+fn meet(a: Schema, b: Schema) -> Schema {
+  claim every value: Value {
+    allows(result, value) == (allows(a, value) and allows(b, value))
+  }
+
+  claim if is_pruned(a) and is_pruned(b) { is_pruned(result) }
+
+  match (a, b) {
+    (:anything, _) => copy b
+    (_, :anything) => copy a
+    // allow(may-not-terminate): each call goes one level into a or b, and no higher in the other.
+    (:any_of(branches), _) => union(branches.map(branch => meet(branch, b)))
+    (_, :any_of(branches)) => union(branches.map(branch => meet(a, branch)))
+    (:one_of(literals), _) => accepted_literals(literals, b)
+    (_, :one_of(literals)) => accepted_literals(literals, a)
+    (:whole(x), :whole(y)) => pruned_wholes(wholes.overlap(x, y))
+    (:text(x), :text(y)) => :text(lengths.overlap(x, y) else return :nothing)
+    (:list(x), :list(y)) => {
+      range = lengths.overlap(x.lengths, y.lengths) else return :nothing
+      pruned_list(meet(x.items, y.items), range)
+    }
+    (:record(x), :record(y)) => meet_records(x, y)
+    (:nothing | :whole(_) | :text(_) | :list(_) | :record(_), _) => :nothing
+  }
+}
+
+fn accepted_literals(literals: [Literal], schema: Schema) -> Schema {
+  claim every value: Value {
+    allows(result, value)
+      == (value.literal() is some(literal) and literals.has(literal) and allows(schema, value))
+  }
+
+  claim is_pruned(result)
+
+  // `accepts` would search the whole of the other list for each literal.
+  if schema is :one_of(others) {
+    allowed = Set.of(others)
+    return pruned_literals(literals.filter(literal => allowed.has(literal)))
+  }
+
+  pruned_literals(literals.filter(literal => schema.accepts(literal.value())))
+}
+
+fn meet_records(a: RecordSchema, b: RecordSchema) -> Schema {
+  claim every value: Value {
+    allows(result, value)
+      == (value is :record(members) and record_allows(a, members) and record_allows(b, members))
+  }
+
+  claim if is_pruned(:record(a)) and is_pruned(:record(b)) { is_pruned(result) }
+
+  names = a.fields.keys() + b.fields.keys().filter(name => not a.fields.has(name))
+  var fields = Map<Text, Field>()
+  for at, name in names {
+    invariant every other: Text { fields.has(other) == names[..at].has(other) }
+    invariant every done, field in fields {
+      every member: Value? {
+        field_allows(field, member) == (allows_at(a, done, member) and allows_at(b, done, member))
+      }
+    }
+
+    invariant if is_pruned(:record(a)) and is_pruned(:record(b)) {
+      every _, field in fields { is_field_pruned(field) }
+    }
+
+    schema = meet(schema_at(a, name), schema_at(b, name))
+    is_required = requires(a, name) or requires(b, name)
+    fields[name] = pruned_field(schema, is_required) else return :nothing
+  }
+
+  both = RecordSchema { fields, others: meet(a.others, b.others) }
+  prove every name: Text {
+    every member: Value? {
+      allows_at(both, name, member) == (allows_at(a, name, member) and allows_at(b, name, member))
+    }
+  }
+
+  prove every members: Map<Text, Value> {
+    record_allows(both, members) == (record_allows(a, members) and record_allows(b, members))
+  } by {
+    schemas.field_by_field(a, members)
+    schemas.field_by_field(b, members)
+    schemas.field_by_field(both, members)
+  }
+
+  :record(both)
+}
