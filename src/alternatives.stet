@@ -1,10 +1,11 @@
 // Joins alternatives into one schema.
 
+import ./covering { covers }
 import ./schemas { Schema, allows, is_pruned }
 import ./values { Literal, Value }
 
 // Returns a schema that accepts what any of the branches does. It has no impossible or nested
-// alternatives, and the allowed values of all the branches are together in its last one.
+// alternatives, and none that another covers. The allowed values that are left come last, together.
 pub fn union(branches: [Schema]) -> Schema {
   claim every value: Value {
     allows(result, value) == any branch in branches { allows(branch, value) }
@@ -57,15 +58,28 @@ fn Gathered.add(edit self, branch: Schema) {
 
       @add(inner)
     }
-    :anything | :whole(_) | :text(_) | :list(_) | :record(_) => @shapes.push(branch)
+    :anything | :whole(_) | :text(_) | :list(_) | :record(_) => @add_shape(branch)
   }
+}
+
+fn Gathered.add_shape(edit self, shape: Schema) {
+  claim every value: Value {
+    @allows(value) == ((old self).allows(value) or allows(shape, value))
+  }
+
+  claim if (old self).is_pruned() and is_pruned(shape) and shape is not :nothing { @is_pruned() }
+
+  if @shapes.any(earlier => covers(earlier, shape)) { return }
+  @shapes.retain(earlier => not covers(shape, earlier))
+  @shapes.push(shape)
 }
 
 fn Gathered.finish(take self) -> Schema {
   claim every value: Value { allows(result, value) == (old self).allows(value) }
   claim if (old self).is_pruned() { is_pruned(result) }
 
-  literals = @literals.keys()
+  literals =
+    @literals.keys().filter(literal => not @shapes.any(shape => shape.accepts(literal.value())))
   var branches = take @shapes
   if not literals.is_empty() { branches.push(:one_of(literals)) }
   match branches {

@@ -31,3 +31,10 @@ pub fn overlap(a: Lengths, b: Lengths) -> Lengths? {
 
   if both.has(both.min) { both } else { none }
 }
+
+// Returns true only if `wide` has every length that `narrow` does.
+pub fn covers(wide: Lengths, narrow: Lengths) -> Bool {
+  if wide.min > narrow.min { return false }
+  limit = wide.max else return true
+  narrow.max is some(max) and max <= limit
+}

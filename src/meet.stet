@@ -3,11 +3,11 @@
 import ./alternatives { union }
 import ./lengths
 import ./schemas {
-  Field, RecordSchema, Schema, allows, allows_at, field_allows, is_field_pruned, is_pruned,
-  record_allows, requires, schema_at,
+  Field, RecordSchema, Schema, accepted_literals, allows, allows_at, field_allows, is_field_pruned,
+  is_pruned, record_allows, requires, schema_at,
 }
 import ./simplify { pruned_field, pruned_list, pruned_literals, pruned_wholes, simplify }
-import ./values { Literal, Value }
+import ./values { Value }
 import ./wholes
 
 pub fn intersection(inputs: [Schema]) -> Schema {
@@ -44,8 +44,8 @@ fn meet(a: Schema, b: Schema) -> Schema {
     // allow(may-not-terminate): each call goes one level into a or b, and no higher in the other.
     (:any_of(branches), _) => union(branches.map(branch => meet(branch, b)))
     (_, :any_of(branches)) => union(branches.map(branch => meet(a, branch)))
-    (:one_of(literals), _) => accepted_literals(literals, b)
-    (_, :one_of(literals)) => accepted_literals(literals, a)
+    (:one_of(literals), _) => pruned_literals(accepted_literals(b, literals))
+    (_, :one_of(literals)) => pruned_literals(accepted_literals(a, literals))
     (:whole(x), :whole(y)) => pruned_wholes(wholes.overlap(x, y))
     (:text(x), :text(y)) => :text(lengths.overlap(x, y) else return :nothing)
     (:list(x), :list(y)) => {
@@ -55,23 +55,6 @@ fn meet(a: Schema, b: Schema) -> Schema {
     (:record(x), :record(y)) => meet_records(x, y)
     (:nothing | :whole(_) | :text(_) | :list(_) | :record(_), _) => :nothing
   }
-}
-
-fn accepted_literals(literals: [Literal], schema: Schema) -> Schema {
-  claim every value: Value {
-    allows(result, value)
-      == (value.literal() is some(literal) and literals.has(literal) and allows(schema, value))
-  }
-
-  claim is_pruned(result)
-
-  // `accepts` would search the whole of the other list for each literal.
-  if schema is :one_of(others) {
-    allowed = Set.of(others)
-    return pruned_literals(literals.filter(literal => allowed.has(literal)))
-  }
-
-  pruned_literals(literals.filter(literal => schema.accepts(literal.value())))
 }
 
 fn meet_records(a: RecordSchema, b: RecordSchema) -> Schema {

@@ -116,6 +116,19 @@ fn Field.accepts(self, member: read Value?) -> Bool {
   }
 }
 
+// Returns the literals that the schema accepts, in their order.
+pub fn accepted_literals(schema: Schema, literals: [Literal]) -> List<Literal> {
+  claim result == literals.filter(literal => allows(schema, literal.value()))
+
+  // Between two long lists, `accepts` would search all of one for each item of the other.
+  if literals.size > 1 and schema is :one_of(others) {
+    allowed = Set.of(others)
+    return literals.filter(literal => allowed.has(literal))
+  }
+
+  literals.filter(literal => schema.accepts(literal.value()))
+}
+
 const no_value: Schema = :nothing
 
 // Returns the schema that a field has to satisfy if it's present, whether or not the record names

@@ -73,6 +73,31 @@ pub fn overlap(a: Wholes, b: Wholes) -> Overlap {
   })
 }
 
+// Returns true only if `wide` has every number that `narrow` does.
+pub fn covers(wide: Wholes, narrow: Wholes) -> Bool {
+  claim if result {
+    every number: Int {
+      if narrow.includes(number) { wide.includes(number) }
+    }
+  }
+
+  prove every number: Int {
+    if divides(wide.step, narrow.step)
+        and divides(wide.step, narrow.offset - wide.offset)
+        and narrow.includes(number) {
+      divides(wide.step, number - wide.offset)
+    }
+  } by {
+    steps.divides_through(wide.step, narrow.step, number - narrow.offset)
+    steps.same_remainder(wide.step, number, narrow.offset, wide.offset)
+  }
+
+  wide.lowest() <= narrow.lowest()
+    and narrow.highest() <= wide.highest()
+    and narrow.step % wide.step == 0
+    and (i128(narrow.offset) - wide.offset) % wide.step == 0
+}
+
 fn first_from(progression: Progression, low: Int) -> i128 {
   claim low <= result < low + progression.step
   claim divides(progression.step, result - progression.offset)

@@ -52,3 +52,8 @@ test "each alternative meets each other one, and the impossible pairs are droppe
   expect intersection([a, b]) == :any_of([whole(5, 10), whole(20, 25)])
   expect intersection([a, b, whole(max: 15)]) == whole(5, 10)
 }
+
+test "repeating overlapping alternatives doesn't multiply them" {
+  schema: Schema = :any_of([whole(step: 2), whole(step: 3), whole(step: 5)])
+  expect intersection(List.filled(40, schema)) == schema
+}

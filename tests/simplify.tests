@@ -36,3 +36,32 @@ test "alternatives are flattened, the impossible ones dropped, and allowed value
   expect simplify(:any_of([null(), nested])) == :any_of([text(), :one_of([:null, :whole(1)])])
   expect simplify(:any_of([impossible(), text()])) == text()
 }
+
+test "an alternative that another covers is dropped, whichever comes first" {
+  (wide, narrow): (Schema, Schema) = each(
+    (:anything, null()),
+    (whole(step: 2, offset: 1), whole(min: 3, step: 4, offset: 3)),
+    (whole(min: 0), one_of_wholes([0, 7])),
+    (text(1, 5), text(2, 5)),
+    (list(one_of_texts(["a", "b"])), list(one_of_texts(["b"]), max_length: 3)),
+    (list(:any_of([text(), whole()])), list(whole(min: 1))),
+    (record([("a", :optional(text()))]), record([("a", :required(text())), ("b", :forbidden)])),
+    (record([], others: text()), record([("a", :required(text()))], others: :nothing)),
+  )
+
+  expect simplify(:any_of([wide, narrow])) == wide
+  expect simplify(:any_of([narrow, wide])) == wide
+  expect simplify(:any_of([narrow, narrow])) == narrow
+}
+
+test "alternatives that only overlap are both kept" {
+  schema: Schema = :any_of(
+    each(
+      [whole(step: 2), whole(step: 3)],
+      [text(1, 5), text(2)],
+      [record([("a", :required(text()))]), record([("a", :optional(text(1)))])],
+    )
+  )
+
+  expect simplify(schema) == schema
+}

@@ -23,7 +23,7 @@ pub proof fn divides_combination(divisor: Int, a: Int, i: Int, b: Int, j: Int) {
   divides_multiple(divisor, a / divisor * i + b / divisor * j)
 }
 
-proof fn divides_through(a: Int, b: Int, c: Int) {
+pub proof fn divides_through(a: Int, b: Int, c: Int) {
   require divides(a, b), divides(b, c)
   claim divides(a, c)
 
