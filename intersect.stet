@@ -2,6 +2,7 @@
 
 pub module
 
+import ./src/examples
 import ./src/lengths
 import ./src/meet
 import ./src/schemas { allows, is_pruned }
@@ -40,6 +41,18 @@ pub fn simplify(schema: Schema) -> Schema {
   claim is_pruned(result)
 
   simplifier.simplify(schema)
+}
+
+// Returns a value that the schema accepts, or none if there isn't one. A text or a list in it is as
+// long as its minimum length, so a huge minimum takes a huge amount of memory.
+pub fn example(schema: Schema) -> Value? {
+  claim if result is some(value) { allows(schema, value) }
+  claim if result is none {
+    every value: Value { not allows(schema, value) }
+  }
+
+  simple = simplify(schema)
+  if simple is :nothing { none } else { examples.example_of(simple) }
 }
 
 pub fn null() -> Schema { :one_of([:null]) }

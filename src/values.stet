@@ -22,6 +22,12 @@ pub fn Literal.value(self) -> Value {
 
 // Returns none for a list or a record.
 pub fn Value.literal(self) -> Literal? {
+  claim if result is some(literal) {
+    literal.value() == self
+  } else {
+    self is :list(_) | :record(_)
+  }
+
   match self {
     :null => :null
     :boolean(flag) => :boolean(flag)
