@@ -1,0 +1,176 @@
+// Takes schemas apart into single constraints, and tells whether some of those can hold together.
+
+import ./lengths { Lengths }
+import ./meet { intersection }
+import ./schemas { Field, ListSchema, RecordSchema, Schema }
+import ./steps { Step }
+import ./values { Literal }
+import ./wholes { Wholes }
+
+// One thing that one source asks for. `source_index` tells apart sources that have the same name.
+pub data Constraint { source: Text, source_index: Size, path: List<PathPart>, rule: Rule }
+
+// One level of the way from the top of a source's schema to a constraint.
+pub type PathPart =
+  | field(Text)
+  | other_fields(List<Text>)  // Each field apart from these.
+  | items
+  | alternative(Alternative)
+
+// `index` counts from 0.
+pub data Alternative { index: Size, count: Size } where index < count
+
+// A rule about a number, a text or a list also says that the value is one, and so does a path that
+// goes into a list or a record.
+pub type Rule =
+  | required
+  | forbidden
+  | kind(Kind)
+  | one_of(List<Literal>)
+  | at_least(Int)
+  | at_most(Int)
+  | step(Spacing)
+  | min_characters(Size)
+  | max_characters(Size)
+  | min_items(Size)
+  | max_items(Size)
+
+pub type Kind = whole | text | list | record
+pub data Spacing { step: Step, offset: Int }
+
+// A place in a source's schema.
+pub data Origin { source: Text, source_index: Size, path: List<PathPart> = [] }
+
+pub fn Origin.inside(self, take level: PathPart) -> Origin {
+  Origin { ..self, path: @path + [level] }
+}
+
+pub fn Origin.constraint(self, take rule: Rule) -> Constraint {
+  Constraint { source: @source, source_index: @source_index, path: @path, rule }
+}
+
+// Returns constraints that together say what the schema does, from the outside in. Those that share
+// the start of their paths are next to each other.
+pub fn constraints_of(schema: Schema, origin: Origin) -> List<Constraint> {
+  var found = own_rules(schema).map(rule => origin.constraint(rule))
+  match schema {
+    :list(list) => found += constraints_of(list.items, origin.inside(:items))
+    :record(record) => {
+      for name, field in record.fields {
+        found += constraints_of_field(field, origin.inside(:field(name)))
+      }
+
+      found += constraints_of(record.others, origin.inside(:other_fields(record.fields.keys())))
+    }
+    :any_of(branches) => for index, branch in branches {
+      found += constraints_of(branch, origin.inside(:alternative(Alternative {
+        index,
+        count: branches.size,
+      })))
+    }
+    :anything | :nothing | :one_of(_) | :whole(_) | :text(_) => {}
+  }
+
+  found
+}
+
+fn constraints_of_field(field: Field, origin: Origin) -> List<Constraint> {
+  match field {
+    :required(schema) => [origin.constraint(:required)] + constraints_of(schema, origin)
+    :optional(schema) => constraints_of(schema, origin)
+    :forbidden => [origin.constraint(:forbidden)]
+  }
+}
+
+// Returns the schema's rules, without those of the schemas inside it.
+fn own_rules(schema: Schema) -> List<Rule> {
+  var rules = List<Rule>()
+  match schema {
+    :anything => {}
+    :nothing => rules.push(:forbidden)
+    :one_of(literals) => rules.push(:one_of(literals))
+    :whole(range) => {
+      rules.push(:kind(:whole))
+      if range.min is some(min) { rules.push(:at_least(min)) }
+      if range.max is some(max) { rules.push(:at_most(max)) }
+      if range.step > 1 {
+        rules.push(:step(Spacing { step: range.step, offset: range.offset }))
+      }
+    }
+    :text(range) => {
+      rules.push(:kind(:text))
+      if range.min > 0 { rules.push(:min_characters(range.min)) }
+      if range.max is some(max) { rules.push(:max_characters(max)) }
+    }
+    :list(list) => {
+      rules.push(:kind(:list))
+      if list.lengths.min > 0 { rules.push(:min_items(list.lengths.min)) }
+      if list.lengths.max is some(max) { rules.push(:max_items(max)) }
+    }
+    :record(_) => rules.push(:kind(:record))
+    :any_of(branches) => if branches.is_empty() { rules.push(:forbidden) }
+  }
+
+  rules
+}
+
+// Returns a schema that accepts the values that meet all of these constraints. Each source's have
+// to be together, in the order that `constraints_of` gave them.
+pub fn schema_of(constraints: [Constraint]) -> Schema {
+  intersection(constraints.chunks_by(each => each.source_index).map(group => rebuild(group, 0)))
+}
+
+// The constraints are from one source, and their paths agree up to `depth`.
+fn rebuild(constraints: [Constraint], depth: Size) -> Schema {
+  var parts = List<Schema>(), branches = List<Schema>()
+  var record = RecordSchema { fields: Map(), others: :anything }
+  for group in constraints.chunks_by(each => each.path.get(depth)) {
+    level = group[0].path.get(depth) else {
+      parts += group.map(each => schema_of_rule(each.rule))
+      continue
+    }
+
+    // allow(may-not-terminate): `depth` grows, and never passes the size of a path.
+    inner = rebuild(group, depth + 1)
+    match level {
+      :field(name) => {
+        is_required = group.any(each => each.rule is :required and each.path.size == depth + 1)
+        record.fields[name] = if is_required { :required(inner) } else { :optional(inner) }
+      }
+      :other_fields(named) => {
+        for name in named { _ = record.fields.get_or_insert(name, :optional(:anything)) }
+        record.others = inner
+      }
+      :items => parts.push(:list(ListSchema { items: inner, lengths: Lengths {} }))
+      :alternative(alternative) => {
+        branches.grow_to(alternative.count, :anything)
+        branches[alternative.index] = inner
+      }
+    }
+  }
+
+  if not branches.is_empty() { parts.push(:any_of(branches)) }
+  if not record.fields.is_empty() or record.others is not :anything { parts.push(:record(record)) }
+  intersection(parts)
+}
+
+fn schema_of_rule(rule: Rule) -> Schema {
+  match rule {
+    :required => :anything  // That's for the record around the value to enforce.
+    :forbidden => :nothing
+    :kind(:whole) => :whole(Wholes {})
+    :kind(:text) => :text(Lengths {})
+    :kind(:list) => any_list(Lengths {})
+    :kind(:record) => :record(RecordSchema { fields: Map(), others: :anything })
+    :one_of(literals) => :one_of(literals)
+    :at_least(min) => :whole(Wholes { min })
+    :at_most(max) => :whole(Wholes { max })
+    :step(spacing) => :whole(Wholes { step: spacing.step, offset: spacing.offset })
+    :min_characters(min) => :text(Lengths { min })
+    :max_characters(max) => :text(Lengths { max })
+    :min_items(min) => any_list(Lengths { min })
+    :max_items(max) => any_list(Lengths { max })
+  }
+}
+
+fn any_list(range: Lengths) -> Schema { :list(ListSchema { items: :anything, lengths: range }) }
