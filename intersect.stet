@@ -2,6 +2,8 @@
 
 pub module
 
+import ./src/clashes
+import ./src/constraints
 import ./src/examples
 import ./src/lengths
 import ./src/meet
@@ -21,8 +23,38 @@ pub type Lengths = lengths.Lengths
 pub type Wholes = wholes.Wholes
 pub type Step = steps.Step
 
-// Returns a simplified schema that accepts just what all of these accept. It's `:nothing` if they
-// contradict each other, and `:anything` if there are none.
+pub type Source = clashes.Source
+pub type Contradiction = clashes.Contradiction
+pub type Clash = clashes.Clash
+pub type Constraint = constraints.Constraint
+pub type PathPart = constraints.PathPart
+pub type Alternative = constraints.Alternative
+pub type Rule = constraints.Rule
+pub type Kind = constraints.Kind
+pub type Spacing = constraints.Spacing
+
+// Returns a simplified schema that accepts just what all the sources accept. If no value satisfies
+// them all, it fails with the constraints that clash.
+pub fn merge(sources: [Source]) -> Schema fails Contradiction {
+  claim if succeeds {
+    every value: Value { allows(result, value) == all_allow(sources, value) }
+  }
+
+  claim if succeeds { is_pruned(result) and result is not :nothing }
+  claim if fails {
+    every value: Value { not all_allow(sources, value) }
+  }
+
+  merged = intersection(sources.map(source => source.schema))
+  if merged is :nothing { fail clashes.explain(sources) }
+  merged
+}
+
+spec fn all_allow(sources: [Source], value: Value) -> Bool {
+  every source in sources { allows(source.schema, value) }
+}
+
+// Like `merge`, but returns `:nothing` for a contradiction, and spends no time on explaining it.
 pub fn intersection(inputs: [Schema]) -> Schema {
   claim every value: Value {
     allows(result, value) == every input in inputs { allows(input, value) }

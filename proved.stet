@@ -1,19 +1,23 @@
 // Laws about several of the package's calls. Its users can't import this file.
 
-import ./intersect { Schema, Value, intersection }
-import ./src/examples
+import ./intersect { Source, Value, merge }
+import ./src/examples { example_of }
 
-// The result accepts a value exactly when every input does.
-pub proof fn accepts_what_all_accept(inputs: [Schema], value: Value) {
-  claim intersection(inputs).accepts(value) == every input in inputs { input.accepts(value) }
-}
-
-// Unless the result is `:nothing`, there's a value that every input accepts.
-pub fn finds_every_contradiction(inputs: [Schema]) -> Bool {
+// The merged schema accepts a value exactly when every source does, and merging only fails if some
+// source rejects it.
+pub fn accepts_what_all_accept(sources: [Source], value: Value) -> Bool {
   claim result
 
-  merged = intersection(inputs)
-  if merged is :nothing { return true }
-  value = examples.example_of(merged)
-  inputs.all(input => input.accepts(value))
+  all_accept = sources.all(source => source.schema.accepts(value))
+  merged = merge(sources) catch _ { return not all_accept }
+  merged.accepts(value) == all_accept
+}
+
+// If merging succeeds, there's a value that every source accepts.
+pub fn misses_no_contradiction(sources: [Source]) -> Bool {
+  claim result
+
+  merged = merge(sources) catch _ { return true }
+  value = example_of(merged)
+  sources.all(source => source.schema.accepts(value))
 }

@@ -115,9 +115,10 @@ fn own_rules(schema: Schema) -> List<Rule> {
 }
 
 // Returns a schema that accepts the values that meet all of these constraints. Each source's have
-// to be together, in the order that `constraints_of` gave them.
-pub fn schema_of(constraints: [Constraint]) -> Schema {
-  intersection(constraints.chunks_by(each => each.source_index).map(group => rebuild(group, 0)))
+// to be together, in the order that `constraints_of` gave them. If they're all inside one
+// field, `depth` levels down, pass that to get the schema of just that field.
+pub fn schema_of(constraints: [Constraint], depth: Size = 0) -> Schema {
+  intersection(constraints.chunks_by(each => each.source_index).map(group => rebuild(group, depth)))
 }
 
 // The constraints are from one source, and their paths agree up to `depth`.

@@ -1,0 +1,102 @@
+// Explains a contradiction.
+//
+// Merging doesn't track where anything came from. Instead, once it has found a contradiction, this
+// module drops constraints for as long as the rest still contradict each other.
+
+import ./constraints { Constraint, Origin, constraints_of, schema_of }
+import ./meet { intersection }
+import ./schemas { Schema, schema_at }
+
+// A schema, and the name to blame its constraints on.
+pub data Source { name: Text, schema: Schema }
+
+// No value meets all of these constraints, but if any one is left out, some value meets the rest.
+// `path` names the nested fields that lead to the impossible one, and is empty for the whole value.
+pub data Clash { path: List<Text>, constraints: List<Constraint> }
+
+pub data Contradiction { clashes: List<Clash> }
+
+// The part of a source's schema that applies to one place in a value.
+data Piece { origin: Origin, schema: Schema }
+
+// The sources have to contradict each other.
+pub fn explain(sources: [Source]) -> Contradiction {
+  claim result.clashes.size > 0
+
+  var pieces = List<Piece>()
+  for source_index, source in sources {
+    pieces.push(Piece {
+      origin: Origin { source: source.name, source_index },
+      schema: source.schema,
+    })
+  }
+
+  Contradiction { clashes: clashes_at([], [], pieces) }
+}
+
+// Returns a clash for each required field that's impossible, so that they can all be mended at
+// once, or else one clash for this place itself. `needs` are the constraints that make it required.
+fn clashes_at(path: [Text], needs: [Constraint], pieces: [Piece]) -> List<Clash> {
+  claim result.size > 0
+
+  var found = List<Clash>()
+  for name, need in required_fields(pieces) {
+    inside = pieces.filter_map(piece => piece.field(name))
+    if intersection(inside.map(piece => piece.schema)) is :nothing {
+      // allow(may-not-terminate): each call goes one level into the schema that requires the field.
+      found += clashes_at(path + [name], needs + [need], inside)
+    }
+  }
+
+  if not found.is_empty() { return found }
+
+  var suspects = pieces.flat_map(piece => constraints_of(piece.schema, piece.origin))
+  drop_unneeded(edit suspects, 0, suspects.size, path.size)
+  [Clash { path, constraints: needs + suspects }]
+}
+
+// Returns each required field, with the first constraint that requires it.
+fn required_fields(pieces: [Piece]) -> Map<Text, Constraint> {
+  var needs = Map<Text, Constraint>()
+  for piece in pieces {
+    :record(record) = piece.schema else continue
+    for name, field in record.fields {
+      if field is :required(_) and not needs.has(name) {
+        needs[name] = piece.origin.inside(:field(name)).constraint(:required)
+      }
+    }
+  }
+
+  needs
+}
+
+// Returns none if the piece says nothing about that field's value.
+fn Piece.field(self, name: Text) -> Piece? {
+  :record(record) = @schema else return none
+  schema = schema_at(record, name)
+  if schema is :anything { return none }
+
+  origin = @origin.inside(
+    if record.fields.has(name) { :field(name) } else { :other_fields(record.fields.keys()) }
+  )
+  Piece { origin, schema }
+}
+
+// Removes the suspects from `start` to `end` that the contradiction doesn't need. It tries them all
+// at once and then by halves, so a few culprits among many take few merges to find.
+fn drop_unneeded(edit suspects: List<Constraint>, start: Size, end: Size, depth: Size) {
+  decreases end - start
+
+  rest = suspects[..start] + suspects[end..]
+  if schema_of(rest, depth) is :nothing {
+    suspects = rest
+  } else if end - start > 1 {
+    // The later half goes first, so a bound is dropped before the kind that comes ahead of it.
+    // Otherwise "at least 5" could be blamed where all that matters is "a whole number".
+    middle = start + (end - start) / 2
+
+    // allow(deep-input): the range halves with each call.
+    drop_unneeded(edit suspects, middle, end, depth)
+    drop_unneeded(edit suspects, start, middle, depth)
+  }
+}
