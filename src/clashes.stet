@@ -6,6 +6,7 @@
 import ./constraints { Constraint, Origin, constraints_of, schema_of }
 import ./meet { intersection }
 import ./schemas { Schema, schema_at }
+import ./wording
 
 // A schema, and the name to blame its constraints on.
 pub data Source { name: Text, schema: Schema }
@@ -14,7 +15,15 @@ pub data Source { name: Text, schema: Schema }
 // `path` names the nested fields that lead to the impossible one, and is empty for the whole value.
 pub data Clash { path: List<Text>, constraints: List<Constraint> }
 
+Clash is Shown {
+  fn text(self) -> Text { wording.describe_clash(self) }
+}
+
 pub data Contradiction { clashes: List<Clash> }
+
+Contradiction is Shown {
+  fn text(self) -> Text { @clashes.map(clash => "{clash}").join("\n") }
+}
 
 // The part of a source's schema that applies to one place in a value.
 data Piece { origin: Origin, schema: Schema }

@@ -6,9 +6,14 @@ import ./schemas { Field, ListSchema, RecordSchema, Schema }
 import ./steps { Step }
 import ./values { Literal }
 import ./wholes { Wholes }
+import ./wording
 
 // One thing that one source asks for. `source_index` tells apart sources that have the same name.
 pub data Constraint { source: Text, source_index: Size, path: List<PathPart>, rule: Rule }
+
+Constraint is Shown {
+  fn text(self) -> Text { wording.describe_constraint(self) }
+}
 
 // One level of the way from the top of a source's schema to a constraint.
 pub type PathPart =
@@ -83,7 +88,7 @@ fn constraints_of_field(field: Field, origin: Origin) -> List<Constraint> {
 }
 
 // Returns the schema's rules, without those of the schemas inside it.
-fn own_rules(schema: Schema) -> List<Rule> {
+pub fn own_rules(schema: Schema) -> List<Rule> {
   var rules = List<Rule>()
   match schema {
     :anything => {}

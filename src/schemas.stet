@@ -3,6 +3,7 @@
 import ./lengths { Lengths }
 import ./values { Literal, Value }
 import ./wholes { Wholes }
+import ./wording
 
 pub type Schema =
   | anything
@@ -13,6 +14,10 @@ pub type Schema =
   | list(ListSchema)
   | record(RecordSchema)
   | any_of(List<Schema>)
+
+Schema is Shown {
+  fn text(self) -> Text { wording.describe_schema(self) }
+}
 
 pub data ListSchema { items: Schema, lengths: Lengths }
 

@@ -1,0 +1,142 @@
+// Puts schemas and contradictions into words for people. Programs should read the data instead.
+
+import json
+import ./clashes { Clash }
+import ./constraints { Constraint, PathPart, Rule, Spacing, own_rules }
+import ./schemas { Field, RecordSchema, Schema }
+import ./values { Literal }
+
+pub fn describe_schema(schema: Schema) -> Text {
+  match schema {
+    :anything => "anything"
+    :nothing => "nothing"
+    :one_of(literals) => describe_literals(literals)
+    :whole(_) | :text(_) => kind_and_limits(schema)
+    :list(list) if list.lengths.min == 0 and list.lengths.max == 0 => "an empty list"
+    :list(list) => "{kind_and_limits(schema)}, each item {describe_schema(list.items)}"
+    :record(record) => describe_record(record)
+    :any_of([]) => "nothing"
+    :any_of(branches) => block("any of", branches.map(branch => describe_schema(branch)))
+  }
+}
+
+// The schema's first rule has to be its kind.
+fn kind_and_limits(schema: Schema) -> Text {
+  phrases = own_rules(schema).map(rule => describe_rule(rule))
+  if phrases.size == 1 { phrases[0] } else { "{phrases[0]} ({phrases[1..].join(", ")})" }
+}
+
+fn describe_record(record: RecordSchema) -> Text {
+  var lines = record.fields.map((name, field) => "{describe_name(name)}: {describe_field(field)}")
+  match record.others {
+    :anything => {}
+    :nothing => lines.push("other fields: forbidden")
+    else => lines.push("other fields: {describe_schema(record.others)}")
+  }
+
+  if lines.is_empty() { "a record" } else { block("a record", lines) }
+}
+
+fn describe_field(field: Field) -> Text {
+  match field {
+    :required(schema) => "required, {describe_schema(schema)}"
+    :optional(schema) => "optional, {describe_schema(schema)}"
+    :forbidden => "forbidden"
+  }
+}
+
+pub fn describe_clash(clash: Clash) -> Text {
+  place = describe_path(clash.path.map(name => PathPart.field(name)))
+  "{place} is impossible:\n{indented(clash.constraints.map(each => describe_constraint(each)))}"
+}
+
+pub fn describe_constraint(constraint: Constraint) -> Text {
+  verb = match constraint.rule {
+    :required | :forbidden => "is"
+    :min_characters(_) | :max_characters(_) | :min_items(_) | :max_items(_) => "must have"
+    :kind(_) | :one_of(_) | :at_least(_) | :at_most(_) | :step(_) => "must be"
+  }
+
+  var text =
+    "{constraint.source}: {describe_path(constraint.path)} {verb} {describe_rule(constraint.rule)}"
+  for at, level in constraint.path {
+    if level is :alternative(alternative) {
+      place = describe_path(constraint.path[..at])
+      text.add(", in alternative {alternative.index + 1} of {alternative.count} for {place}")
+    }
+  }
+
+  if constraint.path.any(level => level is :other_fields(_)) {
+    text.add(" (* is any field that {constraint.source} doesn't name)")
+  }
+
+  text
+}
+
+fn describe_rule(rule: Rule) -> Text {
+  match rule {
+    :required => "required"
+    :forbidden => "forbidden"
+    :kind(:whole) => "a whole number"
+    :kind(:text) => "text"
+    :kind(:list) => "a list"
+    :kind(:record) => "a record"
+    :one_of(literals) => describe_literals(literals)
+    :at_least(min) => "at least {min}"
+    :at_most(max) => "at most {max}"
+    :step(spacing) => describe_spacing(spacing)
+    :min_characters(min) => "at least {min.with_noun("character", "characters")}"
+    :max_characters(max) => "at most {max.with_noun("character", "characters")}"
+    :min_items(min) => "at least {min.with_noun("item", "items")}"
+    :max_items(max) => "at most {max.with_noun("item", "items")}"
+  }
+}
+
+fn describe_spacing(spacing: Spacing) -> Text {
+  remainder = spacing.offset.floor_mod(spacing.step)
+  multiple = "a multiple of {spacing.step}"
+  if remainder == 0 { multiple } else { "{remainder} more than {multiple}" }
+}
+
+fn describe_literals(literals: [Literal]) -> Text {
+  match literals {
+    [] => "one of no values"
+    [only] => describe_literal(only)
+    else => "one of {literals.map(literal => describe_literal(literal)).join(", ")}"
+  }
+}
+
+fn describe_literal(literal: Literal) -> Text {
+  match literal {
+    :null => "null"
+    :boolean(flag) => "{flag}"
+    :whole(number) => "{number}"
+    :text(text) => json.quote(text)
+  }
+}
+
+// Writes a path as in `volumes[].labels.*`, without its alternatives.
+fn describe_path(path: [PathPart]) -> Text {
+  var text = ""
+  for level in path {
+    dot = if text.is_empty() { "" } else { "." }
+    match level {
+      :field(name) => text.add("{dot}{describe_name(name)}")
+      :other_fields(_) => text.add("{dot}*")
+      :items => text.add("[]")
+      :alternative(_) => {}
+    }
+  }
+
+  if text.is_empty() { "the value" } else { text }
+}
+
+// Quotes a name that could be mistaken for a path or for other words.
+fn describe_name(name: Str) -> Text {
+  is_plain = name.bytes.all(byte => byte.is_letter() or byte.is_digit() or byte is '_' | '-')
+  if is_plain and not name.is_empty() { name } else { json.quote(name) }
+}
+
+fn block(title: Str, lines: [Text]) -> Text { "{title} \{\n{indented(lines)}\n}" }
+
+fn indented(lines: [Text]) -> Text { "  " + lines.join("\n").replace("\n", "\n  ") }

@@ -1,0 +1,64 @@
+import intersect { Schema, Source, boolean, list, merge, null, one_of_texts, record, text, whole }
+
+fn explanation(ours: Schema, theirs: Schema) -> Text {
+  _ = merge([
+    Source { name: "ours", schema: ours },
+    Source { name: "theirs", schema: theirs },
+  ]) catch contradiction {
+    return "{contradiction}"
+  }
+
+  panic("expected a contradiction")
+}
+
+test "a schema is written out with its nesting" {
+  schema = record(
+    [
+      ("count", :required(whole(1, 9, step: 3, offset: -1))),
+      ("tags", :optional(list(text(max_length: 1), min_length: 2))),
+      ("a.b", :required(:any_of([null(), record([], others: boolean()), list(:nothing, 0, 0)]))),
+      ("debug", :forbidden),
+    ],
+    others: :nothing,
+  )
+
+  expect "{schema}" == """
+    a record \{
+      count: required, a whole number (at least 1, at most 9, 2 more than a multiple of 3)
+      tags: optional, a list (at least 2 items), each item text (at most 1 character)
+      "a.b": required, any of \{
+        null
+        a record \{
+          other fields: one of false, true
+        }
+        an empty list
+      }
+      debug: forbidden
+      other fields: forbidden
+    }
+    """
+}
+
+test "a contradiction names each constraint's source and place" {
+  ours = record([("tags", :required(list(text(3), min_length: 1)))], others: :nothing)
+  theirs = record([("tags", :optional(list(one_of_texts(["a", "\n"])))), ("x", :required(whole()))])
+  expect explanation(ours, theirs) == """
+    tags is impossible:
+      ours: tags is required
+      ours: tags must have at least 1 item
+      ours: tags[] must have at least 3 characters
+      theirs: tags[] must be one of "a", "\\n"
+    x is impossible:
+      theirs: x is required
+      ours: * is forbidden (* is any field that ours doesn't name)
+    """
+}
+
+test "a constraint says which alternative it's in" {
+  expect explanation(:any_of([text(), whole(step: 4)]), whole(step: 2, offset: 1)) == """
+    the value is impossible:
+      ours: the value must be text, in alternative 1 of 2 for the value
+      ours: the value must be a multiple of 4, in alternative 2 of 2 for the value
+      theirs: the value must be 1 more than a multiple of 2
+    """
+}
