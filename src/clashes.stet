@@ -3,8 +3,8 @@
 // Merging doesn't track where anything came from. Instead, once it has found a contradiction, this
 // module drops constraints for as long as the rest still contradict each other.
 
-import ./constraints { Constraint, Origin, constraints_of, schema_of }
-import ./meet { intersection }
+import ./constraints { Constraint, Origin, PathPart, constraints_of, schemas_of }
+import ./meet { are_contradictory }
 import ./schemas { Schema, schema_at }
 import ./wording
 
@@ -28,6 +28,9 @@ Contradiction is Shown {
 // The part of a source's schema that applies to one place in a value.
 data Piece { origin: Origin, schema: Schema }
 
+// The fields that lead to a place in a value, and for each one, a constraint that requires it.
+data Trail { names: List<Text> = [], needs: List<Constraint> = [] }
+
 // The sources have to contradict each other.
 pub fn explain(sources: [Source]) -> Contradiction {
   claim result.clashes.size > 0
@@ -40,28 +43,33 @@ pub fn explain(sources: [Source]) -> Contradiction {
     })
   }
 
-  Contradiction { clashes: clashes_at([], [], pieces) }
+  var trail = Trail {}
+  Contradiction { clashes: clashes_at(edit trail, pieces) }
 }
 
 // Returns a clash for each required field that's impossible, so that they can all be mended at
-// once, or else one clash for this place itself. `needs` are the constraints that make it required.
-fn clashes_at(path: [Text], needs: [Constraint], pieces: [Piece]) -> List<Clash> {
+// once, or else one clash for this place itself.
+fn clashes_at(edit trail: Trail, pieces: [Piece]) -> List<Clash> {
   claim result.size > 0
 
   var found = List<Clash>()
   for name, need in required_fields(pieces) {
-    inside = pieces.filter_map(piece => piece.field(name))
-    if intersection(inside.map(piece => piece.schema)) is :nothing {
-      // allow(may-not-terminate): each call goes one level into the schema that requires the field.
-      found += clashes_at(path + [name], needs + [need], inside)
-    }
+    if not are_contradictory(pieces.filter_map(piece => piece.field_schema(name))) { continue }
+
+    trail.names.push(name)
+    trail.needs.push(need)
+
+    // allow(may-not-terminate): each call goes one level into the schema that requires the field.
+    found += clashes_at(edit trail, pieces.filter_map(piece => piece.field(name)))
+    _ = trail.names.pop()
+    _ = trail.needs.pop()
   }
 
   if not found.is_empty() { return found }
 
   var suspects = pieces.flat_map(piece => constraints_of(piece.schema, piece.origin))
-  drop_unneeded(edit suspects, 0, suspects.size, path.size)
-  [Clash { path, constraints: needs + suspects }]
+  drop_unneeded(edit suspects, 0, suspects.size, depth: trail.names.size)
+  [Clash { path: trail.names, constraints: trail.needs + suspects }]
 }
 
 // Returns each required field, with the first constraint that requires it.
@@ -79,16 +87,25 @@ fn required_fields(pieces: [Piece]) -> Map<Text, Constraint> {
   needs
 }
 
+// Returns none if the piece isn't a record's schema.
+fn Piece.field_schema(self, name: Text) -> Schema? {
+  :record(record) = @schema else return none
+  schema_at(record, name)
+}
+
 // Returns none if the piece says nothing about that field's value.
 fn Piece.field(self, name: Text) -> Piece? {
   :record(record) = @schema else return none
   schema = schema_at(record, name)
   if schema is :anything { return none }
 
-  origin = @origin.inside(
-    if record.fields.has(name) { :field(name) } else { :other_fields(record.fields.keys()) }
-  )
-  Piece { origin, schema }
+  level: PathPart = if record.fields.has(name) {
+    :field(name)
+  } else {
+    :other_fields(record.fields.keys())
+  }
+
+  Piece { origin: @origin.inside(level), schema }
 }
 
 // Removes the suspects from `start` to `end` that the contradiction doesn't need. It tries them all
@@ -97,7 +114,7 @@ fn drop_unneeded(edit suspects: List<Constraint>, start: Size, end: Size, depth:
   decreases end - start
 
   rest = suspects[..start] + suspects[end..]
-  if schema_of(rest, depth) is :nothing {
+  if are_contradictory(schemas_of(rest, depth)) {
     suspects = rest
   } else if end - start > 1 {
     // The later half goes first, so a bound is dropped before the kind that comes ahead of it.

@@ -1,4 +1,4 @@
-// Takes schemas apart into single constraints, and tells whether some of those can hold together.
+// Takes schemas apart into single constraints, and puts some of those back together.
 
 import ./lengths { Lengths }
 import ./meet { intersection }
@@ -119,11 +119,12 @@ pub fn own_rules(schema: Schema) -> List<Rule> {
   rules
 }
 
-// Returns a schema that accepts the values that meet all of these constraints. Each source's have
-// to be together, in the order that `constraints_of` gave them. If they're all inside one
-// field, `depth` levels down, pass that to get the schema of just that field.
-pub fn schema_of(constraints: [Constraint], depth: Size = 0) -> Schema {
-  intersection(constraints.chunks_by(each => each.source_index).map(group => rebuild(group, depth)))
+// Returns a schema for each source, which accepts the values that meet its share of the
+// constraints. A source's have to be together, in the order that `constraints_of` gave them. If
+// they're all inside one field, `depth` levels down, pass that to get the schemas of just that
+// field.
+pub fn schemas_of(constraints: [Constraint], depth: Size = 0) -> List<Schema> {
+  constraints.chunks_by(each => each.source_index).map(group => rebuild(group, depth))
 }
 
 // The constraints are from one source, and their paths agree up to `depth`.
@@ -155,9 +156,12 @@ fn rebuild(constraints: [Constraint], depth: Size) -> Schema {
     }
   }
 
-  if not branches.is_empty() { parts.push(:any_of(branches)) }
+  // An alternative with no constraints left accepts anything, so the others don't matter.
+  if not branches.is_empty() and not branches.has(:anything) { parts.push(:any_of(branches)) }
   if not record.fields.is_empty() or record.others is not :anything { parts.push(:record(record)) }
-  intersection(parts)
+
+  // The caller simplifies the whole schema, which is too slow to repeat at each level.
+  if parts.size == 1 { parts.remove(0) } else { intersection(parts) }
 }
 
 fn schema_of_rule(rule: Rule) -> Schema {

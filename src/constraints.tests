@@ -19,7 +19,8 @@ test "each constraint has the path to where it was written" {
 test "a schema's constraints together say what it does" {
   var rng = random.new(each(0..1000))
   for schema in some_schemas(edit rng) {
-    rebuilt = schema_of(constraints_of(schema, Origin { source: "team", source_index: 0 }))
+    rebuilt =
+      intersection(schemas_of(constraints_of(schema, Origin { source: "team", source_index: 0 })))
     for _ in 0..30 {
       value = some_value(edit rng)
       expect rebuilt.accepts(value) == schema.accepts(value)

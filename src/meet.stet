@@ -31,6 +31,16 @@ pub fn intersection(inputs: [Schema]) -> Schema {
   merged
 }
 
+// Returns true if the intersection is `:nothing`. This is quicker for a long list of alternatives,
+// since it tries them one at a time, where simplifying would compare each pair.
+pub fn are_contradictory(inputs: [Schema]) -> Bool {
+  at = inputs.find_max_by(input => if input is :any_of(branches) { branches.size } else { 0 })
+    else return false
+  :any_of(branches) = inputs[at] else return intersection(inputs) is :nothing
+  rest = intersection(inputs[..at] + inputs[at + 1..])
+  branches.all(branch => meet(rest, simplify(branch)) is :nothing)
+}
+
 fn meet(a: Schema, b: Schema) -> Schema {
   claim every value: Value {
     allows(result, value) == (allows(a, value) and allows(b, value))

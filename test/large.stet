@@ -1,0 +1,79 @@
+// Merges and explains large schemas of each shape, and prints how long each took.
+
+import intersect { Field, Schema, Source, merge, one_of_wholes, record, whole }
+
+// Checks the number of clashes and the number of constraints in them, which are 0 if it merges.
+fn check(title: Str, schemas: [Schema], expected: (Int, Int)) {
+  sources = schemas.map(schema => Source { name: "source", schema })
+  start = Clock.monotonic()
+  found = blame_counts(sources)
+  Console.print("{title}: {(Clock.monotonic() - start).ms()} ms")
+  if found != expected { panic("{title}: expected {expected}, and found {found}") }
+}
+
+fn blame_counts(sources: [Source]) -> (Int, Int) {
+  _ = merge(sources) catch contradiction {
+    return (contradiction.clashes.size, contradiction.clashes.sum(clash => clash.constraints.size))
+  }
+
+  (0, 0)
+}
+
+fn wide(size: Size, schema: Schema, others: Schema = :anything) -> Schema {
+  names = List.filled_by(size, at => "field{at}")
+  record(names.map(name => (name[..], Field.required(schema))), others)
+}
+
+fn deep(depth: Size, take leaf: Schema) -> Schema {
+  var schema = leaf
+  for _ in 0..depth { schema = record([("inner", :required(schema))]) }
+  schema
+}
+
+fn numbers(size: Size, first: Int) -> Schema {
+  one_of_wholes(List.filled_by(size, at => first + at))
+}
+
+fn tagged(size: Size, first: Int) -> Schema {
+  :any_of(List.filled_by(size, at => record([
+    ("tag", :required(one_of_wholes([first + at]))),
+    ("size", :optional(whole(min: at))),
+  ])))
+}
+
+fn main() {
+  check("20,000 fields", [wide(20_000, whole(min: 1)), wide(20_000, whole(max: 9))], (0, 0))
+  check(
+    "20,000 fields that clash",
+    [wide(20_000, whole(min: 9)), wide(20_000, whole(max: 1))],
+    (20_000, 60_000),
+  )
+  check(
+    "one clash among 20,000 fields in an alternative",
+    [:any_of([wide(20_000, whole()), whole()]), record([("field777", :forbidden)])],
+    (1, 3),
+  )
+  check("200,000 allowed values", [numbers(200_000, 0), numbers(200_000, 100_000)], (0, 0))
+  check(
+    "200,000 allowed values that clash",
+    [numbers(200_000, 0), numbers(200_000, 200_000)],
+    (1, 2),
+  )
+  check("300 alternatives that clash with one", [tagged(300, 0), tagged(1, 300)], (1, 601))
+  check(
+    "one clash, beside 20,000 fields under a rule for others",
+    [
+      wide(20_000, whole()),
+      record(
+        List.filled_by(20_000, at => "other{at}").map(name => (name[..], Field.optional(whole()))),
+        others: whole(),
+      ),
+      record([("field777", :forbidden)]),
+    ],
+    (1, 2),
+  )
+  check("500 alternatives", [tagged(500, 0), tagged(500, 250)], (0, 0))
+  check("100 alternatives that clash", [tagged(100, 0), tagged(100, 100)], (1, 300))
+  check("a clash 500 levels down", [deep(500, whole(min: 9)), deep(500, whole(max: 1))], (1, 502))
+  check("5,000 sources that clash", List.filled_by(5000, at => whole(at, at + 4000)), (1, 2))
+}
