@@ -1,6 +1,10 @@
-// Combines several schemas into one that accepts just what they all accept.
+// Combines several schemas into one that accepts just what they all accept, or explains why no
+// value could satisfy them all. Start with `merge`. The functions at the end of this file build
+// schemas.
 
 pub module
+
+must only panic explicitly
 
 import ./src/clashes
 import ./src/constraints
@@ -113,7 +117,7 @@ pub fn list(take items: Schema, min_length: Size = 0, max_length: Size? = none) 
 }
 
 // Accepts a record whose fields follow these rules. Its other fields have to satisfy `others`, so
-// pass `:nothing` to allow no others.
+// pass `:nothing` to allow no others. No name may be given twice.
 pub fn record(fields: [(Str, Field)], take others: Schema = :anything) -> Schema {
   // If a name were given twice, one of its rules would be lost.
   require Set.of(fields.map(((name, _)) => name)).size == fields.size

@@ -111,6 +111,8 @@ fn Piece.field(self, name: Text) -> Piece? {
 // Removes the suspects from `start` to `end` that the contradiction doesn't need. It tries them all
 // at once and then by halves, so a few culprits among many take few merges to find.
 fn drop_unneeded(edit suspects: List<Constraint>, start: Size, end: Size, depth: Size) {
+  require start <= end <= suspects.size
+  claim suspects.size >= old suspects.size - (end - start)
   decreases end - start
 
   rest = suspects[..start] + suspects[end..]

@@ -20,10 +20,10 @@ pub fn describe_schema(schema: Schema) -> Text {
   }
 }
 
-// The schema's first rule has to be its kind.
 fn kind_and_limits(schema: Schema) -> Text {
   phrases = own_rules(schema).map(rule => describe_rule(rule))
-  if phrases.size == 1 { phrases[0] } else { "{phrases[0]} ({phrases[1..].join(", ")})" }
+  kind = phrases.first() else panic("the rules of a number, a text or a list begin with its kind")
+  if phrases.size == 1 { kind } else { "{kind} ({phrases[1..].join(", ")})" }
 }
 
 fn describe_record(record: RecordSchema) -> Text {
