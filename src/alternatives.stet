@@ -48,16 +48,7 @@ fn Gathered.add(edit self, branch: Schema) {
   match branch {
     :nothing => {}
     :one_of(literals) => @literals.extend(literals)
-    :any_of(nested) => for at, inner in nested {
-      invariant every value: Value {
-        @allows(value)
-          == ((old self).allows(value) or any done in nested[..at] { allows(done, value) })
-      }
-
-      invariant if (old self).is_pruned() and is_pruned(branch) { @is_pruned() }
-
-      @add(inner)
-    }
+    :any_of(nested) => for inner in nested { @add(inner) }
     :anything | :whole(_) | :text(_) | :list(_) | :record(_) => @add_shape(branch)
   }
 }

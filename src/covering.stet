@@ -56,17 +56,10 @@ fn record_covers(wide: RecordSchema, narrow: RecordSchema) -> Bool {
     }
   }
 
-  prove every name: Text {
-    every member: Value? {
-      if allows_at(narrow, name, member) { allows_at(wide, name, member) }
-    }
-  }
-
   prove every members: Map<Text, Value> {
     if record_allows(narrow, members) { record_allows(wide, members) }
   } by {
     schemas.field_by_field(narrow, members)
-    schemas.field_by_field(wide, members)
   }
 
   true

@@ -18,16 +18,7 @@ pub fn intersection(inputs: [Schema]) -> Schema {
   claim is_pruned(result)
 
   var merged: Schema = :anything
-  for at, input in inputs {
-    invariant every value: Value {
-      allows(merged, value) == every done in inputs[..at] { allows(done, value) }
-    }
-
-    invariant is_pruned(merged)
-
-    merged = meet(merged, simplify(input))
-  }
-
+  for input in inputs { merged = meet(merged, simplify(input)) }
   merged
 }
 

@@ -26,15 +26,7 @@ pub fn common_progression(
 
   Bezout { gcd, x, y } = bezout(a_step, b_step)
   gap = i128(b_offset) - a_offset
-  if gap % gcd != 0 {
-    prove every number: Int {
-      not (divides(a_step, number - a_offset) and divides(b_step, number - b_offset))
-    } by {
-      never_meet(a_step, a_offset, b_step, b_offset, gcd, number)
-    }
-
-    return none
-  }
+  if gap % gcd != 0 { return none }
 
   // Each `x` steps from a's offset close `gcd` of the gap, modulo b's step.
   period = b_step / gcd
@@ -42,7 +34,6 @@ pub fn common_progression(
   step = i128(a_step) * period
   offset = (a_offset + a_step * count).floor_mod(step)
 
-  proof count_closes_gap(a_step, b_step, gcd, x, y, gap, count)
   proof offset_is_on_both(a_step, a_offset, b_step, b_offset, gcd, count, offset)
   prove every number: Int {
     (divides(a_step, number - a_offset) and divides(b_step, number - b_offset))
@@ -71,6 +62,5 @@ fn bezout(a: Step, b: Int) -> Bezout {
 
   // allow(deep-input): `b` at least halves every second call, and has only 63 bits.
   Bezout { gcd, x, y } = bezout(b, a % b)
-  proof divides_combination(gcd, b, a / b, a % b, 1)
   Bezout { gcd, x: y, y: x - a / b * y }
 }

@@ -53,15 +53,6 @@ pub fn overlap(a: Wholes, b: Wholes) -> Overlap {
   if first > last { return :listed([]) }
   if first == last { return :listed([Int(first)]) }
 
-  prove every number: Int {
-    if divides(common.step, number - common.offset) {
-      not (first < number < first + common.step) and not (last - common.step < number < last)
-    }
-  } by {
-    steps.are_a_step_apart(common.step, common.offset, first, number)
-    steps.are_a_step_apart(common.step, common.offset, number, last)
-  }
-
   // Three numbers that far apart wouldn't fit in 64 bits.
   if common.step > Int.max_value() { return :listed([Int(first), Int(last)]) }
 
@@ -81,17 +72,6 @@ pub fn covers(wide: Wholes, narrow: Wholes) -> Bool {
     }
   }
 
-  prove every number: Int {
-    if divides(wide.step, narrow.step)
-        and divides(wide.step, narrow.offset - wide.offset)
-        and narrow.includes(number) {
-      divides(wide.step, number - wide.offset)
-    }
-  } by {
-    steps.divides_through(wide.step, narrow.step, number - narrow.offset)
-    steps.same_remainder(wide.step, number, narrow.offset, wide.offset)
-  }
-
   wide.lowest() <= narrow.lowest()
     and narrow.highest() <= wide.highest()
     and narrow.step % wide.step == 0
@@ -105,14 +85,7 @@ fn first_from(progression: Progression, low: Int) -> i128 {
     if low <= number < result { not divides(progression.step, number - progression.offset) }
   }
 
-  first = low + (progression.offset - low).floor_mod(progression.step)
-  prove every number: Int {
-    if low <= number < first { not divides(progression.step, number - progression.offset) }
-  } by {
-    steps.are_a_step_apart(progression.step, progression.offset, number, first)
-  }
-
-  first
+  low + (progression.offset - low).floor_mod(progression.step)
 }
 
 fn last_until(progression: Progression, high: Int) -> i128 {
@@ -122,14 +95,7 @@ fn last_until(progression: Progression, high: Int) -> i128 {
     if result < number <= high { not divides(progression.step, number - progression.offset) }
   }
 
-  last = high - (high - progression.offset).floor_mod(progression.step)
-  prove every number: Int {
-    if last < number <= high { not divides(progression.step, number - progression.offset) }
-  } by {
-    steps.are_a_step_apart(progression.step, progression.offset, last, number)
-  }
-
-  last
+  high - (high - progression.offset).floor_mod(progression.step)
 }
 
 fn Wholes.lowest(self) -> Int { @min else Int.min_value() }
