@@ -12,3 +12,13 @@
 4. Whole-number steps and bounds are combined exactly, however large they are.
 5. The constraints that I'm shown really clash, and each is in the schema that it's blamed on, at the place that's named.
 6. I'm never shown a constraint that plays no part in the clash.
+
+## Other rules
+- Merging no sources gives `:anything`.
+- The merged schema is simplified, but isn't canonical. Fields, alternatives and allowed values follow the order of the sources, and alternatives that only overlap or touch, such as 1 to 5 and 6 to 9, stay apart.
+- A range with one number left becomes that allowed value. So do two numbers whose step is too large for an Int.
+- A side of a range that no source bounds stays open.
+- A list whose items are impossible becomes the empty list, unless it needs an item.
+- A field that any source names stays named in the merged record, even if its rule is the same as the one for other fields.
+- A clash has no constraint to spare, but may not be the shortest one. Where there's a choice, the earlier source is blamed.
+- A place in the value gets one clash at a time, so mending it may reveal another. The same goes for fields inside a list or an alternative, which share one clash.
