@@ -90,4 +90,4 @@ Two records of 20,000 fields, or two lists of 200,000 allowed values, merge or a
 - They multiply. Ten sources that each offer two unrelated choices can merge into 1,024 alternatives, and each pair of those is compared.
 - Explaining why 100 alternatives all clash with 100 others takes about a second, and that grows with the cube of their number. `intersection` skips the explanation.
 
-The package sets no limit on size or depth, so limit those, or the CPU time, if your schemas come from strangers.
+The package sets no limit on size or depth, and nesting that is deep enough to overflow the stack panics. If your schemas come from strangers, limit their depth and the CPU time.
