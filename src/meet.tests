@@ -1,10 +1,8 @@
-import random
-import ../tests/generate { some_schemas }
+import ../tests/generate { schemas_for }
 
 expect not are_contradictory([])
 
 test "the quick test for a contradiction agrees with the intersection" {
-  var rng = random.new(each(0..3000))
-  inputs = some_schemas(edit rng)
+  inputs = schemas_for(each(0..6000))
   expect are_contradictory(inputs) == (intersection(inputs) is :nothing)
 }

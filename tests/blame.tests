@@ -1,21 +1,40 @@
 // Checks the explanations of random contradictions against a plain reading of their constraints.
 
 import ./clashes { clashes_of }
-import ./generate { some_schemas }
+import ./generate { schemas_for, some_far_schemas, some_schemas }
 import intersect {
   Constraint, Field, PathPart, Rule, Schema, intersection, list, record, text, whole,
 }
 import random
 
 test "a clash is real, has no constraint to spare, and quotes its sources truly" {
-  var rng = random.new(each(0..3000))
-  inputs = some_schemas(edit rng)
+  inputs = schemas_for(each(0..6000))
   for clash in clashes_of(inputs) {
     expect meaning(clash.constraints) == :nothing
     for at, constraint in clash.constraints {
       expect meaning(clash.constraints[..at] + clash.constraints[at + 1..]) != :nothing
       expect constraint.source == "{constraint.source_index}"
       expect is_written(inputs[constraint.source_index], constraint.path, constraint.rule)
+    }
+  }
+}
+
+test "each impossible required field gets one clash, under its whole path" {
+  inputs = schemas_for(each(0..6000))
+  expected = if intersection(inputs) is :nothing { impossible_places(inputs) } else { [] }
+  expect clashes_of(inputs).map(clash => clash.path) == expected
+}
+
+test "a clash begins with the first source that requires each field on its path" {
+  inputs = schemas_for(each(0..6000))
+  for clash in clashes_of(inputs) {
+    var here = copy inputs
+    for depth, name in clash.path {
+      need = clash.constraints[depth]
+      expect need.rule == :required and need.path.size == depth + 1
+      expect need.path[depth] == :field(name)
+      expect here.find_where(schema => required_names(schema).has(name)) == need.source_index
+      here = here.map(schema => schema_of_field(schema, name))
     }
   }
 }
@@ -28,24 +47,73 @@ test "the random schemas often clash, and often don't" {
   expect counts.count(count => count > 1) > 50
 }
 
+test "the far schemas often clash deep down, in alternatives, and over large numbers" {
+  var rng = random.new(0)
+  clashes = List.filled_by(1000, _ => some_far_schemas(edit rng)).flat_map(each => clashes_of(each))
+  blamed = clashes.flat_map(clash => clash.constraints)
+  expect clashes.count(clash => clash.path.size >= 4) > 50
+  expect blamed.count(each => each.path.count(level => level is :alternative(_)) >= 2) > 50
+  expect blamed.count(each => each.rule is :step(spacing) and spacing.step > 1 << 32) > 5
+  expect blamed.count(each => each.rule is :at_least(min) and min > 1 << 62) > 0
+  expect blamed.count(each => each.rule is :min_items(min) and min > 1 << 32) > 5
+}
+
+// Returns the paths of the deepest required fields that are impossible, or else the empty path. The
+// schemas have to contradict each other.
+fn impossible_places(schemas: [Schema]) -> List<List<Text>> {
+  var places = List<List<Text>>()
+  for name in Set.of(schemas.flat_map(schema => required_names(schema))) {
+    inner = schemas.map(schema => schema_of_field(schema, name))
+    if intersection(inner) is not :nothing { continue }
+    for place in impossible_places(inner) { places.push([name] + place) }
+  }
+
+  if places.is_empty() { [[]] } else { places }
+}
+
+fn required_names(schema: Schema) -> List<Text> {
+  :record(fields) = schema else return []
+  fields.fields.keys().filter(name => fields.fields[name] is :required(_))
+}
+
+fn schema_of_field(schema: Schema, name: Text) -> Schema {
+  :record(fields) = schema else return :anything
+  match fields.fields.get(name) {
+    some(:required(inner) | :optional(inner)) => inner
+    some(:forbidden) => :nothing
+    none => fields.others
+  }
+}
+
 // The values that meet all the constraints, whose paths agree up to `depth`.
 fn meaning(constraints: [Constraint], depth: Size = 0) -> Schema {
-  intersection(constraints.map(constraint => {
-    level = constraint.path.get(depth) else return meaning_of_rule(constraint.rule)
-    own = constraints.filter(each => each.source_index == constraint.source_index)
-    inner = meaning_inside(own, depth, level)
-    match level {
-      :field(name) if constraint.rule is :required and constraint.path.size == depth + 1 =>
-        record([(name, :required(inner))])
-      :field(name) => record([(name, :optional(inner))])
-      :other_fields(named) =>
-        record(named.map(name => (name[..], Field.optional(:anything))), others: inner)
-      :items => list(inner)
-      :alternative(alternative) => :any_of(List.filled_by(alternative.count, index => {
-        meaning_inside(own, depth, :alternative(intersect.Alternative { ..alternative, index }))
-      }))
+  rules = constraints.filter(each => each.path.size == depth).map(each => each.rule)
+  levels = Set.of(constraints.filter_map(each => (each.source_index, try each.path.get(depth))))
+  intersection(
+    rules.map(rule => meaning_of_rule(rule)) + levels.map(((source_index, level)) => {
+      own = constraints.filter(each => each.source_index == source_index)
+      meaning_of_level(own, depth, level)
+    })
+  )
+}
+
+// The constraints are from one source.
+fn meaning_of_level(own: [Constraint], depth: Size, level: PathPart) -> Schema {
+  match level {
+    :field(name) => {
+      inner = meaning_inside(own, depth, level)
+      is_required = own.any(each => each.rule is :required and each.path[depth..] == [level])
+      record([(name, if is_required { :required(inner) } else { :optional(inner) })])
     }
-  }))
+    :other_fields(named) => record(
+      named.map(name => (name[..], Field.optional(:anything))),
+      others: meaning_inside(own, depth, level),
+    )
+    :items => list(meaning_inside(own, depth, level))
+    :alternative(alternative) => :any_of(List.filled_by(alternative.count, index => {
+      meaning_inside(own, depth, :alternative(intersect.Alternative { ..alternative, index }))
+    }))
+  }
 }
 
 fn meaning_inside(constraints: [Constraint], depth: Size, level: PathPart) -> Schema {

@@ -1,7 +1,7 @@
 // Random schemas and values. They're built from few names and small numbers, so that they often
-// overlap and often clash.
+// overlap and often clash. `some_far_schemas` then moves them to large numbers and deep places.
 
-import intersect { Field, Literal, Schema, Value, list, record, text, whole }
+import intersect { Field, Literal, Schema, Value, list, null, record, text, whole }
 import random { Rng }
 
 const names: List<Text> = ["a", "b", "c"]
@@ -71,4 +71,99 @@ pub fn some_value(edit rng: Rng, depth: Int = 2) -> Value {
       :record(members)
     }
   }
+}
+
+// Returns schemas that clash as often as small ones do, but whose numbers are anywhere in 64 bits,
+// and which are up to seven levels further down.
+pub fn some_far_schemas(edit rng: Rng) -> List<Schema> {
+  scale = some_scale(edit rng)
+  var schemas = some_schemas(edit rng).map(schema => scaled(schema, scale))
+  for _ in 0..rng.below(8) {
+    level = rng.below(10)
+    name = names[rng.below(names.size)]
+    schemas = schemas.map(schema => match level {
+      0 => list(schema, min_length: rng.below(3))
+      1 | 2 => in_alternatives(edit rng, schema)
+      else => in_field(edit rng, name, schema)
+    })
+  }
+
+  schemas
+}
+
+fn in_alternatives(edit rng: Rng, schema: Schema) -> Schema {
+  match rng.below(6) {
+    0 => :any_of([null(), schema])
+    1 => :any_of([schema, list(:nothing), text()])
+    2 => :any_of([schema])
+    else => schema
+  }
+}
+
+fn in_field(edit rng: Rng, name: Str, schema: Schema) -> Schema {
+  match rng.below(8) {
+    0 => record([("unrelated", :optional(text()))], others: schema)
+    1 => record([(name, :optional(schema))])
+    else => record([(name, :required(schema))])
+  }
+}
+
+// A small number `n` becomes `zero + n * unit`, and a length grows by `padding`.
+data Scale { zero: Int, unit: Int, padding: Size }
+
+fn some_scale(edit rng: Rng) -> Scale {
+  unit = 1 + rng.below(1 << rng.below(59))
+  zero = match rng.below(4) {
+    0 => Int.min_value() + 8 * unit
+    1 => Int.max_value() - 8 * unit
+    else => rng.between(-(1 << 61), 1 << 61)
+  }
+
+  Scale { zero, unit, padding: rng.below(1 << rng.below(56)) }
+}
+
+fn Scale.number(self, number: Int) -> Int { @zero + number * @unit }
+
+fn Scale.length(self, length: Size) -> Size {
+  if length == 0 { 0 } else { @padding + length }
+}
+
+fn scaled(schema: Schema, scale: Scale) -> Schema {
+  match schema {
+    :anything | :nothing => schema
+    :one_of(literals) => :one_of(literals.map(literal => {
+      if literal is :whole(number) { :whole(scale.number(number)) } else { literal }
+    }))
+    :whole(range) => whole(
+      range.min.map(min => scale.number(min)),
+      range.max.map(max => scale.number(max)),
+      step: range.step * scale.unit,
+      offset: scale.number(range.offset),
+    )
+    :text(range) => text(scale.length(range.min), range.max.map(max => scale.length(max)))
+    :list(inner) => list(
+      scaled(inner.items, scale),
+      scale.length(inner.lengths.min),
+      inner.lengths.max.map(max => scale.length(max)),
+    )
+    :record(inner) => record(
+      inner.fields.map((name, field) => (name[..], scaled_field(field, scale))),
+      scaled(inner.others, scale),
+    )
+    :any_of(branches) => :any_of(branches.map(branch => scaled(branch, scale)))
+  }
+}
+
+fn scaled_field(field: Field, scale: Scale) -> Field {
+  match field {
+    :required(schema) => :required(scaled(schema, scale))
+    :optional(schema) => :optional(scaled(schema, scale))
+    :forbidden => :forbidden
+  }
+}
+
+// Returns small schemas for an even seed, and far ones for an odd seed.
+pub fn schemas_for(seed: Int) -> List<Schema> {
+  var rng = random.new(seed / 2)
+  if seed % 2 == 0 { some_schemas(edit rng) } else { some_far_schemas(edit rng) }
 }
