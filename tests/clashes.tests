@@ -34,6 +34,15 @@ test "a clash can need every source, and shows bounds as they were written" {
   ]
 }
 
+test "where there's a choice, the earlier source is blamed" {
+  expect blamed([whole(min: 5), whole(min: 9), whole(max: 1), whole(max: 0)])
+    == [("0", [], :at_least(5)), ("2", [], :at_most(1))]
+
+  needs_x = record([("x", :required(:anything))])
+  expect blamed([record([]), needs_x, needs_x, record([("x", :forbidden)])])
+    == [("1", [:field("x")], :required), ("3", [:field("x")], :forbidden)]
+}
+
 test "a source can clash with itself" {
   expect blamed([text(), text(3, 2)])
     == [("1", [], :min_characters(3)), ("1", [], :max_characters(2))]
@@ -69,6 +78,14 @@ test "each impossible required field is reported, and no optional one" {
   a = record([("inner", :required(numbers)), ("tier", :required(one_of_texts(["gold"])))])
   b = record([("inner", :optional(record([], others: text()))), ("tier", :forbidden)])
   expect clashes_of([a, b]).map(clash => clash.path) == [["inner", "x"], ["inner", "y"], ["tier"]]
+}
+
+test "the fields inside a list or an alternative share one clash" {
+  low = record([("x", :required(whole(max: 1))), ("y", :required(whole(max: 1)))])
+  high = record([], others: whole(min: 2))
+  inputs: List<Schema> =
+    each([list(low, min_length: 1), list(high)], [:any_of([low, null()]), high])
+  expect clashes_of(inputs).map(clash => clash.path) == [[]]
 }
 
 test "sources with one name are still told apart" {
