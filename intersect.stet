@@ -91,29 +91,73 @@ pub fn example(schema: Schema) -> Value? {
   if simple is :nothing { none } else { examples.example_of(simple) }
 }
 
-pub fn null() -> Schema { :one_of([:null]) }
-pub fn boolean() -> Schema { :one_of([:boolean(false), :boolean(true)]) }
+pub fn null() -> Schema {
+  claim every value: Value { allows(result, value) == (value is :null) }
+
+  :one_of([:null])
+}
+
+pub fn boolean() -> Schema {
+  claim every value: Value { allows(result, value) == (value is :boolean(_)) }
+
+  :one_of([:boolean(false), :boolean(true)])
+}
 
 // Accepts the whole numbers from `min` to `max` that are a whole number of steps from `offset`.
 // So `whole(step: 5)` accepts the multiples of 5, and `whole(step: 2, offset: 1)` the odd numbers.
 pub fn whole(min: Int? = none, max: Int? = none, step: Step = 1, offset: Int = 0) -> Schema {
+  claim every value: Value {
+    allows(result, value)
+      == (value is :whole(number)
+        and (min else number) <= number <= (max else number)
+        and (number - offset) % step == 0)
+  }
+
   :whole(Wholes { min, max, step, offset })
 }
 
 // Accepts a text whose length, in Unicode code points, is within these bounds.
 pub fn text(min_length: Size = 0, max_length: Size? = none) -> Schema {
+  claim every value: Value {
+    allows(result, value)
+      == (value is :text(content) and is_between(content.char_count(), min_length, max_length))
+  }
+
   :text(Lengths { min: min_length, max: max_length })
 }
 
 // Accepts just these texts.
-pub fn one_of_texts(texts: [Str]) -> Schema { :one_of(texts.map(each => Literal.text(each))) }
+pub fn one_of_texts(texts: [Str]) -> Schema {
+  claim every value: Value {
+    allows(result, value) == (value is :text(content) and any each in texts { each == content })
+  }
+
+  :one_of(texts.map(each => Literal.text(each)))
+}
 
 // Accepts just these numbers.
-pub fn one_of_wholes(numbers: [Int]) -> Schema { :one_of(numbers.map(each => Literal.whole(each))) }
+pub fn one_of_wholes(numbers: [Int]) -> Schema {
+  claim every value: Value {
+    allows(result, value) == (value is :whole(number) and numbers.has(number))
+  }
+
+  :one_of(numbers.map(each => Literal.whole(each)))
+}
 
 // Accepts a list whose length is within these bounds, if `items` accepts each of its items.
 pub fn list(take items: Schema, min_length: Size = 0, max_length: Size? = none) -> Schema {
+  claim every value: Value {
+    allows(result, value)
+      == (value is :list(given)
+        and is_between(given.size, min_length, max_length)
+        and every item in given { allows(old items, item) })
+  }
+
   :list(ListSchema { items, lengths: Lengths { min: min_length, max: max_length } })
+}
+
+spec fn is_between(length: Int, min_length: Int, max_length: Size?) -> Bool {
+  min_length <= length <= (max_length else length)
 }
 
 // Accepts a record whose fields follow these rules. Its other fields have to satisfy `others`, so
@@ -121,8 +165,22 @@ pub fn list(take items: Schema, min_length: Size = 0, max_length: Size? = none) 
 pub fn record(fields: [(Str, Field)], take others: Schema = :anything) -> Schema {
   // If a name were given twice, one of its rules would be lost.
   require Set.of(fields.map(((name, _)) => name)).size == fields.size
+  claim result is :record(built)
+    and identical(built.others, old others)
+    and built.fields.size == fields.size
+    and every at, entry in built.fields.entry_list() {
+      entry.key == fields[at].0 and identical(entry.value, fields[at].1)
+    }
 
   var by_name = Map<Text, Field>()
-  for (name, field) in fields { by_name[name] = field }
+  for at, (name, field) in fields {
+    invariant by_name.size == at
+    invariant every done, entry in by_name.entry_list() {
+      entry.key == fields[done].0 and identical(entry.value, fields[done].1)
+    }
+
+    by_name[name] = field
+  }
+
   :record(RecordSchema { fields: by_name, others })
 }

@@ -1,4 +1,6 @@
 import intersect { Value, boolean, list, null, one_of_texts, record, text, whole }
+import sim
+import tasks
 
 fn object(members: [(Text, Value)]) -> Value { :record(Map.of_pairs(members)) }
 
@@ -47,6 +49,19 @@ test "a record's fields are required, optional or forbidden, and the rest follow
   expect not schema.accepts(object([("id", :whole(1)), ("note", :null)]))
   expect not schema.accepts(object([("id", :whole(1)), ("root", :boolean(true))]))
   expect not schema.accepts(object([("id", :whole(1)), ("x", :whole(2))]))
+}
+
+test "a record can't name one field twice" {
+  sim.allow_panics(1)
+  second = each("a", "c")
+  is_refused = {
+    _ = tasks.isolated(() => record([("a", :forbidden), ("b", :forbidden), (second, :forbidden)]))
+    false
+  } catch tasks.StopReport(_) {
+    true
+  }
+
+  expect is_refused == (second == "a")
 }
 
 test "one alternative is enough, and so are two" {
