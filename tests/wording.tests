@@ -62,3 +62,40 @@ test "a constraint says which alternative it's in" {
       theirs: the value must be 1 more than a multiple of 2
     """
 }
+
+test "a heading has the whole path, and each alternative is named with its place" {
+  sizes: Schema = :any_of([whole(max: 1), list(:any_of([null(), text(max_length: 2)]), 1)])
+  ours = record([
+    ("disk", :required(record([("a b", :required(record([("sizes", :required(sizes))])))]))),
+  ])
+  theirs = record([], others: record([], others: record([("sizes", :optional(list(text(3))))])))
+  expect explanation(ours, theirs) == """
+    disk."a b".sizes is impossible:
+      ours: disk is required
+      ours: disk."a b" is required
+      ours: disk."a b".sizes is required
+      ours: disk."a b".sizes must be a whole number, in alternative 1 of 2 for disk."a b".sizes
+      ours: disk."a b".sizes must have at least 1 item, in alternative 2 of 2 for disk."a b".sizes
+      ours: disk."a b".sizes[] must be null, in alternative 2 of 2 for disk."a b".sizes, in alternative 1 of 2 for disk."a b".sizes[]
+      ours: disk."a b".sizes[] must have at most 2 characters, in alternative 2 of 2 for disk."a b".sizes, in alternative 2 of 2 for disk."a b".sizes[]
+      theirs: *.*.sizes[] must have at least 3 characters (* is any field that theirs doesn't name)
+    """
+}
+
+fn words(schema: Schema) -> Text { "{schema}" }
+
+test words {
+  :anything                                     => "anything"
+  :nothing                                      => "nothing"
+  :any_of([])                                   => "nothing"
+  :one_of([])                                   => "one of no values"
+  :one_of([:whole(-1), :text("-1")])            => "one of -1, \"-1\""
+  whole()                                       => "a whole number"
+  whole(step: 5000, offset: -1)                 => "a whole number (4999 more than a multiple of 5000)"
+  text()                                        => "text"
+  text(1, 2)                                    => "text (at least 1 character, at most 2 characters)"
+  list(null(), max_length: 1)                   => "a list (at most 1 item), each item null"
+  list(null(), 1, 0)                            => "a list (at least 1 item, at most 0 items), each item null"
+  record([])                                    => "a record"
+  record([("", :forbidden), ("*", :forbidden)]) => "a record \{\n  \"\": forbidden\n  \"*\": forbidden\n}"
+}
