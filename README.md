@@ -57,6 +57,8 @@ demo/main.stet is a longer example. Build it with `stet build demo/main.stet -o 
 
 A `Contradiction` has `clashes`: one for each impossible required field, or else one for the whole value. Each `Clash` lists constraints that can't all hold, and none of them can be left out. A `Constraint` has its `source`, its `path` in that source's schema, and its `rule`. To learn why an optional field became forbidden, merge again with a source that requires it.
 
+A constraint also says what kind of value it's about. A rule on a field says that the value around it is a record, even if the field is optional, and a rule on items that it's a list. A bound or a step says that it's a number, and a length that it's a text or a list. So `:kind(:record)` is left out of a clash that already has a rule on one of that record's fields. If another constraint wants something else there, such as null, the printed clash spells it out: `policy: the value must be a record, and memory must be at most 5`.
+
 Schemas and contradictions are plain data that you can match on (src/schemas.stet and src/constraints.stet), and they print as above.
 
 ## Schemas

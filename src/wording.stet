@@ -3,6 +3,7 @@
 import json
 import ./clashes { Clash }
 import ./constraints { Constraint, PathPart, Rule, Spacing, own_rules }
+import ./implied { disputed_levels, implied_kind }
 import ./schemas { Field, RecordSchema, Schema }
 import ./values { Literal }
 
@@ -46,19 +47,35 @@ fn describe_field(field: Field) -> Text {
 }
 
 pub fn describe_clash(clash: Clash) -> Text {
+  var lines = List<Text>(), stated = Set<(Size, List<PathPart>)>()
+  for constraint in clash.constraints {
+    // Each source says just once that a place has to be a record or a list.
+    var kinds = ""
+    for at in disputed_levels(constraint, clash.constraints, depth: clash.path.size) {
+      level = constraint.path.get(at) else panic("a disputed level is in the path")
+      kind = implied_kind(level) else panic("a disputed level goes into a record or a list")
+      around = copy constraint.path.first_items(at)
+      if stated.add((constraint.source_index, around)) {
+        kinds.add("{describe_path(around)} must be {describe_rule(:kind(kind))}, and ")
+      }
+    }
+
+    lines.push(describe_constraint(constraint, preface: kinds))
+  }
+
   place = describe_path(clash.path.map(name => PathPart.field(name)))
-  "{place} is impossible:\n{indented(clash.constraints.map(each => describe_constraint(each)))}"
+  "{place} is impossible:\n{indented(lines)}"
 }
 
-pub fn describe_constraint(constraint: Constraint) -> Text {
+pub fn describe_constraint(constraint: Constraint, preface: Str = "") -> Text {
   verb = match constraint.rule {
     :required | :forbidden => "is"
     :min_characters(_) | :max_characters(_) | :min_items(_) | :max_items(_) => "must have"
     :kind(_) | :one_of(_) | :at_least(_) | :at_most(_) | :step(_) => "must be"
   }
 
-  var text =
-    "{constraint.source}: {describe_path(constraint.path)} {verb} {describe_rule(constraint.rule)}"
+  subject = describe_path(constraint.path)
+  var text = "{constraint.source}: {preface}{subject} {verb} {describe_rule(constraint.rule)}"
   for at, level in constraint.path {
     if level is :alternative(alternative) {
       place = describe_path(constraint.path[..at])

@@ -3,7 +3,8 @@
 import ./clashes { clashes_of }
 import ./generate { schemas_for, some_far_schemas, some_schemas }
 import intersect {
-  Constraint, Field, PathPart, Rule, Schema, intersection, list, record, text, whole,
+  Alternative, Constraint, Field, PathPart, Rule, Schema, boolean, intersection, list, null, record,
+  text, whole,
 }
 import random
 
@@ -85,39 +86,46 @@ fn schema_of_field(schema: Schema, name: Text) -> Schema {
   }
 }
 
+// Someone who reads `:loosely` thinks that a rule on a field or on items lets any other kind of
+// value pass, unless it requires the field.
+pub type Reading = strictly | loosely
+
 // The values that meet all the constraints, whose paths agree up to `depth`.
-fn meaning(constraints: [Constraint], depth: Size = 0) -> Schema {
+pub fn meaning(constraints: [Constraint], reading: Reading = :strictly, depth: Size = 0) -> Schema {
   rules = constraints.filter(each => each.path.size == depth).map(each => each.rule)
   levels = Set.of(constraints.filter_map(each => (each.source_index, try each.path.get(depth))))
-  intersection(
-    rules.map(rule => meaning_of_rule(rule)) + levels.map(((source_index, level)) => {
-      own = constraints.filter(each => each.source_index == source_index)
-      meaning_of_level(own, depth, level)
-    })
-  )
+  inside = levels.map(((source_index, level)) => {
+    own = constraints.filter(each => each.source_index == source_index)
+    meaning_of_level(own, reading, depth, level)
+  })
+
+  intersection(rules.map(rule => meaning_of_rule(rule)) + inside)
 }
 
 // The constraints are from one source.
-fn meaning_of_level(own: [Constraint], depth: Size, level: PathPart) -> Schema {
-  match level {
-    :field(name) => {
-      inner = meaning_inside(own, depth, level)
-      is_required = own.any(each => each.rule is :required and each.path[depth..] == [level])
-      record([(name, if is_required { :required(inner) } else { :optional(inner) })])
-    }
-    :other_fields(named) => record(
-      named.map(name => (name[..], Field.optional(:anything))),
-      others: meaning_inside(own, depth, level),
-    )
-    :items => list(meaning_inside(own, depth, level))
-    :alternative(alternative) => :any_of(List.filled_by(alternative.count, index => {
-      meaning_inside(own, depth, :alternative(intersect.Alternative { ..alternative, index }))
+fn meaning_of_level(own: [Constraint], reading: Reading, depth: Size, level: PathPart) -> Schema {
+  inner = meaning_inside(own, reading, depth, level)
+  (strict, other_kind): (Schema, Schema) = match level {
+    :field(name) if own.any(each => each.rule is :required and each.path[depth..] == [level]) =>
+      return record([(name, :required(inner))])
+    :field(name) => (record([(name, :optional(inner))]), list(:anything))
+    :other_fields(named) =>
+      (record(named.map(name => (name[..], Field.optional(:anything))), inner), list(:anything))
+    :items => (list(inner), record([]))
+    :alternative(alternative) => return :any_of(List.filled_by(alternative.count, index => {
+      if index == alternative.index { return inner }
+      meaning_inside(own, reading, depth, :alternative(Alternative { ..alternative, index }))
     }))
+  }
+
+  match reading {
+    :strictly => strict
+    :loosely => :any_of([strict, other_kind, null(), boolean(), whole(), text()])
   }
 }
 
-fn meaning_inside(constraints: [Constraint], depth: Size, level: PathPart) -> Schema {
-  meaning(constraints.filter(each => each.path.get(depth) == level), depth + 1)
+fn meaning_inside(own: [Constraint], reading: Reading, depth: Size, level: PathPart) -> Schema {
+  meaning(own.filter(each => each.path.get(depth) == level), reading, depth + 1)
 }
 
 table meaning_of_rule(rule: Rule) -> Schema {

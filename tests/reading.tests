@@ -1,6 +1,7 @@
 // Reads the printed explanations of random contradictions back, as a user would have to.
 
 import intersect { Alternative, Constraint, Literal, PathPart, Rule, Spacing }
+import ./blame { meaning }
 import ./clashes { clashes_of }
 import ./generate { schemas_for }
 
@@ -10,7 +11,32 @@ test "a clash's words give back its place and each of its constraints" {
     lines = printed.lines()
     expect lines[0].strip_suffix(" is impossible:") is some(place)
       and read_place(place) == clash.path.map(name => PathPart.field(name))
-    expect lines[1..].map(line => read_line(line)) == clash.constraints.map(each => as_read(each))
+    expect lines[1..].map(line => read_line(line).constraint)
+      == clash.constraints.map(each => as_read(each))
+  }
+}
+
+test "the words clash even if a rule on a field isn't taken to ask for a record" {
+  for clash in clashes_of(schemas_for(each(0..6000))) {
+    printed = "{clash}"
+    var told = copy clash.constraints
+    for at, line in printed.lines()[1..] {
+      constraint = clash.constraints[at]
+      for (place, rule) in read_line(line).preface {
+        // The words are about the place as it is in the constraint's own alternatives.
+        levels = List
+          .filled_by(constraint.path.size, level => level)
+          .filter(level => constraint.path[level] is not :alternative(_))
+        path = copy constraint.path[..levels[place.size]]
+        expect as_read(Constraint { ..constraint, path }).path
+            .filter(level => level is not :alternative(_))
+          == place
+        expect rule == :kind(if constraint.path[path.size] is :items { :list } else { :record })
+        told.push(Constraint { ..constraint, path, rule })
+      }
+    }
+
+    expect meaning(told, :loosely) == :nothing
   }
 }
 
@@ -27,13 +53,17 @@ fn as_read(constraint: Constraint) -> Constraint {
   Constraint { ..constraint, path, rule }
 }
 
-fn read_line(line: Str) -> Constraint {
+// `preface` is what the line first says about the places around its constraint.
+data Line { preface: List<(List<PathPart>, Rule)>, constraint: Constraint }
+
+fn read_line(line: Str) -> Line {
   (source, rest) = halves(line.trim_prefix("  "), ": ")
   star_note = " (* is any field that {source} doesn't name)"
   expect rest.contains("*") == rest.ends_with(star_note)
 
   clauses = rest.trim_suffix(star_note).split_text(", in alternative ").list()
-  (place, words) = read_subject(clauses[0])
+  sentences = clauses[0].split_text(", and ").map(sentence => read_subject(sentence))
+  (place, words) = sentences[sentences.size - 1]
   var path = read_place(place)
   for outer_count, clause in clauses[1..] {
     (numbers, where_words) = halves(clause, " for ")
@@ -45,7 +75,10 @@ fn read_line(line: Str) -> Constraint {
     path.insert(around.size + outer_count, :alternative(alternative))
   }
 
-  Constraint { source, source_index: number(source), path, rule: read_rule(words) }
+  Line {
+    preface: sentences[..sentences.size - 1].map(each => (read_place(each.0), read_rule(each.1))),
+    constraint: Constraint { source, source_index: number(source), path, rule: read_rule(words) },
+  }
 }
 
 // Returns the place that a sentence begins with, and the words after it.

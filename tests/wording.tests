@@ -78,8 +78,43 @@ test "a heading has the whole path, and each alternative is named with its place
       ours: disk."a b".sizes must have at least 1 item, in alternative 2 of 2 for disk."a b".sizes
       ours: disk."a b".sizes[] must be null, in alternative 2 of 2 for disk."a b".sizes, in alternative 1 of 2 for disk."a b".sizes[]
       ours: disk."a b".sizes[] must have at most 2 characters, in alternative 2 of 2 for disk."a b".sizes, in alternative 2 of 2 for disk."a b".sizes[]
-      theirs: *.*.sizes[] must have at least 3 characters (* is any field that theirs doesn't name)
+      theirs: *.*.sizes must be a list, and *.*.sizes[] must have at least 3 characters (* is any field that theirs doesn't name)
     """
+}
+
+test "a rule on a field says that it needs a record, if that's part of the clash" {
+  ours: Schema = :any_of([null(), record([("memory", :required(whole(min: 128)))])])
+  expect explanation(ours, record([("memory", :optional(whole(max: 5)))])) == """
+    the value is impossible:
+      ours: the value must be null, in alternative 1 of 2 for the value
+      ours: memory is required, in alternative 2 of 2 for the value
+      ours: memory must be at least 128, in alternative 2 of 2 for the value
+      theirs: the value must be a record, and memory must be at most 5
+    """
+}
+
+test "a rule on items says that it needs a list, once and at its own place" {
+  either: Schema = :any_of([text(), list(:any_of([whole(max: 1), whole(min: 9)]), min_length: 1)])
+  ours = record([("ports", :required(either)), ("tag", :optional(null()))])
+  expect explanation(ours, record([("ports", :optional(list(whole(2, 8))))])) == """
+    ports is impossible:
+      ours: ports is required
+      ours: ports must be text, in alternative 1 of 2 for ports
+      ours: ports must have at least 1 item, in alternative 2 of 2 for ports
+      ours: ports[] must be at most 1, in alternative 2 of 2 for ports, in alternative 1 of 2 for ports[]
+      ours: ports[] must be at least 9, in alternative 2 of 2 for ports, in alternative 2 of 2 for ports[]
+      theirs: ports must be a list, and ports[] must be at least 2
+      theirs: ports[] must be at most 8
+    """
+}
+
+test "it doesn't say so because of a rule on another field" {
+  ours: Schema = :any_of([
+    record([("a", :required(record([("x", :required(null()))])))]),
+    record([("b", :required(null()))]),
+  ])
+  theirs = record([("a", :optional(record([("x", :forbidden)]))), ("b", :optional(text()))])
+  expect not explanation(ours, theirs).contains("must be a record")
 }
 
 fn words(schema: Schema) -> Text { "{schema}" }
