@@ -3,8 +3,8 @@
 import ./alternatives { union }
 import ./lengths
 import ./schemas {
-  Field, RecordSchema, Schema, accepted_literals, allows, allows_at, field_allows, is_field_pruned,
-  is_pruned, record_allows, requires, schema_at,
+  Field, RecordSchema, Schema, accepted_literals, all_allow, has_example, allows, allows_at,
+  field_allows, is_field_pruned, is_pruned, record_allows, requires, schema_at,
 }
 import ./simplify { pruned_field, pruned_list, pruned_literals, pruned_wholes, simplify }
 import ./values { Value }
@@ -25,11 +25,54 @@ pub fn intersection(inputs: [Schema]) -> Schema {
 // Returns true if the intersection is `:nothing`. This is quicker for a long list of alternatives,
 // since it tries them one at a time, where simplifying would compare each pair.
 pub fn are_contradictory(inputs: [Schema]) -> Bool {
-  at = inputs.find_max_by(input => if input is :any_of(branches) { branches.size } else { 0 })
-    else return false
-  :any_of(branches) = inputs[at] else return intersection(inputs) is :nothing
+  claim if result {
+    every value: Value { not all_allow(inputs, value) }
+  }
+
+  claim if not result {
+    any common: Schema { is_common_to(common, inputs) }
+  }
+
+  at = inputs.find_max_by(input => if input is :any_of(branches) {
+    branches.size
+  } else {
+    0
+  }) else {
+    prove is_common_to(:anything, inputs)
+    return false
+  }
+
+  :any_of(branches) = inputs[at] else {
+    common = intersection(inputs)
+    prove common is :nothing or is_common_to(common, inputs)
+    return common is :nothing
+  }
+
   rest = intersection(inputs[..at] + inputs[at + 1..])
-  branches.all(branch => meet(rest, simplify(branch)) is :nothing)
+  prove every value: Value {
+    all_allow(inputs, value) == (allows(rest, value) and allows(inputs[at], value))
+  }
+
+  for done, branch in branches {
+    invariant every value: Value {
+      not (allows(rest, value) and any each in branches[..done] { allows(each, value) })
+    }
+
+    common = meet(rest, simplify(branch))
+    if common is not :nothing {
+      prove is_common_to(common, inputs)
+      return false
+    }
+  }
+
+  true
+}
+
+// True if `common` has some values, and each of the inputs accepts them all.
+pub spec fn is_common_to(common: Schema, inputs: [Schema]) -> Bool {
+  has_example(common) and every value: Value {
+    if allows(common, value) { all_allow(inputs, value) }
+  }
 }
 
 fn meet(a: Schema, b: Schema) -> Schema {

@@ -82,6 +82,14 @@ pub spec fn is_field_pruned(field: Field) -> Bool {
   }
 }
 
+// True if it's plain to see that some value satisfies the schema, so that `example_of` gives one.
+// Claims say this in place of `any value`, since that value may be too long to fit in memory.
+pub spec fn has_example(schema: Schema) -> Bool { is_pruned(schema) and schema is not :nothing }
+
+pub spec fn all_allow(inputs: [Schema], value: Value) -> Bool {
+  every input in inputs { allows(input, value) }
+}
+
 // Returns true if the value satisfies the schema.
 pub fn Schema.accepts(self, value: Value) -> Bool {
   claim result == allows(self, value)
