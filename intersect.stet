@@ -11,6 +11,7 @@ import ./src/constraints
 import ./src/examples
 import ./src/lengths
 import ./src/meet
+import ./src/quoting { are_quoted_from }
 import ./src/schemas { allows, is_pruned }
 import ./src/simplify as simplifier
 import ./src/steps
@@ -47,6 +48,10 @@ pub fn merge(sources: [Source]) -> Schema fails Contradiction {
   claim if succeeds { is_pruned(result) and result is not :nothing }
   claim if fails {
     every value: Value { not all_allow(sources, value) }
+  }
+
+  claim if fails Contradiction { clashes: found } {
+    found.size > 0 and every clash in found { are_quoted_from(sources, clash.constraints) }
   }
 
   merged = intersection(sources.map(source => source.schema))

@@ -5,6 +5,7 @@
 
 import ./constraints { Constraint, Origin, PathPart, constraints_of, schemas_of }
 import ./meet { are_contradictory }
+import ./quoting { are_quoted_from, schema_along }
 import ./schemas { Schema, schema_at }
 import ./wording
 
@@ -28,15 +29,24 @@ Contradiction is Shown {
 // The part of a source's schema that applies to one place in a value.
 data Piece { origin: Origin, schema: Schema }
 
+spec fn Piece.is_from(self, sources: [Source]) -> Bool {
+  sources.get(@origin.source_index) is some(source)
+    and source.name == @origin.source
+    and identical(schema_along(source.schema, @origin.path), some(@schema))
+}
+
 // The fields that lead to a place in a value, and for each one, a constraint that requires it.
 data Trail { names: List<Text> = [], needs: List<Constraint> = [] }
 
 // The sources have to contradict each other.
 pub fn explain(sources: [Source]) -> Contradiction {
   claim result.clashes.size > 0
+  claim every clash in result.clashes { are_quoted_from(sources, clash.constraints) }
 
   var pieces = List<Piece>()
   for source_index, source in sources {
+    invariant every piece in pieces { piece.is_from(sources) }
+
     pieces.push(Piece {
       origin: Origin { source: source.name, source_index },
       schema: source.schema,
@@ -44,23 +54,30 @@ pub fn explain(sources: [Source]) -> Contradiction {
   }
 
   var trail = Trail {}
-  Contradiction { clashes: clashes_at(edit trail, pieces) }
+  Contradiction { clashes: clashes_at(edit trail, pieces, proof_only(sources)) }
 }
 
 // Returns a clash for each required field that's impossible, so that they can all be mended at
 // once, or else one clash for this place itself.
-fn clashes_at(edit trail: Trail, pieces: [Piece]) -> List<Clash> {
+fn clashes_at(edit trail: Trail, pieces: [Piece], sources: ProofOnly<List<Source>>) -> List<Clash> {
+  proved require every piece in pieces { piece.is_from(sources) }
+  proved require are_quoted_from(sources, trail.needs)
+  claim identical(trail, old trail)
   claim result.size > 0
+  claim every clash in result { are_quoted_from(sources, clash.constraints) }
 
   var found = List<Clash>()
   for name, need in required_fields(pieces) {
+    invariant identical(trail, old trail)
+    invariant every clash in found { are_quoted_from(sources, clash.constraints) }
+
     if not are_contradictory(pieces.filter_map(piece => piece.field_schema(name))) { continue }
 
     trail.names.push(name)
     trail.needs.push(need)
 
     // allow(may-not-terminate): each call goes one level into the schema that requires the field.
-    found += clashes_at(edit trail, pieces.filter_map(piece => piece.field(name)))
+    found += clashes_at(edit trail, pieces.filter_map(piece => piece.field(name)), sources)
     _ = trail.names.pop()
     _ = trail.needs.pop()
   }
@@ -74,10 +91,16 @@ fn clashes_at(edit trail: Trail, pieces: [Piece]) -> List<Clash> {
 
 // Returns each required field, with the first constraint that requires it.
 fn required_fields(pieces: [Piece]) -> Map<Text, Constraint> {
+  claim every name, need in result { is_need_of(pieces, name, need) }
+
   var needs = Map<Text, Constraint>()
   for piece in pieces {
+    invariant every name, need in needs { is_need_of(pieces, name, need) }
+
     :record(record) = piece.schema else continue
     for name, field in record.fields {
+      invariant every done, need in needs { is_need_of(pieces, done, need) }
+
       if field is :required(_) and not needs.has(name) {
         needs[name] = piece.origin.inside(:field(name)).constraint(:required)
       }
@@ -85,6 +108,17 @@ fn required_fields(pieces: [Piece]) -> Map<Text, Constraint> {
   }
 
   needs
+}
+
+// True if one of the pieces requires the field, and `need` says so.
+spec fn is_need_of(pieces: [Piece], name: Text, need: Constraint) -> Bool {
+  need.rule is :required and any piece in pieces {
+    piece.schema is :record(record)
+      and record.fields.get(name) is some(:required(_))
+      and need.source == piece.origin.source
+      and need.source_index == piece.origin.source_index
+      and need.path == piece.origin.path + [PathPart.field(name)]
+  }
 }
 
 // Returns none if the piece isn't a record's schema.
@@ -95,6 +129,10 @@ fn Piece.field_schema(self, name: Text) -> Schema? {
 
 // Returns none if the piece says nothing about that field's value.
 fn Piece.field(self, name: Text) -> Piece? {
+  claim every sources: List<Source> {
+    if @is_from(sources) and result is some(inner) { inner.is_from(sources) }
+  }
+
   :record(record) = @schema else return none
   schema = schema_at(record, name)
   if schema is :anything { return none }
@@ -113,6 +151,7 @@ fn Piece.field(self, name: Text) -> Piece? {
 fn drop_unneeded(edit suspects: List<Constraint>, start: Size, end: Size, depth: Size) {
   require start <= end <= suspects.size
   claim suspects.size >= old suspects.size - (end - start)
+  claim every each in suspects { (old suspects).has(each) }
   decreases end - start
 
   rest = suspects[..start] + suspects[end..]

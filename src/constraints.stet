@@ -2,6 +2,7 @@
 
 import ./lengths { Lengths }
 import ./meet { intersection }
+import ./quoting { is_written_in, schema_along, schema_inside, states }
 import ./schemas { Field, ListSchema, RecordSchema, Schema }
 import ./steps { Step }
 import ./values { Literal }
@@ -47,6 +48,14 @@ pub data Spacing { step: Step, offset: Int }
 pub data Origin { source: Text, source_index: Size, path: List<PathPart> = [] }
 
 pub fn Origin.inside(self, take level: PathPart) -> Origin {
+  claim result.source == @source and result.source_index == @source_index
+  claim result.path == @path + [old level]
+  claim every top: Schema {
+    if schema_along(top, @path) is some(outer) {
+      identical(schema_along(top, result.path), schema_inside(outer, old level))
+    }
+  }
+
   Origin { ..self, path: @path + [level] }
 }
 
@@ -54,32 +63,53 @@ pub fn Origin.constraint(self, take rule: Rule) -> Constraint {
   Constraint { source: @source, source_index: @source_index, path: @path, rule }
 }
 
+// True if the constraints quote any source that has `schema` at this place.
+pub spec fn Origin.is_quoted_by(self, schema: Schema, constraints: [Constraint]) -> Bool {
+  every each in constraints {
+    each.source == @source and each.source_index == @source_index and every top: Schema {
+      if identical(schema_along(top, @path), some(schema)) { is_written_in(top, each) }
+    }
+  }
+}
+
 // Returns constraints that together say what the schema does, from the outside in. Those that share
 // the start of their paths are next to each other.
 pub fn constraints_of(schema: Schema, origin: Origin) -> List<Constraint> {
-  var found = own_rules(schema).map(rule => origin.constraint(rule))
-  match schema {
-    :list(list) => found += constraints_of(list.items, origin.inside(:items))
-    :record(record) => {
-      for name, field in record.fields {
-        found += constraints_of_field(field, origin.inside(:field(name)))
-      }
+  claim origin.is_quoted_by(schema, result)
 
-      found += constraints_of(record.others, origin.inside(:other_fields(record.fields.keys())))
-    }
-    :any_of(branches) => for index, branch in branches {
-      found += constraints_of(branch, origin.inside(:alternative(Alternative {
-        index,
-        count: branches.size,
-      })))
-    }
-    :anything | :nothing | :one_of(_) | :whole(_) | :text(_) => {}
+  own = own_rules(schema).map(rule => origin.constraint(rule))
+  inner = match schema {
+    :list(list) => constraints_of(list.items, origin.inside(:items))
+    :record(record) => constraints_of_record(record, origin)
+    :any_of(branches) => constraints_of_branches(branches, origin)
+    :anything | :nothing | :one_of(_) | :whole(_) | :text(_) => return own
   }
 
-  found
+  own + inner
 }
 
-fn constraints_of_field(field: Field, origin: Origin) -> List<Constraint> {
+fn constraints_of_record(record: RecordSchema, origin: Origin) -> List<Constraint> {
+  claim origin.is_quoted_by(:record(record), result)
+
+  var found = List<Constraint>()
+  for name, field in record.fields {
+    invariant origin.is_quoted_by(:record(record), found)
+
+    found += constraints_of_field(name, field, origin)
+  }
+
+  found + constraints_of(record.others, origin.inside(:other_fields(record.fields.keys())))
+}
+
+// `around` is the place of the field's record.
+fn constraints_of_field(name: Text, field: Field, around: Origin) -> List<Constraint> {
+  claim every record: RecordSchema {
+    if identical(record.fields.get(name), some(field)) {
+      around.is_quoted_by(:record(record), result)
+    }
+  }
+
+  origin = around.inside(:field(name))
   match field {
     :required(schema) => [origin.constraint(:required)] + constraints_of(schema, origin)
     :optional(schema) => constraints_of(schema, origin)
@@ -87,8 +117,24 @@ fn constraints_of_field(field: Field, origin: Origin) -> List<Constraint> {
   }
 }
 
+fn constraints_of_branches(branches: List<Schema>, origin: Origin) -> List<Constraint> {
+  claim origin.is_quoted_by(:any_of(branches), result)
+
+  var found = List<Constraint>()
+  for index, branch in branches {
+    invariant origin.is_quoted_by(:any_of(branches), found)
+
+    alternative = Alternative { index, count: branches.size }
+    found += constraints_of(branch, origin.inside(:alternative(alternative)))
+  }
+
+  found
+}
+
 // Returns the schema's rules, without those of the schemas inside it.
 pub fn own_rules(schema: Schema) -> List<Rule> {
+  claim every rule in result { states(schema, rule) }
+
   var rules = List<Rule>()
   match schema {
     :anything => {}
