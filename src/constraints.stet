@@ -1,11 +1,15 @@
 // Takes schemas apart into single constraints, and puts some of those back together.
 
 import ./lengths { Lengths }
+import ./meaning {
+  fewer_ask_less, alternatives_ask_less, meets_alternative, meets, meets_all, obeys, parts_ask_less,
+  requires_field,
+}
 import ./meet { intersection }
 import ./quoting { is_written_in, schema_along, schema_inside, states }
-import ./schemas { Field, ListSchema, RecordSchema, Schema }
+import ./schemas { Field, ListSchema, RecordSchema, Schema, allows, field_allows, record_allows }
 import ./steps { Step }
-import ./values { Literal }
+import ./values { Literal, Value }
 import ./wholes { Wholes }
 import ./wording
 
@@ -72,60 +76,175 @@ pub spec fn Origin.is_quoted_by(self, schema: Schema, constraints: [Constraint])
   }
 }
 
+// True if the constraints are all at this place, or further in.
+pub spec fn Origin.encloses(self, constraints: [Constraint]) -> Bool {
+  every each in constraints {
+    each.source_index == @source_index
+      and each.path.size >= @path.size
+      and every at in 0..@path.size { each.path[at] == @path[at] }
+  }
+}
+
 // Returns constraints that together say what the schema does, from the outside in. Those that share
 // the start of their paths are next to each other.
 pub fn constraints_of(schema: Schema, origin: Origin) -> List<Constraint> {
-  claim origin.is_quoted_by(schema, result)
+  spec depth = origin.path.size
 
-  own = own_rules(schema).map(rule => origin.constraint(rule))
+  claim origin.is_quoted_by(schema, result) and origin.encloses(result)
+  claim every each in result { not requires_field(each, depth - 1) }
+  claim every value: Value {
+    if meets_all(result, depth, value) { allows(schema, value) }
+  }
+
+  rules = own_rules(schema)
+  own = rules.map(rule => origin.constraint(rule))
+  prove every value: Value {
+    if meets_all(own, depth, value) {
+      every rule in rules { obeys(rule, value) }
+    }
+  }
+
   inner = match schema {
-    :list(list) => constraints_of(list.items, origin.inside(:items))
+    :list(list) => constraints_of_items(list.items, origin)
     :record(record) => constraints_of_record(record, origin)
     :any_of(branches) => constraints_of_branches(branches, origin)
     :anything | :nothing | :one_of(_) | :whole(_) | :text(_) => return own
   }
 
+  proof parts_ask_less(own, inner, depth)
   own + inner
 }
 
+fn constraints_of_items(items: Schema, origin: Origin) -> List<Constraint> {
+  claim every list: ListSchema {
+    if identical(list.items, items) { origin.is_quoted_by(:list(list), result) }
+  }
+
+  claim origin.encloses(result) and every each in result { each.path.size > origin.path.size }
+  claim every given: List<Value> {
+    if meets_all(result, origin.path.size, :list(given)) {
+      every item in given { allows(items, item) }
+    }
+  }
+
+  constraints_of(items, origin.inside(:items))
+}
+
 fn constraints_of_record(record: RecordSchema, origin: Origin) -> List<Constraint> {
+  spec depth = origin.path.size
+
   claim origin.is_quoted_by(:record(record), result)
+  claim origin.encloses(result) and every each in result { each.path.size > depth }
+  claim every members: Map<Text, Value> {
+    if meets_all(result, depth, :record(members)) { record_allows(record, members) }
+  }
 
   var found = List<Constraint>()
   for name, field in record.fields {
     invariant origin.is_quoted_by(:record(record), found)
+    invariant origin.encloses(found) and every each in found { each.path.size > depth }
+    invariant every members: Map<Text, Value> {
+      if meets_all(found, depth, :record(members)) {
+        every done, given in record.fields {
+          _rest.has(done) or field_allows(given, members.get(done))
+        }
+      }
+    }
 
-    found += constraints_of_field(name, field, origin)
+    more = constraints_of_field(name, field, origin)
+    proof parts_ask_less(found, more, depth)
+    found += more
   }
 
-  found + constraints_of(record.others, origin.inside(:other_fields(record.fields.keys())))
+  others = constraints_of(record.others, origin.inside(:other_fields(record.fields.keys())))
+  prove every members: Map<Text, Value> {
+    if meets_all(others, depth, :record(members)) {
+      every name, member in members {
+        record.fields.has(name) or meets_all(others, depth + 1, member)
+      }
+    }
+  }
+
+  proof parts_ask_less(found, others, depth)
+  found + others
 }
 
 // `around` is the place of the field's record.
 fn constraints_of_field(name: Text, field: Field, around: Origin) -> List<Constraint> {
+  spec depth = around.path.size
+
   claim every record: RecordSchema {
     if identical(record.fields.get(name), some(field)) {
       around.is_quoted_by(:record(record), result)
     }
   }
 
+  claim around.encloses(result)
+    and every each in result { each.path.get(depth) == PathPart.field(name) }
+  claim every members: Map<Text, Value> {
+    if meets_all(result, depth, :record(members)) { field_allows(field, members.get(name)) }
+  }
+
   origin = around.inside(:field(name))
   match field {
-    :required(schema) => [origin.constraint(:required)] + constraints_of(schema, origin)
+    :required(schema) => {
+      inner = constraints_of(schema, origin)
+      need: List<Constraint> = [origin.constraint(:required)]
+      proof parts_ask_less(need, inner, depth)
+      need + inner
+    }
     :optional(schema) => constraints_of(schema, origin)
     :forbidden => [origin.constraint(:forbidden)]
   }
 }
 
 fn constraints_of_branches(branches: List<Schema>, origin: Origin) -> List<Constraint> {
+  spec depth = origin.path.size
+
   claim origin.is_quoted_by(:any_of(branches), result)
+  claim origin.encloses(result) and every each in result { each.path.size > depth }
+  claim every value: Value {
+    if branches.size > 0 and meets_all(result, depth, value) {
+      any branch in branches { allows(branch, value) }
+    }
+  }
 
   var found = List<Constraint>()
   for index, branch in branches {
-    invariant origin.is_quoted_by(:any_of(branches), found)
+    invariant origin.is_quoted_by(:any_of(branches), found) and origin.encloses(found)
+    invariant every each in found {
+      each.path.get(depth) is some(:alternative(choice))
+        and choice.index < index
+        and choice.count == branches.size
+    }
+
+    invariant every done in 0..index {
+      every value: Value {
+        if meets_alternative(found, depth, done, value) { allows(branches[done], value) }
+      }
+    }
 
     alternative = Alternative { index, count: branches.size }
-    found += constraints_of(branch, origin.inside(:alternative(alternative)))
+    more = constraints_of(branch, origin.inside(:alternative(alternative)))
+    proof alternatives_ask_less(found + more, found, depth)
+    proof alternatives_ask_less(found + more, more, depth)
+    prove every value: Value {
+      if meets_alternative(more, depth, index, value) { meets_all(more, depth + 1, value) }
+    }
+
+    found += more
+  }
+
+  prove every value: Value {
+    if branches.size > 0 and meets_all(found, depth, value) {
+      any index in 0..branches.size { meets_alternative(found, depth, index, value) }
+    }
+  } by {
+    if found.size > 0 {
+      prove meets(found, found[0], depth, value)
+    } else {
+      prove meets_alternative(found, depth, 0, value)
+    }
   }
 
   found
@@ -134,6 +253,16 @@ fn constraints_of_branches(branches: List<Schema>, origin: Origin) -> List<Const
 // Returns the schema's rules, without those of the schemas inside it.
 pub fn own_rules(schema: Schema) -> List<Rule> {
   claim every rule in result { states(schema, rule) }
+  claim every value: Value {
+    if every rule in result { obeys(rule, value) } {
+      match schema {
+        :list(list) => value is :list(items) and list.lengths.includes(items.size)
+        :record(_) => value is :record(_)
+        :any_of(branches) => branches.size > 0
+        else => allows(schema, value)
+      }
+    }
+  }
 
   var rules = List<Rule>()
   match schema {
