@@ -6,6 +6,7 @@ import ./meaning {
   requires_field,
 }
 import ./meet { intersection }
+import ./proofs/layout { is_laid_out, joined_parts, one_place_is_laid_out }
 import ./quoting { is_written_in, schema_along, schema_inside, states }
 import ./schemas { Field, ListSchema, RecordSchema, Schema, allows, field_allows, record_allows }
 import ./steps { Step }
@@ -90,7 +91,8 @@ pub spec fn Origin.encloses(self, constraints: [Constraint]) -> Bool {
 pub fn constraints_of(schema: Schema, origin: Origin) -> List<Constraint> {
   spec depth = origin.path.size
 
-  claim origin.is_quoted_by(schema, result) and origin.encloses(result)
+  claim origin.is_quoted_by(schema, result)
+  claim origin.encloses(result) and is_laid_out(result)
   claim every each in result { not requires_field(each, depth - 1) }
   claim every value: Value {
     if meets_all(result, depth, value) { allows(schema, value) }
@@ -98,6 +100,7 @@ pub fn constraints_of(schema: Schema, origin: Origin) -> List<Constraint> {
 
   rules = own_rules(schema)
   own = rules.map(rule => origin.constraint(rule))
+  proof one_place_is_laid_out(own, origin.path, origin.source_index)
   prove every value: Value {
     if meets_all(own, depth, value) {
       every rule in rules { obeys(rule, value) }
@@ -112,6 +115,7 @@ pub fn constraints_of(schema: Schema, origin: Origin) -> List<Constraint> {
   }
 
   proof parts_ask_less(own, inner, depth)
+  proof joined_parts(own, inner, depth)
   own + inner
 }
 
@@ -120,6 +124,7 @@ fn constraints_of_items(items: Schema, origin: Origin) -> List<Constraint> {
     if identical(list.items, items) { origin.is_quoted_by(:list(list), result) }
   }
 
+  claim is_laid_out(result)
   claim origin.encloses(result) and every each in result { each.path.size > origin.path.size }
   claim every given: List<Value> {
     if meets_all(result, origin.path.size, :list(given)) {
@@ -134,6 +139,7 @@ fn constraints_of_record(record: RecordSchema, origin: Origin) -> List<Constrain
   spec depth = origin.path.size
 
   claim origin.is_quoted_by(:record(record), result)
+  claim is_laid_out(result)
   claim origin.encloses(result) and every each in result { each.path.size > depth }
   claim every members: Map<Text, Value> {
     if meets_all(result, depth, :record(members)) { record_allows(record, members) }
@@ -142,7 +148,11 @@ fn constraints_of_record(record: RecordSchema, origin: Origin) -> List<Constrain
   var found = List<Constraint>()
   for name, field in record.fields {
     invariant origin.is_quoted_by(:record(record), found)
-    invariant origin.encloses(found) and every each in found { each.path.size > depth }
+    invariant origin.encloses(found) and is_laid_out(found)
+    invariant every each in found {
+      each.path.get(depth) is some(:field(done)) and record.fields.has(done) and not _rest.has(done)
+    }
+
     invariant every members: Map<Text, Value> {
       if meets_all(found, depth, :record(members)) {
         every done, given in record.fields {
@@ -153,6 +163,7 @@ fn constraints_of_record(record: RecordSchema, origin: Origin) -> List<Constrain
 
     more = constraints_of_field(name, field, origin)
     proof parts_ask_less(found, more, depth)
+    proof joined_parts(found, more, depth)
     found += more
   }
 
@@ -166,6 +177,7 @@ fn constraints_of_record(record: RecordSchema, origin: Origin) -> List<Constrain
   }
 
   proof parts_ask_less(found, others, depth)
+  proof joined_parts(found, others, depth)
   found + others
 }
 
@@ -179,6 +191,7 @@ fn constraints_of_field(name: Text, field: Field, around: Origin) -> List<Constr
     }
   }
 
+  claim is_laid_out(result)
   claim around.encloses(result)
     and every each in result { each.path.get(depth) == PathPart.field(name) }
   claim every members: Map<Text, Value> {
@@ -191,6 +204,8 @@ fn constraints_of_field(name: Text, field: Field, around: Origin) -> List<Constr
       inner = constraints_of(schema, origin)
       need: List<Constraint> = [origin.constraint(:required)]
       proof parts_ask_less(need, inner, depth)
+      proof one_place_is_laid_out(need, origin.path, origin.source_index)
+      proof joined_parts(need, inner, depth + 1)
       need + inner
     }
     :optional(schema) => constraints_of(schema, origin)
@@ -202,6 +217,7 @@ fn constraints_of_branches(branches: List<Schema>, origin: Origin) -> List<Const
   spec depth = origin.path.size
 
   claim origin.is_quoted_by(:any_of(branches), result)
+  claim is_laid_out(result)
   claim origin.encloses(result) and every each in result { each.path.size > depth }
   claim every value: Value {
     if branches.size > 0 and meets_all(result, depth, value) {
@@ -211,7 +227,8 @@ fn constraints_of_branches(branches: List<Schema>, origin: Origin) -> List<Const
 
   var found = List<Constraint>()
   for index, branch in branches {
-    invariant origin.is_quoted_by(:any_of(branches), found) and origin.encloses(found)
+    invariant origin.is_quoted_by(:any_of(branches), found)
+    invariant origin.encloses(found) and is_laid_out(found)
     invariant every each in found {
       each.path.get(depth) is some(:alternative(choice))
         and choice.index < index
@@ -226,6 +243,7 @@ fn constraints_of_branches(branches: List<Schema>, origin: Origin) -> List<Const
 
     alternative = Alternative { index, count: branches.size }
     more = constraints_of(branch, origin.inside(:alternative(alternative)))
+    proof joined_parts(found, more, depth)
     proof alternatives_ask_less(found + more, found, depth)
     proof alternatives_ask_less(found + more, more, depth)
     prove every value: Value {
