@@ -3,9 +3,10 @@
 // Merging doesn't track where anything came from. Instead, once it has found a contradiction, this
 // module drops constraints for as long as the rest still contradict each other.
 
-import ./constraints { Constraint, Origin, PathPart, constraints_of, schemas_of }
+import ./constraints { Constraint, Origin, PathPart, constraints_of }
 import ./meet { are_contradictory }
 import ./quoting { are_quoted_from, schema_along }
+import ./rebuild { schemas_of }
 import ./schemas { Schema, schema_at }
 import ./wording
 

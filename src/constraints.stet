@@ -1,17 +1,14 @@
-// Takes schemas apart into single constraints, and puts some of those back together.
+// Takes schemas apart into single constraints.
 
-import ./lengths { Lengths }
 import ./meaning {
   fewer_ask_less, alternatives_ask_less, meets_alternative, meets, meets_all, obeys, parts_ask_less,
   requires_field,
 }
-import ./meet { intersection }
 import ./proofs/layout { is_laid_out, joined_parts, one_place_is_laid_out }
 import ./quoting { is_written_in, schema_along, schema_inside, states }
 import ./schemas { Field, ListSchema, RecordSchema, Schema, allows, field_allows, record_allows }
 import ./steps { Step }
 import ./values { Literal, Value }
-import ./wholes { Wholes }
 import ./wording
 
 // One thing that one source asks for. `source_index` tells apart sources that have the same name.
@@ -311,69 +308,3 @@ pub fn own_rules(schema: Schema) -> List<Rule> {
 
   rules
 }
-
-// Returns a schema for each source, which accepts the values that meet its share of the
-// constraints. A source's have to be together, in the order that `constraints_of` gave them. If
-// they're all inside one field, `depth` levels down, pass that to get the schemas of just that
-// field.
-pub fn schemas_of(constraints: [Constraint], depth: Size = 0) -> List<Schema> {
-  constraints.chunks_by(each => each.source_index).map(group => rebuild(group, depth))
-}
-
-// The constraints are from one source, and their paths agree up to `depth`.
-fn rebuild(constraints: [Constraint], depth: Size) -> Schema {
-  var parts = List<Schema>(), branches = List<Schema>()
-  var record = RecordSchema { fields: Map(), others: :anything }
-  for group in constraints.chunks_by(each => each.path.get(depth)) {
-    level = group[0].path.get(depth) else {
-      parts += group.map(each => schema_of_rule(each.rule))
-      continue
-    }
-
-    // allow(may-not-terminate): `depth` grows, and never passes the size of a path.
-    inner = rebuild(group, depth + 1)
-    match level {
-      :field(name) => {
-        is_required = group.any(each => each.rule is :required and each.path.size == depth + 1)
-        record.fields[name] = if is_required { :required(inner) } else { :optional(inner) }
-      }
-      :other_fields(named) => {
-        for name in named { _ = record.fields.get_or_insert(name, :optional(:anything)) }
-        record.others = inner
-      }
-      :items => parts.push(:list(ListSchema { items: inner, lengths: Lengths {} }))
-      :alternative(alternative) => {
-        branches.grow_to(alternative.count, :anything)
-        branches[alternative.index] = inner
-      }
-    }
-  }
-
-  // An alternative with no constraints left accepts anything, so the others don't matter.
-  if not branches.is_empty() and not branches.has(:anything) { parts.push(:any_of(branches)) }
-  if not record.fields.is_empty() or record.others is not :anything { parts.push(:record(record)) }
-
-  // The caller simplifies the whole schema, which is too slow to repeat at each level.
-  if parts.size == 1 { parts.remove(0) } else { intersection(parts) }
-}
-
-fn schema_of_rule(rule: Rule) -> Schema {
-  match rule {
-    :required => :anything  // That's for the record around the value to enforce.
-    :forbidden => :nothing
-    :kind(:whole) => :whole(Wholes {})
-    :kind(:text) => :text(Lengths {})
-    :kind(:list) => any_list(Lengths {})
-    :kind(:record) => :record(RecordSchema { fields: Map(), others: :anything })
-    :one_of(literals) => :one_of(literals)
-    :at_least(min) => :whole(Wholes { min })
-    :at_most(max) => :whole(Wholes { max })
-    :step(spacing) => :whole(Wholes { step: spacing.step, offset: spacing.offset })
-    :min_characters(min) => :text(Lengths { min })
-    :max_characters(max) => :text(Lengths { max })
-    :min_items(min) => any_list(Lengths { min })
-    :max_items(max) => any_list(Lengths { max })
-  }
-}
-
-fn any_list(range: Lengths) -> Schema { :list(ListSchema { items: :anything, lengths: range }) }

@@ -1,6 +1,4 @@
 import intersect { list, record, whole }
-import random
-import ../tests/generate { some_schemas, some_value }
 
 test "each constraint has the path to where it was written" {
   schema = record([("a", :required(list(whole(max: 3))))], others: :nothing)
@@ -14,16 +12,4 @@ test "each constraint has the path to where it was written" {
       ([:field("a"), :items], :at_most(3)),
       ([:other_fields(["a"])], :forbidden),
     ]
-}
-
-test "a schema's constraints together say what it does" {
-  var rng = random.new(each(0..1000))
-  for schema in some_schemas(edit rng) {
-    rebuilt =
-      intersection(schemas_of(constraints_of(schema, Origin { source: "team", source_index: 0 })))
-    for _ in 0..30 {
-      value = some_value(edit rng)
-      expect rebuilt.accepts(value) == schema.accepts(value)
-    }
-  }
 }

@@ -1,0 +1,101 @@
+// Puts constraints back together as schemas, so that merging can tell whether they clash.
+
+import ./constraints { Constraint, Rule }
+import ./lengths { Lengths }
+import ./meet { intersection }
+import ./schemas { Field, ListSchema, RecordSchema, Schema }
+import ./wholes { Wholes }
+
+// Returns a schema for each source, which accepts the values that meet its share of the
+// constraints. A source's have to be together, in the order that `constraints_of` gave them. If
+// they're all inside one field, `depth` levels down, pass that to get the schemas of just that
+// field.
+pub fn schemas_of(constraints: [Constraint], depth: Size = 0) -> List<Schema> {
+  constraints.chunks_by(each => each.source_index).map(group => rebuild(group, depth))
+}
+
+// The constraints are from one source, and their paths agree up to `depth`.
+fn rebuild(constraints: [Constraint], depth: Size) -> Schema {
+  var draft = Draft {}
+  for group in constraints.chunks_by(each => each.path.get(depth)) {
+    // allow(may-not-terminate): `depth` grows, and never passes the size of a path.
+    draft.add(group, depth)
+  }
+
+  draft.finish()
+}
+
+// What's known so far of one place in a schema. `parts` has its own rules and those for its items.
+type Draft {
+  parts: List<Schema> = [],
+  fields: Map<Text, Field> = Map(),
+  others: Others? = none,
+  branches: List<Schema> = [],
+}
+
+data Others { named: List<Text>, schema: Schema }
+
+// The group's paths all go the same way at `depth`, or all end there.
+fn Draft.add(edit self, group: [Constraint], depth: Size) {
+  require group.size > 0
+
+  level = group[0].path.get(depth) else {
+    @parts += group.map(each => schema_of_rule(each.rule))
+    return
+  }
+
+  inner = rebuild(group, depth + 1)
+  match level {
+    :field(name) => {
+      is_required = group.any(each => each.rule is :required and each.path.size == depth + 1)
+      @fields[name] = if is_required { :required(inner) } else { :optional(inner) }
+    }
+    :other_fields(named) => @others = Others { named, schema: inner }
+    :items => @parts.push(:list(ListSchema { items: inner, lengths: Lengths {} }))
+    :alternative(alternative) => {
+      @branches.grow_to(alternative.count, :anything)
+      @branches[alternative.index] = inner
+    }
+  }
+}
+
+fn Draft.finish(take self) -> Schema {
+  Draft { parts, fields, others, branches } = take self
+  var all_parts = parts
+
+  // An alternative with no constraints left accepts anything, so the others don't matter.
+  if not branches.is_empty() and not branches.has(:anything) { all_parts.push(:any_of(branches)) }
+  if not fields.is_empty() or others is not none {
+    all_parts.push(:record(record_of(fields, others)))
+  }
+
+  // The caller simplifies the whole schema, which is too slow to repeat at each level.
+  if all_parts.size == 1 { all_parts.remove(0) } else { intersection(all_parts) }
+}
+
+fn record_of(take fields: Map<Text, Field>, take others: Others?) -> RecordSchema {
+  Others { named, schema } = take others else return RecordSchema { fields, others: :anything }
+  for name in named { _ = fields.get_or_insert(name, :optional(:anything)) }
+  RecordSchema { fields, others: schema }
+}
+
+fn schema_of_rule(rule: Rule) -> Schema {
+  match rule {
+    :required => :anything  // That's for the record around the value to enforce.
+    :forbidden => :nothing
+    :kind(:whole) => :whole(Wholes {})
+    :kind(:text) => :text(Lengths {})
+    :kind(:list) => any_list(Lengths {})
+    :kind(:record) => :record(RecordSchema { fields: Map(), others: :anything })
+    :one_of(literals) => :one_of(literals)
+    :at_least(min) => :whole(Wholes { min })
+    :at_most(max) => :whole(Wholes { max })
+    :step(spacing) => :whole(Wholes { step: spacing.step, offset: spacing.offset })
+    :min_characters(min) => :text(Lengths { min })
+    :max_characters(max) => :text(Lengths { max })
+    :min_items(min) => any_list(Lengths { min })
+    :max_items(max) => any_list(Lengths { max })
+  }
+}
+
+fn any_list(range: Lengths) -> Schema { :list(ListSchema { items: :anything, lengths: range }) }
