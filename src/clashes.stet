@@ -5,6 +5,7 @@
 
 import ./constraints { Constraint, Origin, PathPart, constraints_of }
 import ./meet { are_contradictory }
+import ./proofs/layout { cut_out, is_laid_out, joined_sources, starts_alike }
 import ./quoting { are_quoted_from, schema_along }
 import ./rebuild { schemas_of }
 import ./schemas { Schema, schema_at }
@@ -47,6 +48,8 @@ pub fn explain(sources: [Source]) -> Contradiction {
   var pieces = List<Piece>()
   for source_index, source in sources {
     invariant every piece in pieces { piece.is_from(sources) }
+    invariant are_at_depth(pieces, 0)
+      and every piece in pieces { piece.origin.source_index < source_index }
 
     pieces.push(Piece {
       origin: Origin { source: source.name, source_index },
@@ -62,6 +65,7 @@ pub fn explain(sources: [Source]) -> Contradiction {
 // once, or else one clash for this place itself.
 fn clashes_at(edit trail: Trail, pieces: [Piece], sources: ProofOnly<List<Source>>) -> List<Clash> {
   proved require every piece in pieces { piece.is_from(sources) }
+  proved require are_at_depth(pieces, trail.names.size)
   proved require are_quoted_from(sources, trail.needs)
   claim identical(trail, old trail)
   claim result.size > 0
@@ -78,16 +82,61 @@ fn clashes_at(edit trail: Trail, pieces: [Piece], sources: ProofOnly<List<Source
     trail.needs.push(need)
 
     // allow(may-not-terminate): each call goes one level into the schema that requires the field.
-    found += clashes_at(edit trail, pieces.filter_map(piece => piece.field(name)), sources)
+    found += clashes_at(edit trail, field_pieces(pieces, name), sources)
     _ = trail.names.pop()
     _ = trail.needs.pop()
   }
 
   if not found.is_empty() { return found }
 
-  var suspects = pieces.flat_map(piece => constraints_of(piece.schema, piece.origin))
+  var suspects = constraints_of_all(pieces, proof_only(trail.names.size), sources)
   drop_unneeded(edit suspects, 0, suspects.size, depth: trail.names.size)
   [Clash { path: trail.names, constraints: trail.needs + suspects }]
+}
+
+fn constraints_of_all(
+  pieces: [Piece],
+  depth: ProofOnly<Int>,
+  sources: ProofOnly<List<Source>>,
+) -> List<Constraint> {
+  proved require are_at_depth(pieces, depth) and every piece in pieces { piece.is_from(sources) }
+  claim is_laid_out(result) and starts_alike(result, depth) and are_quoted_from(sources, result)
+
+  var found = List<Constraint>()
+  for at, piece in pieces {
+    invariant is_laid_out(found) and starts_alike(found, depth) and are_quoted_from(sources, found)
+    invariant every each in found {
+      any done in pieces[..at] { done.origin.source_index == each.source_index }
+    }
+
+    more = constraints_of(piece.schema, piece.origin)
+    proof joined_sources(found, more)
+    found += more
+  }
+
+  found
+}
+
+// True if the pieces are this many levels down, each in a source of its own.
+spec fn are_at_depth(pieces: [Piece], depth: Int) -> Bool {
+  depth >= 0
+    and pieces.all_distinct(piece => piece.origin.source_index)
+    and every piece in pieces { piece.origin.path.size == depth }
+}
+
+// Returns what the pieces say about one field's value.
+fn field_pieces(pieces: [Piece], name: Text) -> List<Piece> {
+  claim every depth: Size {
+    if are_at_depth(pieces, depth) { are_at_depth(result, depth + 1) }
+  }
+
+  claim every sources: List<Source> {
+    if every piece in pieces { piece.is_from(sources) } {
+      every piece in result { piece.is_from(sources) }
+    }
+  }
+
+  pieces.filter_map(piece => piece.field(name))
 }
 
 // Returns each required field, with the first constraint that requires it.
@@ -151,11 +200,14 @@ fn Piece.field(self, name: Text) -> Piece? {
 // at once and then by halves, so a few culprits among many take few merges to find.
 fn drop_unneeded(edit suspects: List<Constraint>, start: Size, end: Size, depth: Size) {
   require start <= end <= suspects.size
+  proved require is_laid_out(suspects) and starts_alike(suspects, depth)
+  claim is_laid_out(suspects)
   claim suspects.size >= old suspects.size - (end - start)
   claim every each in suspects { (old suspects).has(each) }
   decreases end - start
 
   rest = suspects[..start] + suspects[end..]
+  proof cut_out(suspects, start, end)
   if are_contradictory(schemas_of(rest, depth)) {
     suspects = rest
   } else if end - start > 1 {

@@ -1,9 +1,18 @@
 // Puts constraints back together as schemas, so that merging can tell whether they clash.
 
-import ./constraints { Constraint, Rule }
+part proofs/rebuild
+
+import ./constraints { Constraint, PathPart, Rule }
 import ./lengths { Lengths }
+import ./meaning {
+  go_together, meets, meets_all, meets_alternative, meets_among_fewer, obeys, requires_field,
+}
 import ./meet { intersection }
-import ./schemas { Field, ListSchema, RecordSchema, Schema }
+import ./proofs/layout { all_go_together, cut_out, is_laid_out, starts_alike }
+import ./schemas {
+  Field, ListSchema, RecordSchema, Schema, all_allow, allows, field_allows, record_allows,
+}
+import ./values { Value }
 import ./wholes { Wholes }
 
 // Returns a schema for each source, which accepts the values that meet its share of the
@@ -11,17 +20,42 @@ import ./wholes { Wholes }
 // they're all inside one field, `depth` levels down, pass that to get the schemas of just that
 // field.
 pub fn schemas_of(constraints: [Constraint], depth: Size = 0) -> List<Schema> {
-  constraints.chunks_by(each => each.source_index).map(group => rebuild(group, depth))
+  proved require is_laid_out(constraints) and starts_alike(constraints, depth)
+  claim every value: Value {
+    all_allow(result, value) == meets_all(constraints, depth, value)
+  }
+
+  shares = constraints.chunks_by(each => each.source_index)
+  proof split_by_source(constraints)
+  prove every share in shares { asks_the_same(constraints, share, depth) } by {
+    whole_part(constraints, share, depth)
+  }
+
+  shares.map(share => rebuild(share, depth))
 }
 
 // The constraints are from one source, and their paths agree up to `depth`.
 fn rebuild(constraints: [Constraint], depth: Size) -> Schema {
-  var draft = Draft {}
-  for group in constraints.chunks_by(each => each.path.get(depth)) {
-    // allow(may-not-terminate): `depth` grows, and never passes the size of a path.
-    draft.add(group, depth)
+  proved require is_laid_out(constraints) and all_go_together(constraints, depth)
+  claim every value: Value {
+    allows(result, value) == meets_all(constraints, depth, value)
   }
 
+  groups = constraints.chunks_by(each => each.path.get(depth))
+  proof split_by_level(constraints, depth)
+
+  var draft = Draft {}
+  for at, group in groups {
+    invariant draft.follows_from(constraints, depth)
+    invariant every done in groups[..at] {
+      every each in done { draft.accounts_for(each, constraints, depth) }
+    }
+
+    // allow(may-not-terminate): `depth` grows, and never passes the size of a path.
+    draft.add(group, depth, proof_only(constraints))
+  }
+
+  proof finished_draft(draft, constraints, depth)
   draft.finish()
 }
 
@@ -36,8 +70,16 @@ type Draft {
 data Others { named: List<Text>, schema: Schema }
 
 // The group's paths all go the same way at `depth`, or all end there.
-fn Draft.add(edit self, group: [Constraint], depth: Size) {
+fn Draft.add(edit self, group: [Constraint], depth: Size, all: ProofOnly<List<Constraint>>) {
   require group.size > 0
+  proved require is_laid_out(all) and all_go_together(all, depth) and is_group_of(all, depth, group)
+  proved require @follows_from(all, depth)
+  claim @follows_from(all, depth)
+  claim every each in all {
+    if group.has(each) or (old self).accounts_for(each, all, depth) {
+      @accounts_for(each, all, depth)
+    }
+  }
 
   level = group[0].path.get(depth) else {
     @parts += group.map(each => schema_of_rule(each.rule))
@@ -45,6 +87,11 @@ fn Draft.add(edit self, group: [Constraint], depth: Size) {
   }
 
   inner = rebuild(group, depth + 1)
+  proof whole_part(all, group, depth + 1)
+  prove every value: Value {
+    allows(inner, value) == meets_inside(all, depth, level, value)
+  }
+
   match level {
     :field(name) => {
       is_required = group.any(each => each.rule is :required and each.path.size == depth + 1)
@@ -60,6 +107,9 @@ fn Draft.add(edit self, group: [Constraint], depth: Size) {
 }
 
 fn Draft.finish(take self) -> Schema {
+  proved require fit_together(@fields, @others)
+  claim every value: Value { allows(result, value) == (old self).allows(value) }
+
   Draft { parts, fields, others, branches } = take self
   var all_parts = parts
 
@@ -74,12 +124,31 @@ fn Draft.finish(take self) -> Schema {
 }
 
 fn record_of(take fields: Map<Text, Field>, take others: Others?) -> RecordSchema {
+  claim if fit_together(old fields, old others) {
+    every members: Map<Text, Value> {
+      record_allows(result, members) == members_allowed(old fields, old others, members)
+    }
+  }
+
   Others { named, schema } = take others else return RecordSchema { fields, others: :anything }
-  for name in named { _ = fields.get_or_insert(name, :optional(:anything)) }
+  for at, name in named {
+    invariant every other: Text {
+      fields.has(other) == ((old fields).has(other) or named[..at].has(other))
+    }
+
+    invariant every other, field in fields {
+      identical(field, (old fields).get(other) else Field.optional(:anything))
+    }
+
+    _ = fields.get_or_insert(name, :optional(:anything))
+  }
+
   RecordSchema { fields, others: schema }
 }
 
 fn schema_of_rule(rule: Rule) -> Schema {
+  claim every value: Value { allows(result, value) == obeys(rule, value) }
+
   match rule {
     :required => :anything  // That's for the record around the value to enforce.
     :forbidden => :nothing

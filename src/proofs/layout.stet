@@ -44,6 +44,15 @@ pub spec fn all_go_together(all: [Constraint], depth: Int) -> Bool {
   }
 }
 
+// True if each source's paths agree for the first `depth` levels.
+pub spec fn starts_alike(all: [Constraint], depth: Int) -> Bool {
+  every a in all {
+    every b in all {
+      if a.source_index == b.source_index { go_together(a, b, depth) }
+    }
+  }
+}
+
 pub proof fn one_place_is_laid_out(all: [Constraint], path: [PathPart], source_index: Int) {
   require every each in all { each.path == path and each.source_index == source_index }
   claim is_laid_out(all)
