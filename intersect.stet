@@ -11,7 +11,6 @@ import ./src/constraints
 import ./src/examples
 import ./src/lengths
 import ./src/meet
-import ./src/quoting { are_quoted_from }
 import ./src/schemas { allows, is_pruned }
 import ./src/simplify as simplifier
 import ./src/steps
@@ -51,7 +50,7 @@ pub fn merge(sources: [Source]) -> Schema fails Contradiction {
   }
 
   claim if fails Contradiction { clashes: found } {
-    found.size > 0 and every clash in found { are_quoted_from(sources, clash.constraints) }
+    found.size > 0 and every clash in found { clash.is_true_of(sources) }
   }
 
   merged = intersection(sources.map(source => source.schema))

@@ -3,12 +3,16 @@
 // Merging doesn't track where anything came from. Instead, once it has found a contradiction, this
 // module drops constraints for as long as the rest still contradict each other.
 
+part proofs/clashes
+
 import ./constraints { Constraint, Origin, PathPart, constraints_of }
+import ./meaning { cannot_be_met, fewer_ask_less, meets, meets_all, parts_ask_less, requires_field }
 import ./meet { are_contradictory }
 import ./proofs/layout { cut_out, is_laid_out, joined_sources, starts_alike }
 import ./quoting { are_quoted_from, schema_along }
 import ./rebuild { schemas_of }
-import ./schemas { Schema, schema_at }
+import ./schemas { Schema, all_allow, allows, schema_at }
+import ./values { Value }
 import ./wording
 
 // A schema, and the name to blame its constraints on.
@@ -17,6 +21,46 @@ pub data Source { name: Text, schema: Schema }
 // No value meets all of these constraints, but if any one is left out, some value meets the rest.
 // `path` names the nested fields that lead to the impossible one, and is empty for the whole value.
 pub data Clash { path: List<Text>, constraints: List<Constraint> }
+
+// Rule 5 of NOTES.md.
+pub spec fn Clash.is_true_of(self, sources: [Source]) -> Bool {
+  cannot_be_met(@constraints, 0) and are_quoted_from(sources, @constraints) and @is_at_its_path()
+}
+
+// True if the clash begins by requiring each field on its path, and no value of the last of those
+// fields meets the rest of its constraints.
+spec fn Clash.is_at_its_path(self) -> Bool {
+  depth = @path.size
+  depth <= @constraints.size
+    and require_each(@constraints[..depth], @path)
+    and are_within(@constraints[depth..], @path)
+    and cannot_be_met(@constraints[depth..], depth)
+}
+
+spec fn require_each(needs: [Constraint], names: [Text]) -> Bool {
+  needs.size == names.size and every at, need in needs {
+    requires_field(need, at)
+      and is_field(need.path[at], names[at])
+      and leads_to(need.path, names[..at])
+  }
+}
+
+// True if the constraints are about the value that these nested fields lead to.
+spec fn are_within(constraints: [Constraint], names: [Text]) -> Bool {
+  every each in constraints {
+    leads_to(each.path, names) and not requires_field(each, names.size - 1)
+  }
+}
+
+spec fn leads_to(path: [PathPart], names: [Text]) -> Bool {
+  names.size <= path.size and every at, name in names { selects(path[at], name) }
+}
+
+spec fn selects(level: PathPart, name: Text) -> Bool {
+  is_field(level, name) or (level is :other_fields(named) and not named.has(name))
+}
+
+spec fn is_field(level: PathPart, name: Text) -> Bool { level is :field(given) and given == name }
 
 Clash is Shown {
   fn text(self) -> Text { wording.describe_clash(self) }
@@ -31,25 +75,23 @@ Contradiction is Shown {
 // The part of a source's schema that applies to one place in a value.
 data Piece { origin: Origin, schema: Schema }
 
-spec fn Piece.is_from(self, sources: [Source]) -> Bool {
-  sources.get(@origin.source_index) is some(source)
-    and source.name == @origin.source
-    and identical(schema_along(source.schema, @origin.path), some(@schema))
-}
-
 // The fields that lead to a place in a value, and for each one, a constraint that requires it.
 data Trail { names: List<Text> = [], needs: List<Constraint> = [] }
 
-// The sources have to contradict each other.
 pub fn explain(sources: [Source]) -> Contradiction {
+  proved require every value: Value {
+    any source in sources { not allows(source.schema, value) }
+  }
+
   claim result.clashes.size > 0
-  claim every clash in result.clashes { are_quoted_from(sources, clash.constraints) }
+  claim every clash in result.clashes { clash.is_true_of(sources) }
 
   var pieces = List<Piece>()
   for source_index, source in sources {
-    invariant every piece in pieces { piece.is_from(sources) }
-    invariant are_at_depth(pieces, 0)
-      and every piece in pieces { piece.origin.source_index < source_index }
+    invariant pieces.size == source_index and every at, piece in pieces {
+      piece.origin == Origin { source: sources[at].name, source_index: at }
+        and identical(piece.schema, sources[at].schema)
+    }
 
     pieces.push(Piece {
       origin: Origin { source: source.name, source_index },
@@ -64,75 +106,86 @@ pub fn explain(sources: [Source]) -> Contradiction {
 // Returns a clash for each required field that's impossible, so that they can all be mended at
 // once, or else one clash for this place itself.
 fn clashes_at(edit trail: Trail, pieces: [Piece], sources: ProofOnly<List<Source>>) -> List<Clash> {
-  proved require every piece in pieces { piece.is_from(sources) }
-  proved require are_at_depth(pieces, trail.names.size)
-  proved require are_quoted_from(sources, trail.needs)
+  proved require are_at(pieces, trail.names, sources) and accept_nothing(pieces)
+  proved require require_each(trail.needs, trail.names) and are_quoted_from(sources, trail.needs)
   claim identical(trail, old trail)
   claim result.size > 0
-  claim every clash in result { are_quoted_from(sources, clash.constraints) }
+  claim every clash in result { clash.is_true_of(sources) }
 
   var found = List<Clash>()
   for name, need in required_fields(pieces) {
     invariant identical(trail, old trail)
-    invariant every clash in found { are_quoted_from(sources, clash.constraints) }
+    invariant every clash in found { clash.is_true_of(sources) }
 
     if not are_contradictory(pieces.filter_map(piece => piece.field_schema(name))) { continue }
 
+    inner = field_pieces(pieces, name, proof_only(trail.names), sources)
+    prove accept_nothing(inner)
+    prove are_at(inner, trail.names + [name], sources)
     trail.names.push(name)
     trail.needs.push(need)
 
     // allow(may-not-terminate): each call goes one level into the schema that requires the field.
-    found += clashes_at(edit trail, field_pieces(pieces, name), sources)
+    found += clashes_at(edit trail, inner, sources)
     _ = trail.names.pop()
     _ = trail.needs.pop()
   }
 
   if not found.is_empty() { return found }
 
-  var suspects = constraints_of_all(pieces, proof_only(trail.names.size), sources)
+  var suspects = constraints_of_all(pieces, proof_only(trail.names), sources)
   drop_unneeded(edit suspects, 0, suspects.size, depth: trail.names.size)
+  proof trail_clashes(trail.needs, suspects, trail.names, 0)
+  prove (trail.needs + suspects)[..trail.names.size] == trail.needs
+    and (trail.needs + suspects)[trail.names.size..] == suspects
   [Clash { path: trail.names, constraints: trail.needs + suspects }]
 }
 
 fn constraints_of_all(
   pieces: [Piece],
-  depth: ProofOnly<Int>,
+  names: ProofOnly<List<Text>>,
   sources: ProofOnly<List<Source>>,
 ) -> List<Constraint> {
-  proved require are_at_depth(pieces, depth) and every piece in pieces { piece.is_from(sources) }
-  claim is_laid_out(result) and starts_alike(result, depth) and are_quoted_from(sources, result)
+  proved require are_at(pieces, names, sources)
+  claim are_suspects(result, names, sources)
+  claim if accept_nothing(pieces) { cannot_be_met(result, names.size) }
 
   var found = List<Constraint>()
   for at, piece in pieces {
-    invariant is_laid_out(found) and starts_alike(found, depth) and are_quoted_from(sources, found)
+    invariant are_suspects(found, names, sources)
+    invariant every value: Value {
+      if meets_all(found, names.size, value) {
+        every done in pieces[..at] { allows(done.schema, value) }
+      }
+    }
+
     invariant every each in found {
       any done in pieces[..at] { done.origin.source_index == each.source_index }
     }
 
     more = constraints_of(piece.schema, piece.origin)
     proof joined_sources(found, more)
+    proof parts_ask_less(found, more, names.size)
     found += more
   }
 
   found
 }
 
-// True if the pieces are this many levels down, each in a source of its own.
-spec fn are_at_depth(pieces: [Piece], depth: Int) -> Bool {
-  depth >= 0
-    and pieces.all_distinct(piece => piece.origin.source_index)
-    and every piece in pieces { piece.origin.path.size == depth }
-}
-
 // Returns what the pieces say about one field's value.
-fn field_pieces(pieces: [Piece], name: Text) -> List<Piece> {
-  claim every depth: Size {
-    if are_at_depth(pieces, depth) { are_at_depth(result, depth + 1) }
-  }
-
-  claim every sources: List<Source> {
-    if every piece in pieces { piece.is_from(sources) } {
-      every piece in result { piece.is_from(sources) }
+fn field_pieces(
+  pieces: [Piece],
+  name: Text,
+  names: ProofOnly<List<Text>>,
+  sources: ProofOnly<List<Source>>,
+) -> List<Piece> {
+  proved require are_at(pieces, names, sources)
+  claim are_at(result, names + [name], sources)
+  claim every value: Value {
+    if every piece in result { allows(piece.schema, value) } {
+      every piece in pieces {
+        if piece.schema is :record(record) { allows(schema_at(record, name), value) }
+      }
     }
   }
 
@@ -158,17 +211,6 @@ fn required_fields(pieces: [Piece]) -> Map<Text, Constraint> {
   }
 
   needs
-}
-
-// True if one of the pieces requires the field, and `need` says so.
-spec fn is_need_of(pieces: [Piece], name: Text, need: Constraint) -> Bool {
-  need.rule is :required and any piece in pieces {
-    piece.schema is :record(record)
-      and record.fields.get(name) is some(:required(_))
-      and need.source == piece.origin.source
-      and need.source_index == piece.origin.source_index
-      and need.path == piece.origin.path + [PathPart.field(name)]
-  }
 }
 
 // Returns none if the piece isn't a record's schema.
@@ -204,6 +246,7 @@ fn drop_unneeded(edit suspects: List<Constraint>, start: Size, end: Size, depth:
   claim is_laid_out(suspects)
   claim suspects.size >= old suspects.size - (end - start)
   claim every each in suspects { (old suspects).has(each) }
+  claim if cannot_be_met(old suspects, depth) { cannot_be_met(suspects, depth) }
   decreases end - start
 
   rest = suspects[..start] + suspects[end..]

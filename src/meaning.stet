@@ -7,6 +7,12 @@ import ./constraints { Constraint, Kind, PathPart, Rule }
 import ./steps { divides }
 import ./values { Value }
 
+pub spec fn cannot_be_met(constraints: [Constraint], depth: Int) -> Bool {
+  require depth >= 0
+
+  every value: Value { not meets_all(constraints, depth, value) }
+}
+
 // True if the value meets all of the constraints. With a `depth`, that many levels of each path are
 // skipped, and the value is the one that they lead to.
 pub spec fn meets_all(constraints: [Constraint], depth: Int, value: Value) -> Bool {

@@ -1,0 +1,83 @@
+// Why a clash that's found inside some required fields is a clash for the whole value.
+
+part of clashes
+
+spec fn Piece.is_from(self, sources: [Source]) -> Bool {
+  sources.get(@origin.source_index) is some(source)
+    and source.name == @origin.source
+    and identical(schema_along(source.schema, @origin.path), some(@schema))
+}
+
+// True if each piece is what a source of its own says about the field that the names lead to.
+spec fn are_at(pieces: [Piece], names: [Text], sources: [Source]) -> Bool {
+  pieces.all_distinct(piece => piece.origin.source_index) and every piece in pieces {
+    piece.is_from(sources)
+      and piece.origin.path.size == names.size
+      and leads_to(piece.origin.path, names)
+  }
+}
+
+spec fn accept_nothing(pieces: [Piece]) -> Bool {
+  every value: Value {
+    any piece in pieces { not allows(piece.schema, value) }
+  }
+}
+
+spec fn are_suspects(all: [Constraint], names: [Text], sources: [Source]) -> Bool {
+  is_laid_out(all)
+    and starts_alike(all, names.size)
+    and are_within(all, names)
+    and are_quoted_from(sources, all)
+}
+
+// True if one of the pieces requires the field, and `need` says so.
+spec fn is_need_of(pieces: [Piece], name: Text, need: Constraint) -> Bool {
+  need.rule is :required and any piece in pieces {
+    piece.schema is :record(record)
+      and record.fields.get(name) is some(:required(_))
+      and need.source == piece.origin.source
+      and need.source_index == piece.origin.source_index
+      and need.path == piece.origin.path + [PathPart.field(name)]
+  }
+}
+
+// True if `need` requires the field `name` at this depth, and the others are all about its value.
+spec fn is_one_level_up(need: Constraint, inner: [Constraint], depth: Int, name: Text) -> Bool {
+  depth >= 0
+    and requires_field(need, depth)
+    and is_field(need.path[depth], name)
+    and every each in inner {
+      each.path.get(depth) is some(level)
+        and selects(level, name)
+        and not requires_field(each, depth)
+    }
+}
+
+proof fn clash_one_level_up(need: Constraint, inner: [Constraint], depth: Int, name: Text) {
+  require is_one_level_up(need, inner, depth, name), cannot_be_met(inner, depth + 1)
+  claim cannot_be_met([need] + inner, depth)
+
+  all = [need] + inner
+  fewer_ask_less(all, inner, depth + 1)
+  prove every value: Value { not meets_all(all, depth, value) } by {
+    prove meets(all, need, depth, value)
+    if value is :record(members) and members.get(name) is some(member) {
+      prove meets_all(all, depth + 1, member)
+    }
+  }
+}
+
+// Carries a clash outward, one required field at a time, as far as `depth`.
+proof fn trail_clashes(needs: [Constraint], suspects: [Constraint], names: [Text], depth: Int) {
+  require require_each(needs, names), are_within(suspects, names), 0 <= depth <= names.size
+  require cannot_be_met(suspects, names.size)
+  claim cannot_be_met(needs[depth..] + suspects, depth)
+  decreases names.size - depth
+
+  if depth < names.size {
+    inner = needs[depth + 1..] + suspects
+    trail_clashes(needs, suspects, names, depth + 1)
+    clash_one_level_up(needs[depth], inner, depth, names[depth])
+    prove needs[depth..] + suspects == [needs[depth]] + inner
+  }
+}
