@@ -50,7 +50,7 @@ pub fn merge(sources: [Source]) -> Schema fails Contradiction {
   }
 
   claim if fails Contradiction { clashes: found } {
-    found.size > 0 and every clash in found { clash.is_true_of(sources) }
+    found.size > 0 and every clash in found { clash.is_true_of(sources) and clash.spares_nothing() }
   }
 
   merged = intersection(sources.map(source => source.schema))

@@ -6,12 +6,15 @@
 part proofs/clashes
 
 import ./constraints { Constraint, Origin, PathPart, constraints_of }
-import ./meaning { cannot_be_met, fewer_ask_less, meets, meets_all, parts_ask_less, requires_field }
-import ./meet { are_contradictory }
+import ./meaning {
+  are_needed, can_be_met, is_way_to_meet, meets_among_fewer, still_needed, cannot_be_met,
+  fewer_ask_less, meets, meets_all, parts_ask_less, requires_field,
+}
+import ./meet { are_contradictory, is_common_to }
 import ./proofs/layout { cut_out, is_laid_out, joined_sources, starts_alike }
 import ./quoting { are_quoted_from, schema_along }
 import ./rebuild { schemas_of }
-import ./schemas { Schema, all_allow, allows, schema_at }
+import ./schemas { Field, RecordSchema, Schema, has_example, all_allow, allows, schema_at }
 import ./values { Value }
 import ./wording
 
@@ -26,6 +29,9 @@ pub data Clash { path: List<Text>, constraints: List<Constraint> }
 pub spec fn Clash.is_true_of(self, sources: [Source]) -> Bool {
   cannot_be_met(@constraints, 0) and are_quoted_from(sources, @constraints) and @is_at_its_path()
 }
+
+// Rule 6 of NOTES.md.
+pub spec fn Clash.spares_nothing(self) -> Bool { are_needed(@constraints, 0, 0) }
 
 // True if the clash begins by requiring each field on its path, and no value of the last of those
 // fields meets the rest of its constraints.
@@ -84,7 +90,7 @@ pub fn explain(sources: [Source]) -> Contradiction {
   }
 
   claim result.clashes.size > 0
-  claim every clash in result.clashes { clash.is_true_of(sources) }
+  claim every clash in result.clashes { clash.is_true_of(sources) and clash.spares_nothing() }
 
   var pieces = List<Piece>()
   for source_index, source in sources {
@@ -110,12 +116,12 @@ fn clashes_at(edit trail: Trail, pieces: [Piece], sources: ProofOnly<List<Source
   proved require require_each(trail.needs, trail.names) and are_quoted_from(sources, trail.needs)
   claim identical(trail, old trail)
   claim result.size > 0
-  claim every clash in result { clash.is_true_of(sources) }
+  claim every clash in result { clash.is_true_of(sources) and clash.spares_nothing() }
 
   var found = List<Clash>()
   for name, need in required_fields(pieces) {
     invariant identical(trail, old trail)
-    invariant every clash in found { clash.is_true_of(sources) }
+    invariant every clash in found { clash.is_true_of(sources) and clash.spares_nothing() }
 
     if not are_contradictory(pieces.filter_map(piece => piece.field_schema(name))) { continue }
 
@@ -243,7 +249,8 @@ fn Piece.field(self, name: Text) -> Piece? {
 fn drop_unneeded(edit suspects: List<Constraint>, start: Size, end: Size, depth: Size) {
   require start <= end <= suspects.size
   proved require is_laid_out(suspects) and starts_alike(suspects, depth)
-  claim is_laid_out(suspects)
+  proved require are_needed(suspects, depth, end)
+  claim is_laid_out(suspects) and are_needed(suspects, depth, start)
   claim suspects.size >= old suspects.size - (end - start)
   claim every each in suspects { (old suspects).has(each) }
   claim if cannot_be_met(old suspects, depth) { cannot_be_met(suspects, depth) }
@@ -251,7 +258,13 @@ fn drop_unneeded(edit suspects: List<Constraint>, start: Size, end: Size, depth:
 
   rest = suspects[..start] + suspects[end..]
   proof cut_out(suspects, start, end)
-  if are_contradictory(schemas_of(rest, depth)) {
+  schemas = schemas_of(rest, depth)
+  prove every witness: Schema {
+    if is_common_to(witness, schemas) { is_way_to_meet(witness, rest, depth) }
+  }
+
+  if are_contradictory(schemas) {
+    proof still_needed(suspects, start, end, depth)
     suspects = rest
   } else if end - start > 1 {
     // The later half goes first, so a bound is dropped before the kind that comes ahead of it.

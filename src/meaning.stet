@@ -4,6 +4,7 @@
 part proofs/meaning
 
 import ./constraints { Constraint, Kind, PathPart, Rule }
+import ./schemas { Schema, allows, has_example }
 import ./steps { divides }
 import ./values { Value }
 
@@ -11,6 +12,28 @@ pub spec fn cannot_be_met(constraints: [Constraint], depth: Int) -> Bool {
   require depth >= 0
 
   every value: Value { not meets_all(constraints, depth, value) }
+}
+
+pub spec fn can_be_met(constraints: [Constraint], depth: Int) -> Bool {
+  require depth >= 0
+
+  any witness: Schema { is_way_to_meet(witness, constraints, depth) }
+}
+
+// True if the schema has some values, and each of them meets all the constraints.
+pub spec fn is_way_to_meet(witness: Schema, constraints: [Constraint], depth: Int) -> Bool {
+  require depth >= 0
+
+  has_example(witness) and every value: Value {
+    if allows(witness, value) { meets_all(constraints, depth, value) }
+  }
+}
+
+// True if leaving out any one constraint, from `start` on, lets the others be met.
+pub spec fn are_needed(constraints: [Constraint], depth: Int, start: Int) -> Bool {
+  require depth >= 0, start >= 0
+
+  every at in start..constraints.size { can_be_met(constraints.without(at), depth) }
 }
 
 // True if the value meets all of the constraints. With a `depth`, that many levels of each path are

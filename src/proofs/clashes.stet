@@ -67,10 +67,72 @@ proof fn clash_one_level_up(need: Constraint, inner: [Constraint], depth: Int, n
   }
 }
 
+proof fn needed_one_level_up(need: Constraint, inner: [Constraint], depth: Int, name: Text) {
+  require is_one_level_up(need, inner, depth, name), are_needed(inner, depth + 1, 0)
+  claim are_needed([need] + inner, depth, 0)
+
+  // Without the need, a record with no fields will do.
+  prove is_way_to_meet(:record(RecordSchema { fields: Map(), others: :nothing }), inner, depth)
+  prove ([need] + inner).without(0) == inner
+
+  prove every at in 1..=inner.size { can_be_met(([need] + inner).without(at), depth) } by {
+    fewer = inner.without(at - 1)
+    prove can_be_met(fewer, depth + 1)
+    prove every witness: Schema {
+      if is_way_to_meet(witness, fewer, depth + 1) { can_be_met([need] + fewer, depth) }
+    } by {
+      met_one_level_up(need, fewer, depth, name, witness)
+    }
+
+    prove ([need] + inner).without(at) == [need] + fewer
+  }
+}
+
+// A record that has just this field meets them all.
+proof fn met_one_level_up(
+  need: Constraint,
+  inner: [Constraint],
+  depth: Int,
+  name: Text,
+  witness: Schema,
+) {
+  require is_one_level_up(need, inner, depth, name), is_way_to_meet(witness, inner, depth + 1)
+  claim can_be_met([need] + inner, depth)
+
+  all = [need] + inner
+  prove every member: Value {
+    if allows(witness, member) { meets_all(all, depth + 1, member) }
+  } by {
+    prove every each in inner { meets(all, each, depth + 1, member) } by {
+      meets_among_fewer(inner, all, each, depth + 1, member)
+    }
+  }
+
+  if need.path[depth] is :field(field_name) {
+    fields = one_field(field_name, :required(witness))
+    prove fields.size == 1 and identical(fields.get(field_name), some(Field.required(witness)))
+    around = Schema.record(RecordSchema { fields, others: :nothing })
+    prove has_example(around)
+    prove every value: Value {
+      if allows(around, value) { meets_all(all, depth, value) }
+    }
+
+    prove is_way_to_meet(around, all, depth)
+  }
+}
+
+// Only proofs call this. It has to be ordinary code, since a spec function can't edit a Map.
+fn one_field(name: Text, field: Field) -> Map<Text, Field> {
+  var fields = Map<Text, Field>()
+  fields[name] = field
+  fields
+}
+
 // Carries a clash outward, one required field at a time, as far as `depth`.
 proof fn trail_clashes(needs: [Constraint], suspects: [Constraint], names: [Text], depth: Int) {
   require require_each(needs, names), are_within(suspects, names), 0 <= depth <= names.size
-  require cannot_be_met(suspects, names.size)
+  require cannot_be_met(suspects, names.size), are_needed(suspects, names.size, 0)
+  claim are_needed(needs[depth..] + suspects, depth, 0)
   claim cannot_be_met(needs[depth..] + suspects, depth)
   decreases names.size - depth
 
@@ -78,6 +140,7 @@ proof fn trail_clashes(needs: [Constraint], suspects: [Constraint], names: [Text
     inner = needs[depth + 1..] + suspects
     trail_clashes(needs, suspects, names, depth + 1)
     clash_one_level_up(needs[depth], inner, depth, names[depth])
+    needed_one_level_up(needs[depth], inner, depth, names[depth])
     prove needs[depth..] + suspects == [needs[depth]] + inner
   }
 }

@@ -83,3 +83,24 @@ pub proof fn alternatives_ask_less(more: [Constraint], fewer: [Constraint], dept
     }
   }
 }
+
+proof fn fewer_can_be_met(more: [Constraint], fewer: [Constraint], depth: Int) {
+  require depth >= 0, can_be_met(more, depth), every each in fewer { more.has(each) }
+  claim can_be_met(fewer, depth)
+
+  fewer_ask_less(more, fewer, depth)
+  prove every witness: Schema {
+    if is_way_to_meet(witness, more, depth) { is_way_to_meet(witness, fewer, depth) }
+  }
+}
+
+// A constraint that was needed still is once some others are gone.
+pub proof fn still_needed(all: [Constraint], start: Int, end: Int, depth: Int) {
+  require depth >= 0, 0 <= start <= end <= all.size, are_needed(all, depth, end)
+  claim are_needed(all[..start] + all[end..], depth, start)
+
+  rest = all[..start] + all[end..]
+  prove every at in start..rest.size { can_be_met(rest.without(at), depth) } by {
+    fewer_can_be_met(all.without(at + end - start), rest.without(at), depth)
+  }
+}
