@@ -7,14 +7,14 @@ part proofs/clashes
 
 import ./constraints { Constraint, Origin, PathPart, constraints_of }
 import ./meaning {
-  are_needed, can_be_met, is_way_to_meet, meets_among_fewer, still_needed, cannot_be_met,
-  fewer_ask_less, meets, meets_all, parts_ask_less, requires_field,
+  are_needed, can_be_met, cannot_be_met, fewer_ask_less, is_way_to_meet, meets, meets_all,
+  meets_among_fewer, parts_ask_less, requires_field, still_needed,
 }
-import ./meet { are_contradictory, is_common_to }
-import ./proofs/layout { cut_out, is_laid_out, joined_sources, starts_alike }
+import ./meet { are_contradictory }
+import ./proofs/layout { is_laid_out, starts_alike }
 import ./quoting { are_quoted_from, schema_along }
 import ./rebuild { schemas_of }
-import ./schemas { Field, RecordSchema, Schema, has_example, all_allow, allows, schema_at }
+import ./schemas { Field, RecordSchema, Schema, allows, schema_at }
 import ./values { Value }
 import ./wording
 
@@ -25,12 +25,12 @@ pub data Source { name: Text, schema: Schema }
 // `path` names the nested fields that lead to the impossible one, and is empty for the whole value.
 pub data Clash { path: List<Text>, constraints: List<Constraint> }
 
-// Rule 5 of NOTES.md.
+// True if the constraints really clash, and each is where it's said to be.
 pub spec fn Clash.is_true_of(self, sources: [Source]) -> Bool {
   cannot_be_met(@constraints, 0) and are_quoted_from(sources, @constraints) and @is_at_its_path()
 }
 
-// Rule 6 of NOTES.md.
+// True if each constraint plays a part in the clash.
 pub spec fn Clash.spares_nothing(self) -> Bool { are_needed(@constraints, 0, 0) }
 
 // True if the clash begins by requiring each field on its path, and no value of the last of those
@@ -94,11 +94,6 @@ pub fn explain(sources: [Source]) -> Contradiction {
 
   var pieces = List<Piece>()
   for source_index, source in sources {
-    invariant pieces.size == source_index and every at, piece in pieces {
-      piece.origin == Origin { source: sources[at].name, source_index: at }
-        and identical(piece.schema, sources[at].schema)
-    }
-
     pieces.push(Piece {
       origin: Origin { source: source.name, source_index },
       schema: source.schema,
@@ -147,6 +142,7 @@ fn clashes_at(edit trail: Trail, pieces: [Piece], sources: ProofOnly<List<Source
   [Clash { path: trail.names, constraints: trail.needs + suspects }]
 }
 
+// `names` leads to the place that the pieces are about.
 fn constraints_of_all(
   pieces: [Piece],
   names: ProofOnly<List<Text>>,
@@ -158,7 +154,6 @@ fn constraints_of_all(
 
   var found = List<Constraint>()
   for at, piece in pieces {
-    invariant are_suspects(found, names, sources)
     invariant every value: Value {
       if meets_all(found, names.size, value) {
         every done in pieces[..at] { allows(done.schema, value) }
@@ -170,7 +165,6 @@ fn constraints_of_all(
     }
 
     more = constraints_of(piece.schema, piece.origin)
-    proof joined_sources(found, more)
     proof parts_ask_less(found, more, names.size)
     found += more
   }
@@ -204,12 +198,8 @@ fn required_fields(pieces: [Piece]) -> Map<Text, Constraint> {
 
   var needs = Map<Text, Constraint>()
   for piece in pieces {
-    invariant every name, need in needs { is_need_of(pieces, name, need) }
-
     :record(record) = piece.schema else continue
     for name, field in record.fields {
-      invariant every done, need in needs { is_need_of(pieces, done, need) }
-
       if field is :required(_) and not needs.has(name) {
         needs[name] = piece.origin.inside(:field(name)).constraint(:required)
       }
@@ -257,13 +247,7 @@ fn drop_unneeded(edit suspects: List<Constraint>, start: Size, end: Size, depth:
   decreases end - start
 
   rest = suspects[..start] + suspects[end..]
-  proof cut_out(suspects, start, end)
-  schemas = schemas_of(rest, depth)
-  prove every witness: Schema {
-    if is_common_to(witness, schemas) { is_way_to_meet(witness, rest, depth) }
-  }
-
-  if are_contradictory(schemas) {
+  if are_contradictory(schemas_of(rest, depth)) {
     proof still_needed(suspects, start, end, depth)
     suspects = rest
   } else if end - start > 1 {

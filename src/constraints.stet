@@ -1,10 +1,9 @@
 // Takes schemas apart into single constraints.
 
 import ./meaning {
-  fewer_ask_less, alternatives_ask_less, meets_alternative, meets, meets_all, obeys, parts_ask_less,
-  requires_field,
+  alternatives_ask_less, meets_all, meets_alternative, obeys, parts_ask_less, requires_field,
 }
-import ./proofs/layout { is_laid_out, joined_parts, one_place_is_laid_out }
+import ./proofs/layout { is_laid_out, joined_parts }
 import ./quoting { is_written_in, schema_along, schema_inside, states }
 import ./schemas { Field, ListSchema, RecordSchema, Schema, allows, field_allows, record_allows }
 import ./steps { Step }
@@ -95,15 +94,7 @@ pub fn constraints_of(schema: Schema, origin: Origin) -> List<Constraint> {
     if meets_all(result, depth, value) { allows(schema, value) }
   }
 
-  rules = own_rules(schema)
-  own = rules.map(rule => origin.constraint(rule))
-  proof one_place_is_laid_out(own, origin.path, origin.source_index)
-  prove every value: Value {
-    if meets_all(own, depth, value) {
-      every rule in rules { obeys(rule, value) }
-    }
-  }
-
+  own = own_rules(schema).map(rule => origin.constraint(rule))
   inner = match schema {
     :list(list) => constraints_of_items(list.items, origin)
     :record(record) => constraints_of_record(record, origin)
@@ -112,7 +103,6 @@ pub fn constraints_of(schema: Schema, origin: Origin) -> List<Constraint> {
   }
 
   proof parts_ask_less(own, inner, depth)
-  proof joined_parts(own, inner, depth)
   own + inner
 }
 
@@ -201,8 +191,6 @@ fn constraints_of_field(name: Text, field: Field, around: Origin) -> List<Constr
       inner = constraints_of(schema, origin)
       need: List<Constraint> = [origin.constraint(:required)]
       proof parts_ask_less(need, inner, depth)
-      proof one_place_is_laid_out(need, origin.path, origin.source_index)
-      proof joined_parts(need, inner, depth + 1)
       need + inner
     }
     :optional(schema) => constraints_of(schema, origin)
@@ -224,7 +212,6 @@ fn constraints_of_branches(branches: List<Schema>, origin: Origin) -> List<Const
 
   var found = List<Constraint>()
   for index, branch in branches {
-    invariant origin.is_quoted_by(:any_of(branches), found)
     invariant origin.encloses(found) and is_laid_out(found)
     invariant every each in found {
       each.path.get(depth) is some(:alternative(choice))
@@ -243,23 +230,8 @@ fn constraints_of_branches(branches: List<Schema>, origin: Origin) -> List<Const
     proof joined_parts(found, more, depth)
     proof alternatives_ask_less(found + more, found, depth)
     proof alternatives_ask_less(found + more, more, depth)
-    prove every value: Value {
-      if meets_alternative(more, depth, index, value) { meets_all(more, depth + 1, value) }
-    }
 
     found += more
-  }
-
-  prove every value: Value {
-    if branches.size > 0 and meets_all(found, depth, value) {
-      any index in 0..branches.size { meets_alternative(found, depth, index, value) }
-    }
-  } by {
-    if found.size > 0 {
-      prove meets(found, found[0], depth, value)
-    } else {
-      prove meets_alternative(found, depth, 0, value)
-    }
   }
 
   found

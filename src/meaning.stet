@@ -3,7 +3,7 @@
 
 part proofs/meaning
 
-import ./constraints { Constraint, Kind, PathPart, Rule }
+import ./constraints { Constraint, Rule }
 import ./schemas { Schema, allows, has_example }
 import ./steps { divides }
 import ./values { Value }

@@ -3,8 +3,8 @@
 import ./alternatives { union }
 import ./lengths
 import ./schemas {
-  Field, RecordSchema, Schema, accepted_literals, all_allow, has_example, allows, allows_at,
-  field_allows, is_field_pruned, is_pruned, record_allows, requires, schema_at,
+  Field, RecordSchema, Schema, accepted_literals, all_allow, allows, allows_at, field_allows,
+  has_example, is_field_pruned, is_pruned, record_allows, requires, schema_at,
 }
 import ./simplify { pruned_field, pruned_list, pruned_literals, pruned_wholes, simplify }
 import ./values { Value }
@@ -33,39 +33,18 @@ pub fn are_contradictory(inputs: [Schema]) -> Bool {
     any common: Schema { is_common_to(common, inputs) }
   }
 
-  at = inputs.find_max_by(input => if input is :any_of(branches) {
-    branches.size
-  } else {
-    0
-  }) else {
+  at = inputs.find_max_by(input => branch_count(input)) else {
     prove is_common_to(:anything, inputs)
     return false
   }
 
-  :any_of(branches) = inputs[at] else {
-    common = intersection(inputs)
-    prove common is :nothing or is_common_to(common, inputs)
-    return common is :nothing
-  }
-
+  :any_of(branches) = inputs[at] else return intersection(inputs) is :nothing
   rest = intersection(inputs[..at] + inputs[at + 1..])
-  prove every value: Value {
-    all_allow(inputs, value) == (allows(rest, value) and allows(inputs[at], value))
-  }
+  branches.all(branch => meet(rest, simplify(branch)) is :nothing)
+}
 
-  for done, branch in branches {
-    invariant every value: Value {
-      not (allows(rest, value) and any each in branches[..done] { allows(each, value) })
-    }
-
-    common = meet(rest, simplify(branch))
-    if common is not :nothing {
-      prove is_common_to(common, inputs)
-      return false
-    }
-  }
-
-  true
+fn branch_count(schema: Schema) -> Size {
+  if schema is :any_of(branches) { branches.size } else { 0 }
 }
 
 // True if `common` has some values, and each of the inputs accepts them all.

@@ -59,12 +59,6 @@ proof fn clash_one_level_up(need: Constraint, inner: [Constraint], depth: Int, n
 
   all = [need] + inner
   fewer_ask_less(all, inner, depth + 1)
-  prove every value: Value { not meets_all(all, depth, value) } by {
-    prove meets(all, need, depth, value)
-    if value is :record(members) and members.get(name) is some(member) {
-      prove meets_all(all, depth + 1, member)
-    }
-  }
 }
 
 proof fn needed_one_level_up(need: Constraint, inner: [Constraint], depth: Int, name: Text) {
@@ -73,18 +67,14 @@ proof fn needed_one_level_up(need: Constraint, inner: [Constraint], depth: Int, 
 
   // Without the need, a record with no fields will do.
   prove is_way_to_meet(:record(RecordSchema { fields: Map(), others: :nothing }), inner, depth)
-  prove ([need] + inner).without(0) == inner
 
   prove every at in 1..=inner.size { can_be_met(([need] + inner).without(at), depth) } by {
     fewer = inner.without(at - 1)
-    prove can_be_met(fewer, depth + 1)
     prove every witness: Schema {
       if is_way_to_meet(witness, fewer, depth + 1) { can_be_met([need] + fewer, depth) }
     } by {
       met_one_level_up(need, fewer, depth, name, witness)
     }
-
-    prove ([need] + inner).without(at) == [need] + fewer
   }
 }
 
@@ -110,14 +100,10 @@ proof fn met_one_level_up(
 
   if need.path[depth] is :field(field_name) {
     fields = one_field(field_name, :required(witness))
-    prove fields.size == 1 and identical(fields.get(field_name), some(Field.required(witness)))
     around = Schema.record(RecordSchema { fields, others: :nothing })
-    prove has_example(around)
     prove every value: Value {
       if allows(around, value) { meets_all(all, depth, value) }
     }
-
-    prove is_way_to_meet(around, all, depth)
   }
 }
 
@@ -141,6 +127,5 @@ proof fn trail_clashes(needs: [Constraint], suspects: [Constraint], names: [Text
     trail_clashes(needs, suspects, names, depth + 1)
     clash_one_level_up(needs[depth], inner, depth, names[depth])
     needed_one_level_up(needs[depth], inner, depth, names[depth])
-    prove needs[depth..] + suspects == [needs[depth]] + inner
   }
 }

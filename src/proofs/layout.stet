@@ -53,11 +53,6 @@ pub spec fn starts_alike(all: [Constraint], depth: Int) -> Bool {
   }
 }
 
-pub proof fn one_place_is_laid_out(all: [Constraint], path: [PathPart], source_index: Int) {
-  require every each in all { each.path == path and each.source_index == source_index }
-  claim is_laid_out(all)
-}
-
 // Joins two parts of one source, whose paths part at `depth`.
 pub proof fn joined_parts(first: [Constraint], second: [Constraint], depth: Int) {
   require depth >= 0,
@@ -68,15 +63,6 @@ pub proof fn joined_parts(first: [Constraint], second: [Constraint], depth: Int)
     every b in second {
       if a.path.get(depth) is some(x) and b.path.get(depth) is some(y) { x != y and fit(x, y) }
     }
-  }
-
-  claim is_laid_out(first + second)
-}
-
-pub proof fn joined_sources(first: [Constraint], second: [Constraint]) {
-  require is_laid_out(first), is_laid_out(second)
-  require every a in first {
-    every b in second { a.source_index != b.source_index }
   }
 
   claim is_laid_out(first + second)

@@ -89,9 +89,6 @@ proof fn fewer_can_be_met(more: [Constraint], fewer: [Constraint], depth: Int) {
   claim can_be_met(fewer, depth)
 
   fewer_ask_less(more, fewer, depth)
-  prove every witness: Schema {
-    if is_way_to_meet(witness, more, depth) { is_way_to_meet(witness, fewer, depth) }
-  }
 }
 
 // A constraint that was needed still is once some others are gone.

@@ -134,7 +134,6 @@ proof fn whole_part(all: [Constraint], part: [Constraint], depth: Int) {
     }
   } by {
     if meets(all, each, depth, value) { meets_among_fewer(all, part, each, depth, value) }
-    if meets(part, each, depth, value) { meets_among_fewer(part, all, each, depth, value) }
   }
 }
 
@@ -166,8 +165,6 @@ proof fn split_by_level(all: [Constraint], depth: Int) {
   if all.size > 0 {
     end = groups[0].size
     cut_out(all, 0, end)
-    cut_out(all, end, all.size)
-    prove groups[0] == all[..end]
     prove groups == [all[..end]] + all[end..].chunks_by(each => each.path.get(depth))
     prove every at in 0..end { all[at].path.get(depth) == all[0].path.get(depth) }
     prove end == all.size or all[end].path.get(depth) != all[0].path.get(depth)
@@ -180,13 +177,11 @@ proof fn split_by_level(all: [Constraint], depth: Int) {
       }
     }
 
-    prove is_group_of(all, depth, all[..end])
     split_by_level(all[end..], depth)
     prove every group in all[end..].chunks_by(each => each.path.get(depth)) {
       is_group_of(all, depth, group)
     } by {
       prove is_group_of(all[end..], depth, group)
-      prove all[end..].has(group[0])
     }
   }
 }
@@ -214,22 +209,17 @@ proof fn split_by_source(all: [Constraint]) {
   if all.size > 0 {
     end = shares[0].size
     cut_out(all, 0, end)
-    cut_out(all, end, all.size)
-    prove shares[0] == all[..end]
     prove shares == [all[..end]] + all[end..].chunks_by(each => each.source_index)
-    prove every at in 0..end { all[at].source_index == all[0].source_index }
     prove end == all.size or all[end].source_index != all[0].source_index
     prove every at in end..all.size { all[at].source_index != all[0].source_index } by {
       prove if all[at].source_index == all[0].source_index { go_together(all[0], all[at], 0) }
     }
 
-    prove is_share_of(all, all[..end])
     split_by_source(all[end..])
     prove every share in all[end..].chunks_by(each => each.source_index) {
       is_share_of(all, share)
     } by {
       prove is_share_of(all[end..], share)
-      prove all[end..].has(share[0])
     }
   }
 }
