@@ -23,7 +23,7 @@ pub fn implied_kind(level: PathPart) -> Kind? {
 
 // Follows both paths for as long as they may be about the same place.
 fn disputed_level(ours: Constraint, theirs: Constraint, depth: Size) -> Size? {
-  if are_either_or(ours, theirs, depth) { return none }
+  if are_apart(ours, theirs, depth) { return none }
 
   var their_at: Int = depth
   for at in depth..ours.path.size {
@@ -41,11 +41,11 @@ fn disputed_level(ours: Constraint, theirs: Constraint, depth: Size) -> Size? {
   none
 }
 
-// True if the two are in different alternatives of one choice, and so needn't agree.
-fn are_either_or(a: Constraint, b: Constraint, depth: Size) -> Bool {
+// True if the two are in different fields or alternatives of one source, and so needn't agree.
+fn are_apart(a: Constraint, b: Constraint, depth: Size) -> Bool {
   if a.source_index != b.source_index { return false }
   for at in depth..min(a.path.size, b.path.size) {
-    if a.path[at] != b.path[at] { return a.path[at] is :alternative(_) }
+    if a.path[at] != b.path[at] { return true }
   }
 
   false

@@ -13,6 +13,8 @@ fn check(title: Str, schemas: [Schema], expected: (Int, Int)) {
 
 fn blame_counts(sources: [Source]) -> (Int, Int) {
   _ = merge(sources) catch contradiction {
+    // Printing is timed too, since it compares each pair of a clash's constraints.
+    if "{contradiction}".is_empty() { panic("a contradiction has no words") }
     return (contradiction.clashes.size, contradiction.clashes.sum(clash => clash.constraints.size))
   }
 

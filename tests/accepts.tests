@@ -24,6 +24,12 @@ test "a value of another kind is rejected" {
   expect null().accepts(:null) and boolean().accepts(:boolean(each(false, true)))
 }
 
+test "an allowed value accepts only itself" {
+  (allowed, given) = (each(false, true), each(false, true))
+  schema: intersect.Schema = :one_of([:boolean(allowed)])
+  expect schema.accepts(:boolean(given)) == (allowed == given)
+}
+
 test "a text's length is in code points" {
   expect text(min_length: 2, max_length: 2).accepts(:text("né"))
   expect not text(min_length: 2).accepts(:text("é"))

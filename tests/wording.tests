@@ -134,3 +134,15 @@ test words {
   record([])                                    => "a record"
   record([("", :forbidden), ("*", :forbidden)]) => "a record \{\n  \"\": forbidden\n  \"*\": forbidden\n}"
 }
+
+test "a name is quoted if it could be mistaken for a path or for other words" {
+  name = each("a.b", "a[", "a]", "*", "the value", "a:", "a,")
+  expect words(record([(name, :forbidden)])).contains("\"{name}\": forbidden")
+  expect words(record([("a_b-1", :forbidden)])).contains(" a_b-1: forbidden")
+}
+
+test "a constraint can be printed by itself" {
+  path: List<intersect.PathPart> = [:field("tags"), :items]
+  constraint = intersect.Constraint { source: "ours", source_index: 0, path, rule: :max_items(2) }
+  expect "{constraint}" == "ours: tags[] must have at most 2 items"
+}
