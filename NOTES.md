@@ -15,10 +15,11 @@
 
 ## Other rules
 - Merging no sources gives `:anything`.
-- The merged schema is simplified, but isn't canonical. Fields, alternatives and allowed values follow the order of the sources, and alternatives that only overlap or touch, such as 1 to 5 and 6 to 9, stay apart.
+- The merged schema is simplified, but isn't canonical. Fields, alternatives and allowed values follow the order of the sources, except that the alternatives which are allowed values come last, as one. Alternatives that only overlap or touch, such as 1 to 5 and 6 to 9, stay apart.
 - A range with one number left becomes that allowed value. So do two numbers whose step is too large for an Int.
 - A side of a range that no source bounds stays open.
 - A list whose items are impossible becomes the empty list, unless it needs an item.
 - A field that any source names stays named in the merged record, even if its rule is the same as the one for other fields.
 - A clash has no constraint to spare, but may not be the shortest one. Where there's a choice, the earlier source is blamed.
+- A printed clash says that a place must be a record or a list once for each source that implies it, and only if another of its constraints may want something else there.
 - A place in the value gets one clash at a time, so mending it may reveal another. The same goes for fields inside a list or an alternative, which share one clash.

@@ -75,21 +75,36 @@ A `Value` is null, a boolean, a 64-bit whole number, a text, a list or a record.
 | `:any_of([a, b])` | What at least one alternative accepts |
 
 ## What's proved
-These hold for every call that returns. `merge` in intersect.stet and the laws in proved.stet state them.
+These hold for every call that returns or fails, at any size or depth. The claims in intersect.stet and the laws in proved.stet state them.
 - The merged schema accepts a value exactly when every source does. That includes steps and bounds anywhere in 64 bits, and steps whose combination is larger than that.
 - If `merge` fails, no value satisfies all the sources. If it succeeds, some value does.
 - The merged schema has no impossible alternative, and no required or optional field that's impossible. Each bound on its numbers is itself an allowed number.
+- A contradiction has at least one clash, and no value meets all of a clash's constraints.
+- If any one constraint is left out of a clash, some value meets the rest.
+- Each constraint is in the source that it blames, at its `path`, with its numbers as they were written.
+- A clash begins by requiring each field on its own `path`, and no value of the last of those fields meets the rest of its constraints.
 - `example` returns an accepted value, or none only if there isn't one.
+- The functions that build schemas accept what the table above says, and `record` keeps each field that it's given, in order.
 - No arithmetic overflows, and no index is out of range.
 
+Where the proofs stop:
+- They're about a contradiction's data, and not its printed words.
+- They read a constraint as described under Calls, so a rule on a field also asks for a record. src/meaning.stet and src/quoting.stet have the definitions, and `allows` in src/schemas.stet says what a schema accepts.
+- "Some value" means that there's a schema of such values for which `example` is proved to give one. That value may be too long to fit in memory.
+- They don't show that a call ends, or has enough stack or memory.
+
+That `record` is given no name twice is checked on every call.
+
 ## What's only tested
-- The explanations: that a clash is real, has no constraint to spare, and quotes its sources truly. They're checked on 3,000 random sets of schemas, against a separate reading of the constraints.
+The tests use examples, and up to 6,000 random sets of schemas. Half of those have numbers anywhere in 64 bits, and up to nine levels.
+- Which clashes are reported: one for each impossible required field, under its whole path, and with the earlier source blamed where there's a choice.
+- The printed words. Random clashes are read back from their words and compared with their data. The words are also checked to clash for a reader who doesn't know that a rule on a field asks for a record. A schema's own words are only tested on examples.
+- The order of merged fields, alternatives and allowed values, and that a side with no bound stays open.
 - That an alternative which another one covers is dropped. Dropping one is proved to change nothing.
-- The printed wording, and the functions that build schemas.
 
 ## Speed
 Two records of 20,000 fields, or two lists of 200,000 allowed values, merge or are explained in about a tenth of a second (test/large.stet). Alternatives are the costly part:
 - They multiply. Ten sources that each offer two unrelated choices can merge into 1,024 alternatives, and each pair of those is compared.
-- Explaining why 100 alternatives all clash with 100 others takes about a second, and that grows with the cube of their number. `intersection` skips the explanation.
+- Explaining why 100 alternatives all clash with 100 others takes a second or two, and that grows with the cube of their number. `intersection` skips the explanation.
 
 The package sets no limit on size or depth, and nesting that is deep enough to overflow the stack panics. If your schemas come from strangers, limit their depth and the CPU time.
