@@ -84,13 +84,15 @@ data Piece { origin: Origin, schema: Schema }
 // The fields that lead to a place in a value, and for each one, a constraint that requires it.
 data Trail { names: List<Text> = [], needs: List<Constraint> = [] }
 
+// The claims here and in rebuild.stet are conditional. With a `proved require`, each program that
+// calls `merge` would have to prove them all again.
 pub fn explain(sources: [Source]) -> Contradiction {
-  proved require every value: Value {
+  spec do_clash = every value: Value {
     any source in sources { not allows(source.schema, value) }
   }
 
   claim result.clashes.size > 0
-  claim every clash in result.clashes { clash.is_true_of(sources) and clash.spares_nothing() }
+  claim if do_clash { are_sound(result.clashes, sources) }
 
   var pieces = List<Piece>()
   for source_index, source in sources {
@@ -107,22 +109,25 @@ pub fn explain(sources: [Source]) -> Contradiction {
 // Returns a clash for each required field that's impossible, so that they can all be mended at
 // once, or else one clash for this place itself.
 fn clashes_at(edit trail: Trail, pieces: [Piece], sources: ProofOnly<List<Source>>) -> List<Clash> {
-  proved require are_at(pieces, trail.names, sources) and accept_nothing(pieces)
-  proved require require_each(trail.needs, trail.names) and are_quoted_from(sources, trail.needs)
+  spec is_ready = are_at(pieces, (old trail).names, sources)
+    and accept_nothing(pieces)
+    and require_each((old trail).needs, (old trail).names)
+    and are_quoted_from(sources, (old trail).needs)
+
   claim identical(trail, old trail)
   claim result.size > 0
-  claim every clash in result { clash.is_true_of(sources) and clash.spares_nothing() }
+  claim if is_ready { are_sound(result, sources) }
 
   var found = List<Clash>()
   for name, need in required_fields(pieces) {
     invariant identical(trail, old trail)
-    invariant every clash in found { clash.is_true_of(sources) and clash.spares_nothing() }
+    invariant if is_ready { are_sound(found, sources) }
 
     if not are_contradictory(pieces.filter_map(piece => piece.field_schema(name))) { continue }
 
     inner = field_pieces(pieces, name, proof_only(trail.names), sources)
     prove accept_nothing(inner)
-    prove are_at(inner, trail.names + [name], sources)
+    prove if is_ready { are_at(inner, trail.names + [name], sources) }
     trail.names.push(name)
     trail.needs.push(need)
 
@@ -136,9 +141,9 @@ fn clashes_at(edit trail: Trail, pieces: [Piece], sources: ProofOnly<List<Source
 
   var suspects = constraints_of_all(pieces, proof_only(trail.names), sources)
   drop_unneeded(edit suspects, 0, suspects.size, depth: trail.names.size)
-  proof trail_clashes(trail.needs, suspects, trail.names, 0)
-  prove (trail.needs + suspects)[..trail.names.size] == trail.needs
-    and (trail.needs + suspects)[trail.names.size..] == suspects
+  proof if is_ready { trail_clashes(trail.needs, suspects, trail.names, 0) }
+  prove (trail.needs + suspects)[..trail.needs.size] == trail.needs
+    and (trail.needs + suspects)[trail.needs.size..] == suspects
   [Clash { path: trail.names, constraints: trail.needs + suspects }]
 }
 
@@ -148,14 +153,15 @@ fn constraints_of_all(
   names: ProofOnly<List<Text>>,
   sources: ProofOnly<List<Source>>,
 ) -> List<Constraint> {
-  proved require are_at(pieces, names, sources)
-  claim are_suspects(result, names, sources)
-  claim if accept_nothing(pieces) { cannot_be_met(result, names.size) }
+  spec is_ready = are_at(pieces, names, sources)
+
+  claim if is_ready { are_suspects(result, names, sources) }
+  claim if is_ready and accept_nothing(pieces) { cannot_be_met(result, names.size) }
 
   var found = List<Constraint>()
   for at, piece in pieces {
     invariant every value: Value {
-      if meets_all(found, names.size, value) {
+      if is_ready and meets_all(found, names.size, value) {
         every done in pieces[..at] { allows(done.schema, value) }
       }
     }
@@ -179,8 +185,7 @@ fn field_pieces(
   names: ProofOnly<List<Text>>,
   sources: ProofOnly<List<Source>>,
 ) -> List<Piece> {
-  proved require are_at(pieces, names, sources)
-  claim are_at(result, names + [name], sources)
+  claim if are_at(pieces, names, sources) { are_at(result, names + [name], sources) }
   claim every value: Value {
     if every piece in result { allows(piece.schema, value) } {
       every piece in pieces {
@@ -237,18 +242,20 @@ fn Piece.field(self, name: Text) -> Piece? {
 // Removes the suspects from `start` to `end` that the contradiction doesn't need. It tries them all
 // at once and then by halves, so a few culprits among many take few merges to find.
 fn drop_unneeded(edit suspects: List<Constraint>, start: Size, end: Size, depth: Size) {
+  spec is_ready = is_laid_out(old suspects)
+    and starts_alike(old suspects, depth)
+    and are_needed(old suspects, depth, end)
+
   require start <= end <= suspects.size
-  proved require is_laid_out(suspects) and starts_alike(suspects, depth)
-  proved require are_needed(suspects, depth, end)
-  claim is_laid_out(suspects) and are_needed(suspects, depth, start)
   claim suspects.size >= old suspects.size - (end - start)
   claim every each in suspects { (old suspects).has(each) }
-  claim if cannot_be_met(old suspects, depth) { cannot_be_met(suspects, depth) }
+  claim if is_ready { is_laid_out(suspects) and are_needed(suspects, depth, start) }
+  claim if is_ready and cannot_be_met(old suspects, depth) { cannot_be_met(suspects, depth) }
   decreases end - start
 
   rest = suspects[..start] + suspects[end..]
   if are_contradictory(schemas_of(rest, depth)) {
-    proof still_needed(suspects, start, end, depth)
+    proof if is_ready { still_needed(suspects, start, end, depth) }
     suspects = rest
   } else if end - start > 1 {
     // The later half goes first, so a bound is dropped before the kind that comes ahead of it.

@@ -20,15 +20,20 @@ import ./wholes { Wholes }
 // they're all inside one field, `depth` levels down, pass that to get the schemas of just that
 // field.
 pub fn schemas_of(constraints: [Constraint], depth: Size = 0) -> List<Schema> {
-  proved require is_laid_out(constraints) and starts_alike(constraints, depth)
-  claim every value: Value {
-    all_allow(result, value) == meets_all(constraints, depth, value)
+  spec is_ready = is_laid_out(constraints) and starts_alike(constraints, depth)
+
+  claim if is_ready {
+    every value: Value {
+      all_allow(result, value) == meets_all(constraints, depth, value)
+    }
   }
 
   shares = constraints.chunks_by(each => each.source_index)
-  proof split_by_source(constraints)
-  prove every share in shares { asks_the_same(constraints, share, depth) } by {
-    whole_part(constraints, share, depth)
+  proof if is_ready {
+    split_by_source(constraints)
+    prove every share in shares { asks_the_same(constraints, share, depth) } by {
+      whole_part(constraints, share, depth)
+    }
   }
 
   shares.map(share => rebuild(share, depth))
@@ -36,26 +41,31 @@ pub fn schemas_of(constraints: [Constraint], depth: Size = 0) -> List<Schema> {
 
 // The constraints are from one source, and their paths agree up to `depth`.
 fn rebuild(constraints: [Constraint], depth: Size) -> Schema {
-  proved require is_laid_out(constraints) and all_go_together(constraints, depth)
-  claim every value: Value {
-    allows(result, value) == meets_all(constraints, depth, value)
+  spec is_ready = is_laid_out(constraints) and all_go_together(constraints, depth)
+
+  claim if is_ready {
+    every value: Value {
+      allows(result, value) == meets_all(constraints, depth, value)
+    }
   }
 
   groups = constraints.chunks_by(each => each.path.get(depth))
-  proof split_by_level(constraints, depth)
+  proof if is_ready { split_by_level(constraints, depth) }
 
   var draft = Draft {}
   for at, group in groups {
-    invariant draft.follows_from(constraints, depth)
+    invariant if is_ready { draft.follows_from(constraints, depth) }
     invariant every done in groups[..at] {
-      every each in done { draft.accounts_for(each, constraints, depth) }
+      every each in done {
+        if is_ready { draft.accounts_for(each, constraints, depth) }
+      }
     }
 
     // allow(may-not-terminate): `depth` grows, and never passes the size of a path.
     draft.add(group, depth, proof_only(constraints))
   }
 
-  proof finished_draft(draft, constraints, depth)
+  proof if is_ready { finished_draft(draft, constraints, depth) }
   draft.finish()
 }
 
@@ -71,12 +81,15 @@ data Others { named: List<Text>, schema: Schema }
 
 // The group's paths all go the same way at `depth`, or all end there.
 fn Draft.add(edit self, group: [Constraint], depth: Size, all: ProofOnly<List<Constraint>>) {
+  spec is_ready = is_laid_out(all)
+    and all_go_together(all, depth)
+    and is_group_of(all, depth, group)
+    and (old self).follows_from(all, depth)
+
   require group.size > 0
-  proved require is_laid_out(all) and all_go_together(all, depth) and is_group_of(all, depth, group)
-  proved require @follows_from(all, depth)
-  claim @follows_from(all, depth)
+  claim if is_ready { @follows_from(all, depth) }
   claim every each in all {
-    if group.has(each) or (old self).accounts_for(each, all, depth) {
+    if is_ready and (group.has(each) or (old self).accounts_for(each, all, depth)) {
       @accounts_for(each, all, depth)
     }
   }
@@ -87,9 +100,11 @@ fn Draft.add(edit self, group: [Constraint], depth: Size, all: ProofOnly<List<Co
   }
 
   inner = rebuild(group, depth + 1)
-  proof whole_part(all, group, depth + 1)
-  prove every value: Value {
-    allows(inner, value) == meets_inside(all, depth, level, value)
+  proof if is_ready {
+    whole_part(all, group, depth + 1)
+    prove every value: Value {
+      allows(inner, value) == meets_inside(all, depth, level, value)
+    }
   }
 
   match level {
@@ -107,8 +122,9 @@ fn Draft.add(edit self, group: [Constraint], depth: Size, all: ProofOnly<List<Co
 }
 
 fn Draft.finish(take self) -> Schema {
-  proved require fit_together(@fields, @others)
-  claim every value: Value { allows(result, value) == (old self).allows(value) }
+  claim if fit_together(old @fields, old @others) {
+    every value: Value { allows(result, value) == (old self).allows(value) }
+  }
 
   Draft { parts, fields, others, branches } = take self
   var all_parts = parts

@@ -2,6 +2,10 @@
 
 part of clashes
 
+spec fn are_sound(found: [Clash], sources: [Source]) -> Bool {
+  every clash in found { clash.is_true_of(sources) and clash.spares_nothing() }
+}
+
 spec fn Piece.is_from(self, sources: [Source]) -> Bool {
   sources.get(@origin.source_index) is some(source)
     and source.name == @origin.source

@@ -63,7 +63,8 @@ spec fn Draft.accounts_for(self, constraint: Constraint, all: [Constraint], dept
 spec fn is_field_of(all: [Constraint], depth: Int, name: Text, field: Field) -> Bool {
   require depth >= 0
 
-  field is :required(schema) | :optional(schema)
+  name.size <= Size.max_items()
+    and field is :required(schema) | :optional(schema)
     and is_inside(all, depth, :field(name), schema)
     and (field is :required(_)) == any each in all {
       each.path.get(depth) == PathPart.field(name) and requires_field(each, depth)
