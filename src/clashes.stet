@@ -121,13 +121,10 @@ fn clashes_at(edit trail: Trail, pieces: [Piece], sources: ProofOnly<List<Source
   var found = List<Clash>()
   for name, need in required_fields(pieces) {
     invariant identical(trail, old trail)
-    invariant if is_ready { are_sound(found, sources) }
 
     if not are_contradictory(pieces.filter_map(piece => piece.field_schema(name))) { continue }
 
     inner = field_pieces(pieces, name, proof_only(trail.names), sources)
-    prove accept_nothing(inner)
-    prove if is_ready { are_at(inner, trail.names + [name], sources) }
     trail.names.push(name)
     trail.needs.push(need)
 

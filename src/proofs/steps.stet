@@ -43,8 +43,10 @@ proof fn common_multiples(a: Int, b: Int, gcd: Int, x: Int, y: Int, number: Int)
     i = number / a
     j = number / b
 
-    // Multiply `a * x + b * y == gcd` through by the number, and each term is a multiple of `lcm`.
+    // Each of these divisions is exact.
     prove number == a * i and number == b * j and b == gcd * (b / gcd)
+
+    // Multiply `a * x + b * y == gcd` through by the number, and each term is a multiple of `lcm`.
     prove gcd * number == gcd * (lcm * (x * j + y * i))
     divides_multiple(lcm, x * j + y * i)
   }
