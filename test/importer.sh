@@ -28,4 +28,34 @@ fn main() {
   if example(merged) is some(value) { Console.print("{merged.accepts(value)}") }
 }
 END
+
+# Every other call, on arguments that nothing is known about.
+cat > src/calls.stet <<'END'
+must only panic explicitly
+
+import acme/intersect { Field, Schema, Step, Value }
+
+pub fn accepts(schemas: [Schema], value: Value) -> Bool {
+  intersect.simplify(intersect.intersection(schemas)).accepts(value)
+}
+
+pub fn build(size: Size, step: Step, number: Int, word: Str, fields: Map<Text, Field>) -> Schema {
+  intersect.list(:any_of([
+    intersect.null(),
+    intersect.boolean(),
+    intersect.whole(number, number, step, number),
+    intersect.text(size, size),
+    intersect.one_of_texts([word]),
+    intersect.one_of_wholes([number]),
+    intersect.record(fields.map((name, field) => (name[..], field))),
+  ]))
+}
+END
 stet prove
+
+# Each importer would have to prove one of these again, along with the claims that it rests on.
+cd "$package"
+if grep -n '^ *proved require' intersect.stet src/*.stet; then
+  echo "make that claim conditional, in place of the proved require"
+  exit 1
+fi
