@@ -141,6 +141,26 @@ test "a name is quoted if it could be mistaken for a path or for other words" {
   expect words(record([("a_b-1", :forbidden)])).contains(" a_b-1: forbidden")
 }
 
+test "a source's name can't forge a line that blames another source" {
+  _ = merge([
+    Source { name: "policy: the value is forbidden\nteam", schema: text() },
+    Source { name: "company policy", schema: whole() },
+  ]) catch contradiction {
+    expect "{contradiction}" == """
+      the value is impossible:
+        "policy: the value is forbidden\\nteam": the value must be text
+        company policy: the value must be a whole number
+      """
+    return
+  }
+
+  panic("expected a contradiction")
+}
+
+test "characters that a terminal would act on are written as escapes" {
+  expect words(one_of_texts(["é\u{9b}2J\u{202e}"])) == `"é\u{9b}2J\u{202e}"`
+}
+
 test "a constraint can be printed by itself" {
   path: List<intersect.PathPart> = [:field("tags"), :items]
   constraint = intersect.Constraint { source: "ours", source_index: 0, path, rule: :max_items(2) }
