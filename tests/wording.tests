@@ -161,6 +161,51 @@ test "characters that a terminal would act on are written as escapes" {
   expect words(one_of_texts(["é\u{9b}2J\u{202e}"])) == `"é\u{9b}2J\u{202e}"`
 }
 
+// Puts the text in each place where a caller's own text gets printed.
+fn check_printed_safely(given: Text) {
+  ours = record([(given, :required(one_of_texts([given])))])
+  expect words(ours).lines().size == 3 and is_safe(words(ours))
+
+  _ = merge([
+    Source { name: "ours", schema: ours },
+    Source { name: given, schema: record([], others: whole()) },
+  ]) catch contradiction {
+    printed = "{contradiction}"
+    expect is_safe(printed)
+    expect printed.lines() is [_, _, _, theirs]
+      and (theirs.starts_with("  \"") or (given != "" and theirs.cut_text(": ").0 == "  {given}"))
+    return
+  }
+
+  panic("expected a contradiction")
+}
+
+fn is_safe(printed: Str) -> Bool {
+  printed.chars.all(c => c == '\n' or not c.is_unsafe_to_print())
+}
+
+test "no text can add a line, pass for another source or control a terminal" (given: Text) {
+  check_printed_safely(given)
+}
+
+test "nor can any two of the awkward pieces" {
+  pieces = [
+    "",
+    "ours",
+    ": ",
+    "\"",
+    "\\",
+    "\n",
+    "\r",
+    "\u{1b}",
+    "\u{7f}",
+    "\u{85}",
+    "\u{2028}",
+    "\u{202e}",
+  ]
+  check_printed_safely("{pieces[each(0..pieces.size)]}{pieces[each(0..pieces.size)]}")
+}
+
 test "a constraint can be printed by itself" {
   path: List<intersect.PathPart> = [:field("tags"), :items]
   constraint = intersect.Constraint { source: "ours", source_index: 0, path, rule: :max_items(2) }
