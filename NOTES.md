@@ -22,4 +22,5 @@
 - A field that any source names stays named in the merged record, even if its rule is the same as the one for other fields.
 - A clash has no constraint to spare, but may not be the shortest one. Where there's a choice, the earlier source is blamed.
 - A printed clash says that a place must be a record or a list once for each source that implies it, and only if another of its constraints may want something else there.
+- In printed words, a source's name is quoted if it's empty, has `: ` in it or needs an escape. Line breaks, control characters and marks of direction in any name or allowed text are written as escapes.
 - A place in the value gets one clash at a time, so mending it may reveal another. The same goes for fields inside a list or an alternative, which share one clash.

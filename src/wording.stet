@@ -1,5 +1,6 @@
 // Puts schemas and contradictions into words for people. Programs should read the data instead.
 
+import error
 import json
 import ./clashes { Clash }
 import ./constraints { Constraint, PathPart, Rule, Spacing, own_rules }
@@ -74,8 +75,9 @@ pub fn describe_constraint(constraint: Constraint, preface: Str = "") -> Text {
     :kind(_) | :one_of(_) | :at_least(_) | :at_most(_) | :step(_) => "must be"
   }
 
+  source = describe_source(constraint.source)
   subject = describe_path(constraint.path)
-  var text = "{constraint.source}: {preface}{subject} {verb} {describe_rule(constraint.rule)}"
+  var text = "{source}: {preface}{subject} {verb} {describe_rule(constraint.rule)}"
   for at, level in constraint.path {
     if level is :alternative(alternative) {
       place = describe_path(constraint.path[..at])
@@ -84,7 +86,7 @@ pub fn describe_constraint(constraint: Constraint, preface: Str = "") -> Text {
   }
 
   if constraint.path.any(level => level is :other_fields(_)) {
-    text.add(" (* is any field that {constraint.source} doesn't name)")
+    text.add(" (* is any field that {source} doesn't name)")
   }
 
   text
@@ -128,7 +130,7 @@ fn describe_literal(literal: Literal) -> Text {
     :null => "null"
     :boolean(flag) => "{flag}"
     :whole(number) => "{number}"
-    :text(text) => json.quote(text)
+    :text(text) => quote(text)
   }
 }
 
@@ -151,7 +153,19 @@ fn describe_path(path: [PathPart]) -> Text {
 // Quotes a name that could be mistaken for a path or for other words.
 fn describe_name(name: Str) -> Text {
   is_plain = name.bytes.all(byte => byte.is_letter() or byte.is_digit() or byte is '_' | '-')
-  if is_plain and not name.is_empty() { name } else { json.quote(name) }
+  if is_plain and not name.is_empty() { name } else { quote(name) }
+}
+
+// Quotes a name that's empty, needs an escape or could be taken to end sooner than it does.
+fn describe_source(name: Str) -> Text {
+  quoted = quote(name)
+  is_plain = quoted == "\"{name}\"" and not name.contains(": ")
+  if is_plain and not name.is_empty() { name } else { quoted }
+}
+
+// JSON's escapes leave some characters that a terminal acts on, such as marks of direction.
+fn quote(text: Str) -> Text {
+  error.printable(json.quote(text), max_bytes: Int.max_value())
 }
 
 fn block(title: Str, lines: [Text]) -> Text { "{title} \{\n{indented(lines)}\n}" }
