@@ -6,6 +6,7 @@ import ./schemas {
   Field, RecordSchema, Schema, accepted_literals, all_allow, allows, allows_at, field_allows,
   has_example, is_field_pruned, is_pruned, record_allows, requires, schema_at,
 }
+import ./search { finds_common_value }
 import ./simplify { pruned_field, pruned_list, pruned_literals, pruned_wholes, simplify }
 import ./values { Value }
 import ./wholes
@@ -39,12 +40,41 @@ pub fn are_contradictory(inputs: [Schema]) -> Bool {
   }
 
   :any_of(branches) = inputs[at] else return intersection(inputs) is :nothing
+
+  // The input that's set aside below may be all that stops the alternatives of the rest from
+  // multiplying. That's only harmless while few of them have any.
+  if inputs.count(input => has_alternatives(input)) > 3 {
+    ordered = alternatives_last(inputs)
+    if finds_common_value(ordered) is some(is_found) { return not is_found }
+    return intersection(ordered) is :nothing
+  }
+
   rest = intersection(inputs[..at] + inputs[at + 1..])
   branches.all(branch => meet(rest, simplify(branch)) is :nothing)
 }
 
 fn branch_count(schema: Schema) -> Size {
   if schema is :any_of(branches) { branches.size } else { 0 }
+}
+
+// An input with no alternatives can only narrow those of the others, so it's best merged first. The
+// others keep their order, so that they multiply no more than they did in the first merge.
+fn alternatives_last(inputs: [Schema]) -> List<Schema> {
+  claim every value: Value { all_allow(result, value) == all_allow(inputs, value) }
+
+  inputs.sorted_by(input => has_alternatives(input))
+}
+
+// True if the schema offers a choice at any depth.
+fn has_alternatives(schema: Schema) -> Bool {
+  match schema {
+    :any_of(_) => true
+    :list(list) => has_alternatives(list.items)
+    :record(record) => has_alternatives(record.others) or record.fields.any((_, field) => {
+      field is :required(inner) | :optional(inner) and has_alternatives(inner)
+    })
+    :anything | :nothing | :one_of(_) | :whole(_) | :text(_) => false
+  }
 }
 
 // True if `common` has some values, and each of the inputs accepts them all.
@@ -54,7 +84,7 @@ pub spec fn is_common_to(common: Schema, inputs: [Schema]) -> Bool {
   }
 }
 
-fn meet(a: Schema, b: Schema) -> Schema {
+pub fn meet(a: Schema, b: Schema) -> Schema {
   claim every value: Value {
     allows(result, value) == (allows(a, value) and allows(b, value))
   }
