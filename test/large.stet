@@ -1,12 +1,19 @@
 // Merges and explains large schemas of each shape, and prints how long each took.
 
 import intersect { Field, Schema, Source, merge, one_of_wholes, record, whole }
+import tasks
+
+// Each case needs a small part of these, so that only work of a higher order goes over them.
+const limits = tasks.Limits { cpu: :total(20s), memory: 1 << 30 }
 
 // Checks the number of clashes and the number of constraints in them, which are 0 if it merges.
 fn check(title: Str, schemas: [Schema], expected: (Int, Int)) {
   sources = schemas.map(schema => Source { name: "source", schema })
   start = Clock.monotonic()
-  found = blame_counts(sources)
+  found = tasks.isolated(limits, () => blame_counts(sources)) catch tasks.StopReport(report) {
+    panic("{title}: {report}")
+  }
+
   Console.print("{title}: {(Clock.monotonic() - start).ms()} ms")
   if found != expected { panic("{title}: expected {expected}, and found {found}") }
 }
@@ -24,6 +31,11 @@ fn blame_counts(sources: [Source]) -> (Int, Int) {
 fn wide(size: Size, schema: Schema, others: Schema = :anything) -> Schema {
   names = List.filled_by(size, at => "field{at}")
   record(names.map(name => (name[..], Field.required(schema))), others)
+}
+
+fn optional(prefix: Str, size: Size, schema: Schema, others: Schema = :anything) -> Schema {
+  names = List.filled_by(size, at => "{prefix}{at}")
+  record(names.map(name => (name[..], Field.optional(schema))), others)
 }
 
 fn deep(depth: Size, take leaf: Schema) -> Schema {
@@ -66,13 +78,15 @@ fn main() {
     "one clash, beside 20,000 fields under a rule for others",
     [
       wide(20_000, whole()),
-      record(
-        List.filled_by(20_000, at => "other{at}").map(name => (name[..], Field.optional(whole()))),
-        others: whole(),
-      ),
+      optional("other", 20_000, whole(), others: whole()),
       record([("field777", :forbidden)]),
     ],
     (1, 2),
+  )
+  check(
+    "20,000 fields that a closed record of 20,000 doesn't name",
+    [optional("other", 20_000, whole(), others: :nothing), wide(20_000, whole())],
+    (20_000, 40_000),
   )
   check("500 alternatives", [tagged(500, 0), tagged(500, 250)], (0, 0))
   check("100 alternatives that clash", [tagged(100, 0), tagged(100, 100)], (1, 300))
