@@ -1,6 +1,6 @@
 // Merges and explains large schemas of each shape, and prints how long each took.
 
-import intersect { Field, Schema, Source, merge, one_of_wholes, record, whole }
+import intersect { Field, Schema, Source, list, merge, null, one_of_wholes, record, text, whole }
 import tasks
 
 // Each case needs a small part of these, so that only work of a higher order goes over them.
@@ -55,6 +55,40 @@ fn tagged(size: Size, first: Int) -> Schema {
   ])))
 }
 
+// Where two schemas can meet. Below a list or an alternative, all their fields share one clash.
+table Place   | extra_constraints: Int | shares_a_clash: Bool {
+  top         | 0                      | false
+  field       | 1                      | false
+  items       | 1                      | true
+  alternative | 1                      | true
+}
+
+fn Place.put(self, ours: Schema, theirs: Schema) -> List<Schema> {
+  match self {
+    :top => [ours, theirs]
+    :field => [deep(1, ours), deep(1, theirs)]
+    :items => [list(ours, min_length: 1), list(theirs)]
+    :alternative => [:any_of([ours, null()]), theirs]
+  }
+}
+
+// A rule for other fields costs no more for the number of fields that its record names.
+fn check_other_fields(place: Place) {
+  cases: List<(Text, Schema, Size, Int)> = [
+    ("are forbidden", Schema.nothing, 20_000, 2),
+    ("must be text", text(), 20_000, 3),
+    ("must be wide records", optional("inner", 20_000, whole()), 1, 3),
+  ]
+  for (title, others, size, blamed) in cases {
+    clash_count = if place.shares_a_clash { 1 } else { size }
+    check(
+      "{size} of the other fields {title}, at: {place.name}",
+      place.put(optional("other", 20_000, whole(), others), wide(size, whole())),
+      (clash_count, clash_count * (blamed + place.extra_constraints)),
+    )
+  }
+}
+
 fn main() {
   check("20,000 fields", [wide(20_000, whole(min: 1)), wide(20_000, whole(max: 9))], (0, 0))
   check(
@@ -83,11 +117,7 @@ fn main() {
     ],
     (1, 2),
   )
-  check(
-    "20,000 fields that a closed record of 20,000 doesn't name",
-    [optional("other", 20_000, whole(), others: :nothing), wide(20_000, whole())],
-    (20_000, 40_000),
-  )
+  for place in Place.all { check_other_fields(place) }
   check("500 alternatives", [tagged(500, 0), tagged(500, 250)], (0, 0))
   check("100 alternatives that clash", [tagged(100, 0), tagged(100, 100)], (1, 300))
   check("a clash 500 levels down", [deep(500, whole(min: 9)), deep(500, whole(max: 1))], (1, 502))
