@@ -5,7 +5,7 @@
 
 part proofs/clashes
 
-import ./constraints { Constraint, Origin, PathPart, constraints_of }
+import ./constraints { Constraint, Names, Origin, PathPart, constraints_of }
 import ./meaning {
   are_needed, can_be_met, cannot_be_met, fewer_ask_less, is_way_to_meet, meets, meets_all,
   meets_among_fewer, parts_ask_less, requires_field, still_needed,
@@ -78,8 +78,14 @@ Contradiction is Shown {
   fn text(self) -> Text { @clashes.map(clash => "{clash}").join("\n") }
 }
 
-// The part of a source's schema that applies to one place in a value.
-data Piece { origin: Origin, schema: Schema }
+// The part of a source's schema that applies to one place in a value. If it's a record's schema,
+// `named` has the names of its fields.
+type Piece { origin: Origin, schema: Schema, named: Names }
+
+fn Piece.new(take origin: Origin, take schema: Schema) -> Piece {
+  names: List<Text> = if schema is :record(record) { record.fields.keys() } else { [] }
+  Piece { origin, schema, named: Frozen.of(names) }
+}
 
 // The fields that lead to a place in a value, and for each one, a constraint that requires it.
 data Trail { names: List<Text> = [], needs: List<Constraint> = [] }
@@ -96,10 +102,7 @@ pub fn explain(sources: [Source]) -> Contradiction {
 
   var pieces = List<Piece>()
   for source_index, source in sources {
-    pieces.push(Piece {
-      origin: Origin { source: source.name, source_index },
-      schema: source.schema,
-    })
+    pieces.push(Piece(Origin { source: source.name, source_index }, source.schema))
   }
 
   var trail = Trail {}
@@ -227,13 +230,8 @@ fn Piece.field(self, name: Text) -> Piece? {
   schema = schema_at(record, name)
   if schema is :anything { return none }
 
-  level: PathPart = if record.fields.has(name) {
-    :field(name)
-  } else {
-    :other_fields(record.fields.keys())
-  }
-
-  Piece { origin: @origin.inside(level), schema }
+  level: PathPart = if record.fields.has(name) { :field(name) } else { :other_fields(@named) }
+  Piece(@origin.inside(level), schema)
 }
 
 // Removes the suspects from `start` to `end` that the contradiction doesn't need. It tries them all

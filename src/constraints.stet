@@ -20,9 +20,12 @@ Constraint is Shown {
 // One level of the way from the top of a source's schema to a constraint.
 pub type PathPart =
   | field(Text)
-  | other_fields(List<Text>)  // Each field apart from these.
+  | other_fields(Names)  // Each field apart from these.
   | items
   | alternative(Alternative)
+
+// The fields that a record names. Many paths can go through one wide record, so they share these.
+pub type Names = Frozen<List<Text>>
 
 // `index` counts from 0.
 pub data Alternative { index: Size, count: Size } where index < count
@@ -154,7 +157,8 @@ fn constraints_of_record(record: RecordSchema, origin: Origin) -> List<Constrain
     found += more
   }
 
-  others = constraints_of(record.others, origin.inside(:other_fields(record.fields.keys())))
+  others =
+    constraints_of(record.others, origin.inside(:other_fields(Frozen.of(record.fields.keys()))))
   prove every members: Map<Text, Value> {
     if meets_all(others, depth, :record(members)) {
       every name, member in members {

@@ -10,6 +10,6 @@ test "each constraint has the path to where it was written" {
       ([:field("a")], :kind(:list)),
       ([:field("a"), :items], :kind(:whole)),
       ([:field("a"), :items], :at_most(3)),
-      ([:other_fields(["a"])], :forbidden),
+      ([:other_fields(Frozen.of(["a"]))], :forbidden),
     ]
 }

@@ -8,19 +8,19 @@ fn constraint(source_index: Size, path: List<PathPart>, rule: Rule) -> Constrain
 }
 
 test disputed {
-  [:field("a")], [], :kind(:text)                             => [0]
-  [:field("a")], [], :kind(:record)                           => []
-  [:field("a")], [], :max_items(2)                            => [0]
-  [:field("a")], [], :at_least(2)                             => [0]
-  [:field("a")], [], :one_of([])                              => []
-  [:field("a")], [:items], :forbidden                         => [0]
-  [:items], [], :kind(:list)                                  => []
-  [:items], [], :max_items(2)                                 => []
-  [:items], [:field("a")], :required                          => [0]
-  [:field("a"), :items], [:field("b")], :kind(:text)          => []
-  [:field("a"), :items], [:other_fields(["a"])], :kind(:text) => []
-  [:field("a"), :items], [:other_fields(["b"])], :kind(:text) => [1]
-  [:other_fields(["a"]), :items], [:other_fields(["b"])], :kind(:text) => [1]
+  [:field("a")], [], :kind(:text)                    => [0]
+  [:field("a")], [], :kind(:record)                  => []
+  [:field("a")], [], :max_items(2)                   => [0]
+  [:field("a")], [], :at_least(2)                    => [0]
+  [:field("a")], [], :one_of([])                     => []
+  [:field("a")], [:items], :forbidden                => [0]
+  [:items], [], :kind(:list)                         => []
+  [:items], [], :max_items(2)                        => []
+  [:items], [:field("a")], :required                 => [0]
+  [:field("a"), :items], [:field("b")], :kind(:text) => []
+  [:field("a"), :items], [:other_fields(Frozen.of(["a"]))], :kind(:text) => []
+  [:field("a"), :items], [:other_fields(Frozen.of(["b"]))], :kind(:text) => [1]
+  [:other_fields(Frozen.of(["a"])), :items], [:other_fields(Frozen.of(["b"]))], :kind(:text) => [1]
 }
 
 test "each disputed level is given once, from the outside in" {

@@ -16,7 +16,10 @@ test "a schema's constraints together say what it does" {
 }
 
 test "a rule for other fields asks for a record, even once it lets any field through" {
-  path = [intersect.PathPart.other_fields([]), :alternative(Alternative { index: 0, count: 2 })]
+  path = [
+    intersect.PathPart.other_fields(Frozen.of([])),
+    :alternative(Alternative { index: 0, count: 2 }),
+  ]
   constraint = Constraint { source: "team", source_index: 0, path, rule: :kind(:text) }
   expect schemas_of([constraint]) == [record([])]
 }

@@ -156,7 +156,7 @@ fn is_written(schema: Schema, path: [PathPart], rule: Rule) -> Bool {
       none => false
     }
     (:record(fields), :other_fields(named)) =>
-      fields.fields.keys() == named and is_written(fields.others, path[1..], rule)
+      fields.fields.keys() == named.value and is_written(fields.others, path[1..], rule)
     (:list(items), :items) => is_written(items.items, path[1..], rule)
     (:any_of(branches), :alternative(alternative)) => alternative.count == branches.size
       and is_written(branches[alternative.index], path[1..], rule)

@@ -61,7 +61,7 @@ test "items only clash because a list can't be empty" {
 test "a closed record is blamed for a field that it doesn't name" {
   closed = record([("a", :optional(text()))], others: :nothing)
   expect blamed([closed, record([("b", :required(whole()))])])
-    == [("1", [:field("b")], :required), ("0", [:other_fields(["a"])], :forbidden)]
+    == [("1", [:field("b")], :required), ("0", [:other_fields(Frozen.of(["a"]))], :forbidden)]
 }
 
 test "each alternative gets its own reason" {

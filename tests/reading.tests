@@ -42,8 +42,12 @@ test "the words clash even if a rule on a field isn't taken to ask for a record"
 
 // The words don't list the names that `*` leaves out, and give a step's smallest offset.
 fn as_read(constraint: Constraint) -> Constraint {
-  path =
-    constraint.path.map(level => if level is :other_fields(_) { :other_fields([]) } else { level })
+  path = constraint.path.map(level => if level is :other_fields(_) {
+    :other_fields(Frozen.of([]))
+  } else {
+    level
+  })
+
   rule: Rule = if constraint.rule is :step(spacing) {
     :step(Spacing { ..spacing, offset: spacing.offset.floor_mod(spacing.step) })
   } else {
@@ -92,7 +96,12 @@ fn read_place(place: Str) -> List<PathPart> {
   if place == "the value" { return path }
   for part in place.split('.') {
     (name, _) = part.cut('[')
-    if name == "*" { path.push(:other_fields([])) } else if name != "" { path.push(:field(name)) }
+    if name == "*" {
+      path.push(:other_fields(Frozen.of([])))
+    } else if name != "" {
+      path.push(:field(name))
+    }
+
     path.grow_by(part.count("[]"), :items)
   }
 

@@ -10,6 +10,7 @@ spec fn Piece.is_from(self, sources: [Source]) -> Bool {
   sources.get(@origin.source_index) is some(source)
     and source.name == @origin.source
     and identical(schema_along(source.schema, @origin.path), some(@schema))
+    and if @schema is :record(record) { @named.value == record.fields.keys() }
 }
 
 // True if each piece is what a source of its own says about the field that the names lead to.
