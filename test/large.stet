@@ -107,6 +107,14 @@ fn main() {
     [numbers(200_000, 0), numbers(200_000, 200_000)],
     (1, 2),
   )
+  check(
+    "200,000 allowed values or a text, in a field of two alternatives",
+    [
+      :any_of([deep(1, :any_of([numbers(200_000, 0), text()])), deep(1, numbers(200_000, 1))]),
+      record([]),
+    ],
+    (0, 0),
+  )
   check("300 alternatives that clash with one", [tagged(300, 0), tagged(1, 300)], (1, 601))
   check(
     "one clash, beside 20,000 fields under a rule for others",
