@@ -89,6 +89,20 @@ fn check_other_fields(place: Place) {
   }
 }
 
+// Two long lists are never searched value by value, whether or not they're among alternatives, and
+// whether they're merged or compared.
+fn check_allowed_values() {
+  for ours in alone_and_beside_text(numbers(200_000, 0)) {
+    for theirs in alone_and_beside_text(numbers(200_000, 1)) {
+      check("200,000 allowed values of two sources", [ours, theirs], (0, 0))
+      check("the same in two records", [:any_of([deep(1, ours), deep(1, theirs)])], (0, 0))
+      check("the same in two lists", [:any_of([list(ours), list(theirs)])], (0, 0))
+    }
+  }
+}
+
+fn alone_and_beside_text(schema: Schema) -> List<Schema> { [schema, :any_of([schema, text()])] }
+
 fn main() {
   check("20,000 fields", [wide(20_000, whole(min: 1)), wide(20_000, whole(max: 9))], (0, 0))
   check(
@@ -107,14 +121,7 @@ fn main() {
     [numbers(200_000, 0), numbers(200_000, 200_000)],
     (1, 2),
   )
-  check(
-    "200,000 allowed values or a text, in a field of two alternatives",
-    [
-      :any_of([deep(1, :any_of([numbers(200_000, 0), text()])), deep(1, numbers(200_000, 1))]),
-      record([]),
-    ],
-    (0, 0),
-  )
+  check_allowed_values()
   check("300 alternatives that clash with one", [tagged(300, 0), tagged(1, 300)], (1, 601))
   check(
     "one clash, beside 20,000 fields under a rule for others",
