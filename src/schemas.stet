@@ -139,6 +139,21 @@ pub fn accepted_literals(schema: Schema, literals: [Literal]) -> List<Literal> {
     return literals.filter(literal => allowed.has(literal))
   }
 
+  // One of the alternatives may be such a list.
+  if literals.size > 1 and schema is :any_of(branches) {
+    var allowed = Set<Literal>()
+    for at, branch in branches {
+      invariant every literal in literals {
+        allowed.has(literal) == any done in branches[..at] { allows(done, literal.value()) }
+      }
+
+      allowed.extend(accepted_literals(branch, literals))
+    }
+
+    prove every literal in literals { allowed.has(literal) == allows(schema, literal.value()) }
+    return literals.filter(literal => allowed.has(literal))
+  }
+
   literals.filter(literal => schema.accepts(literal.value()))
 }
 
