@@ -135,6 +135,10 @@ fn main() {
   for place in Place.all { check_other_fields(place) }
   check("500 alternatives", [tagged(500, 0), tagged(500, 250)], (0, 0))
   check("100 alternatives that clash", [tagged(100, 0), tagged(100, 100)], (1, 300))
-  check("a clash 500 levels down", [deep(500, whole(min: 9)), deep(500, whole(max: 1))], (1, 502))
+  check(
+    "a clash 1,500 levels down",
+    [deep(1500, whole(min: 9)), deep(1500, whole(max: 1))],
+    (1, 1502),
+  )
   check("5,000 sources that clash", List.filled_by(5000, at => whole(at, at + 4000)), (1, 2))
 }
