@@ -132,7 +132,7 @@ fn clashes_at(edit trail: Trail, pieces: [Piece], sources: ProofOnly<List<Source
     trail.needs.push(need)
 
     // allow(may-not-terminate): each call goes one level into the schema that requires the field.
-    found += clashes_at(edit trail, inner, sources)
+    found.append(clashes_at(edit trail, inner, sources))
     _ = trail.names.pop()
     _ = trail.needs.pop()
   }
@@ -172,7 +172,7 @@ fn constraints_of_all(
 
     more = constraints_of(piece.schema, piece.origin)
     proof parts_ask_less(found, more, names.size)
-    found += more
+    found.append(more)
   }
 
   found

@@ -97,7 +97,7 @@ pub fn constraints_of(schema: Schema, origin: Origin) -> List<Constraint> {
     if meets_all(result, depth, value) { allows(schema, value) }
   }
 
-  own = own_rules(schema).map(rule => origin.constraint(rule))
+  var own = own_rules(schema).map(rule => origin.constraint(rule))
   inner = match schema {
     :list(list) => constraints_of_items(list.items, origin)
     :record(record) => constraints_of_record(record, origin)
@@ -106,7 +106,8 @@ pub fn constraints_of(schema: Schema, origin: Origin) -> List<Constraint> {
   }
 
   proof parts_ask_less(own, inner, depth)
-  own + inner
+  own.append(inner)
+  own
 }
 
 fn constraints_of_items(items: Schema, origin: Origin) -> List<Constraint> {
@@ -154,7 +155,7 @@ fn constraints_of_record(record: RecordSchema, origin: Origin) -> List<Constrain
     more = constraints_of_field(name, field, origin)
     proof parts_ask_less(found, more, depth)
     proof joined_parts(found, more, depth)
-    found += more
+    found.append(more)
   }
 
   others =
@@ -169,7 +170,8 @@ fn constraints_of_record(record: RecordSchema, origin: Origin) -> List<Constrain
 
   proof parts_ask_less(found, others, depth)
   proof joined_parts(found, others, depth)
-  found + others
+  found.append(others)
+  found
 }
 
 // `around` is the place of the field's record.
@@ -193,9 +195,10 @@ fn constraints_of_field(name: Text, field: Field, around: Origin) -> List<Constr
   match field {
     :required(schema) => {
       inner = constraints_of(schema, origin)
-      need: List<Constraint> = [origin.constraint(:required)]
+      var need: List<Constraint> = [origin.constraint(:required)]
       proof parts_ask_less(need, inner, depth)
-      need + inner
+      need.append(inner)
+      need
     }
     :optional(schema) => constraints_of(schema, origin)
     :forbidden => [origin.constraint(:forbidden)]
@@ -235,7 +238,7 @@ fn constraints_of_branches(branches: List<Schema>, origin: Origin) -> List<Const
     proof alternatives_ask_less(found + more, found, depth)
     proof alternatives_ask_less(found + more, more, depth)
 
-    found += more
+    found.append(more)
   }
 
   found
