@@ -98,13 +98,17 @@ That `record` is given no name twice is checked on every call.
 ## What's only tested
 The tests use examples, and up to 6,000 random sets of schemas. Half of those have numbers anywhere in 64 bits, and up to nine levels.
 - Which clashes are reported: one for each impossible required field, under its whole path, and with the earlier source blamed where there's a choice.
-- The printed words. Random clashes are read back from their words and compared with their data. The words are also checked to clash for a reader who doesn't know that a rule on a field asks for a record. A schema's own words are only tested on examples.
+- The printed words. Random clashes are read back from their words and compared with their data. The words are also checked to clash for a reader who doesn't know that a rule on a field asks for a record. Generated names and texts are checked not to add a line or control a terminal. Apart from that, a schema's own words are only tested on examples.
 - The order of merged fields, alternatives and allowed values, and that a side with no bound stays open.
-- That an alternative which another one covers is dropped. Dropping one is proved to change nothing.
+- That an alternative which another one plainly covers is dropped. It may stay if covering it takes several of the other's inner alternatives or allowed values, as with a field of 1 to 2 beside one that allows 1, 2 and 3. Dropping one is proved to change nothing.
+- That a program with `must only panic explicitly` can make every call, and has none of these proofs to redo (test/importer.sh).
 
 ## Speed
-Two records of 20,000 fields, or two lists of 200,000 allowed values, merge or are explained in about a tenth of a second (test/large.stet). Alternatives are the costly part:
-- They multiply. Ten sources that each offer two unrelated choices can merge into 1,024 alternatives, and each pair of those is compared.
-- Explaining why 100 alternatives all clash with 100 others takes a second or two, and that grows with the cube of their number. `intersection` skips the explanation.
+Two records of 20,000 fields, or two lists of 200,000 allowed values, merge or are explained in a few tenths of a second, or a second or two inside a list or an alternative (test/large.stet). Alternatives are the costly part:
+- They multiply, in the order of the sources. Ten sources that each offer two unrelated choices can merge into 1,024 alternatives, and each pair of those is compared. So put a source that settles those choices first.
+- Explaining merges again for each constraint that it blames. For 100 alternatives that all clash with 100 others, that takes a second or two, and it grows with the cube of their number. It takes about ten seconds for 1,000 against one, or for 300 against one inside a list.
+- Explaining also tries doing without the constraints that settle choices, so those can multiply even though the merge was instant. Inside a list, 14 two-way choices that all play a part in a clash take more than 20 seconds.
 
-The package sets no limit on size or depth, and nesting that is deep enough to overflow the stack panics. If your schemas come from strangers, limit their depth and the CPU time.
+`intersection` skips the explanation. `accepts` goes through the allowed values one at a time, for each item that it checks.
+
+The package sets no limit on size or depth, and nesting that is deep enough to overflow the stack panics. `example` builds a text or a list as long as its minimum, so `text(min_length: 1 << 40)` uses up the memory. If your schemas come from strangers, limit their depth, the CPU time and the memory, and check that no record names a field twice.
