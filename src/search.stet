@@ -23,6 +23,7 @@ pub fn finds_common_value(inputs: [Schema]) -> Bool? {
   var pending: List<Attempt> = [Attempt { common: :anything, done: 0 }]
   var tries_left = tries_for(choices)
   while tries_left >= 0 {
+    decreases tries_left
     invariant every attempt in pending {
       attempt.done <= inputs.size and is_common_to(attempt.common, inputs[..attempt.done])
     }
@@ -37,7 +38,7 @@ pub fn finds_common_value(inputs: [Schema]) -> Bool? {
     branches = choices.get(attempt.done) else return true
     narrowed = narrowed_by(attempt.common, branches)
     pending.append(narrowed.map(common => Attempt { common, done: attempt.done + 1 }))
-    tries_left -= branches.size
+    tries_left -= max(branches.size, 1)
   }
 
   none
