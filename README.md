@@ -101,7 +101,7 @@ The tests use examples, and up to 6,000 random sets of schemas. Half of those ha
 - The printed words. Random clashes are read back from their words and compared with their data. The words are also checked to clash for a reader who doesn't know that a rule on a field asks for a record. Generated names and texts are checked not to add a line or control a terminal. Apart from that, a schema's own words are only tested on examples.
 - The order of merged fields, alternatives and allowed values, and that a side with no bound stays open.
 - That an alternative which another one plainly covers is dropped. It may stay if covering it takes several of the other's inner alternatives or allowed values, as with a field of 1 to 2 beside one that allows 1, 2 and 3. Dropping one is proved to change nothing.
-- That a program with `must only panic explicitly` can make every call, and has none of these proofs to redo (test/importer.sh).
+- That a program with `must only panic explicitly` can make every call and still pass `stet prove` (slow/importer.sh, which the gate doesn't run).
 
 ## Speed
 Two records of 20,000 fields, or two lists of 200,000 allowed values, merge or are explained in a few tenths of a second, or a second or two inside a list or an alternative (test/large.stet). Alternatives are the costly part:

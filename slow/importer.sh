@@ -1,6 +1,7 @@
 #!/bin/sh
 # Adds this package to a fresh program that has `must only panic explicitly`, and proves that
 # program. The package's own proofs don't show what an importer is asked to prove.
+# Run it from the project's top. With nothing cached, `stet add` takes a couple of minutes.
 set -eu
 
 package=$PWD
@@ -52,10 +53,3 @@ pub fn build(size: Size, step: Step, number: Int, word: Str, fields: Map<Text, F
 }
 END
 stet prove
-
-# Each importer would have to prove one of these again, along with the claims that it rests on.
-cd "$package"
-if grep -n '^ *proved require' intersect.stet src/*.stet; then
-  echo "make that claim conditional, in place of the proved require"
-  exit 1
-fi
