@@ -1,11 +1,7 @@
 # Notes
 
 ## Open questions
-- **Are fractions needed?** SPEC.md only speaks of whole numbers, so those are the only numbers here, and they have 64 bits. A fraction has to be given in a smaller unit, such as cents or millicores.
-- **Where does a step count from?** From 0, so a step of 5 means the multiples of 5 whatever the minimum is. A schema can give an offset to count from instead.
-- **Is there a schema format to read?** SPEC.md names none, so schemas are built in code.
-- **May an explanation give up?** It never does, so with hundreds of alternatives, or many sources' choices inside a list, it can take minutes or more (README.md, Speed). No method is quick for every input. A limit on the work would end that, but the clash might then show a constraint that plays no part, against rule 6.
-- **Will schemas come from strangers?** The package assumes not. `record` panics on a name that's given twice, and `example` runs out of memory on a huge minimum length. Both could fail instead, and then every caller would have to handle that.
+- **May a document within the limits be refused for the memory that it needs?** A few kilobytes can stand for more than any machine holds, as with `allOf` over 40 two-way choices, or 40 levels of `required` beside `additionalProperties`. No text may make reading panic, so such a document is refused once its copies pass about 1 GiB. The caller can change that amount.
 
 ## Rules that must always hold
 1. The merged schema accepts a value exactly when every one of my schemas does.
@@ -14,8 +10,16 @@
 4. Whole-number steps and bounds are combined exactly, however large they are.
 5. The constraints that I'm shown really clash, and each is in the schema that it's blamed on, at the place that's named.
 6. I'm never shown a constraint that plays no part in the clash.
+7. Among this package's values, a document that's read accepts just what JSON Schema 2020-12 says. No rule of mine is dropped or guessed at.
+8. A written document accepts just the values that its schema does, and within the limits it reads back as a schema that does too.
+9. Rules 1 to 6 hold for schemas that were read, and whatever was read, or merged from what was read, can be written.
+10. No text makes reading a document or a value panic.
 
 ## Other rules
+- Numbers are whole, and have 64 bits with a sign. A fraction has to be given in a smaller unit, such as cents or millicores.
+- A step counts from 0 whatever the minimum is, unless the schema gives an offset.
+- An explanation never gives up, however long it takes.
+- Schemas that are built in code are trusted.
 - Merging no sources gives `:anything`.
 - The merged schema is simplified, but isn't canonical. Fields, alternatives and allowed values follow the order of the sources, except that the alternatives which are allowed values come last, as one. Alternatives that only overlap or touch, such as 1 to 5 and 6 to 9, stay apart.
 - A range with one number left becomes that allowed value. So do two numbers whose step is too large for an Int.
@@ -27,3 +31,18 @@
 - Sources that have the same name are told apart by `source_index`, but not in printed words.
 - In printed words, a source's name is quoted if it's empty, has `: ` in it or needs an escape. Line breaks, control characters and marks of direction in any name or allowed text are written as escapes.
 - A place in the value gets one clash at a time, so mending it may reveal another. The same goes for fields inside a list or an alternative, which share one clash.
+
+### JSON
+- The top schema is 1 deep. `true`, `false`, a schema that has a `$ref` and the definition that it leads to each count as one schema, and as one level.
+- A value's levels are its nested lists and records, so 200 lists around a number are read.
+- A place with two faults, such as a fraction in a `minimum` that has no `type`, is one problem that gives both reasons.
+- A bad item of `type`, `enum` or `required` is refused at that item. Nothing is looked at inside a keyword that isn't read.
+- A loop of references is refused at the `$ref` that closes it, counting from the top.
+- An empty `type`, `anyOf` or `allOf` is malformed, and so is a repeat in `type` or `required`. An empty `enum` accepts nothing.
+- An ignored keyword may hold any JSON. Definitions below the top can't be used, so they're ignored too.
+- Even where it's ignored, JSON can't be nested over 10,000 levels, and a text has to be under 1 GiB. Those are the JSON parser's limits.
+- Half of a surrogate pair, such as `"\ud800"`, is refused in a rule or a value, since no text here can hold it. If the JSON has such a half anywhere, U+FFFD is refused in those places too, as the parser doesn't tell them apart.
+- Where an inclusive and an exclusive bound are on the same side, a clash quotes the tighter one.
+- A bound that leaves no value of its type, such as an `exclusiveMinimum` of 2^63 - 1 or a `minLength` over 2^56, is read as forbidding that type. A `maxLength` or `maxItems` over 2^56 leaves that side open.
+- A record that's read has its `properties` in order, and then its other required names.
+- Writing doesn't simplify, so a step that no keyword can say fails even where no value could reach it. The first such step is named.
