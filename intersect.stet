@@ -11,6 +11,8 @@ import ./src/constraints
 import ./src/examples
 import ./src/lengths
 import ./src/meet
+import ./src/read_value as value_reader
+import ./src/refusals
 import ./src/schemas { allows, is_pruned }
 import ./src/simplify as simplifier
 import ./src/steps
@@ -36,6 +38,9 @@ pub type Alternative = constraints.Alternative
 pub type Rule = constraints.Rule
 pub type Kind = constraints.Kind
 pub type Spacing = constraints.Spacing
+
+pub type Refusal = refusals.Refusal
+pub type Problem = refusals.Problem
 
 // Returns a simplified schema that accepts just what all the sources accept. If no value satisfies
 // them all, it fails with the constraints that clash.
@@ -94,6 +99,10 @@ pub fn example(schema: Schema) -> Value? {
   simple = simplify(schema)
   if simple is :nothing { none } else { examples.example_of(simple) }
 }
+
+// Reads a value from JSON. Its numbers have to be whole and fit in 64 bits, and it can have up to
+// 200 levels of lists and records.
+pub fn read_value(json: [u8]) -> Value fails Refusal { value_reader.read_value(json) }
 
 pub fn null() -> Schema {
   claim every value: Value { allows(result, value) == (value is :null) }

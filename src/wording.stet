@@ -1,10 +1,12 @@
-// Puts schemas and contradictions into words for people. Programs should read the data instead.
+// Puts schemas, contradictions and refusals into words for people. Programs should read the data
+// instead.
 
 import error
 import json
 import ./clashes { Clash }
 import ./constraints { Constraint, PathPart, Rule, Spacing, own_rules }
 import ./implied { disputed_levels, implied_kind }
+import ./refusals { Problem }
 import ./schemas { Field, RecordSchema, Schema }
 import ./values { Literal }
 
@@ -75,7 +77,7 @@ pub fn describe_constraint(constraint: Constraint, preface: Str = "") -> Text {
     :kind(_) | :one_of(_) | :at_least(_) | :at_most(_) | :step(_) => "must be"
   }
 
-  source = describe_source(constraint.source)
+  source = describe_label(constraint.source)
   subject = describe_path(constraint.path)
   var text = "{source}: {preface}{subject} {verb} {describe_rule(constraint.rule)}"
   for at, level in constraint.path {
@@ -90,6 +92,16 @@ pub fn describe_constraint(constraint: Constraint, preface: Str = "") -> Text {
   }
 
   text
+}
+
+pub fn describe_problem(problem: Problem) -> Text {
+  place = if problem.pointer.is_empty() {
+    "the whole text"
+  } else {
+    describe_label(problem.pointer)
+  }
+
+  "{place}: {problem.reason}"
 }
 
 fn describe_rule(rule: Rule) -> Text {
@@ -156,8 +168,9 @@ fn describe_name(name: Str) -> Text {
   if is_plain and not name.is_empty() { name } else { quote(name) }
 }
 
-// Quotes a name that's empty, needs an escape or could be taken to end sooner than it does.
-fn describe_source(name: Str) -> Text {
+// Quotes the source or pointer that begins a line if it's empty, needs an escape or could be taken
+// to end sooner than it does.
+fn describe_label(name: Str) -> Text {
   quoted = quote(name)
   is_plain = quoted == "\"{name}\"" and not name.contains(": ")
   if is_plain and not name.is_empty() { name } else { quoted }

@@ -1,0 +1,114 @@
+// What reading a value and reading a schema have in common: parsing the JSON, taking numbers and
+// texts from it exactly, and gathering its problems.
+
+import json { Node }
+import ./refusals { Place, Problem, Refusal }
+
+// A JSON value and where it is. An item of a list is named by its index.
+pub data Part { name: Text, node: Node, place: Place }
+
+pub fn Part.top(document: json.Doc) -> Part {
+  Part { name: "", node: document.root(), place: Place.top() }
+}
+
+// Returns the members of an object or the items of a list. Any other value has none.
+pub fn Part.parts(self) -> List<Part> { parts_of(@node, @place) }
+
+fn parts_of(node: Node, place: Place) -> List<Part> {
+  from node
+
+  var parts = List<Part>()
+  match node.value() {
+    :object(members) => for member in members {
+      name = member.name
+      parts.push(Part { name, node: member.value, place: place.inside(name, parts.size) })
+    }
+    :list(items) => for item in items {
+      name = "{parts.size}"
+      parts.push(Part { name, node: item, place: place.inside(name, parts.size) })
+    }
+    else => {}
+  }
+
+  parts
+}
+
+// Refuses text that isn't JSON, repeats a name or has over `max_depth` levels of lists and objects.
+pub fn parse(source: [u8], max_depth: Int) -> json.Doc fails Refusal {
+  // The parser doesn't say where a name is repeated, so that's looked for afterward.
+  options = json.Options { max_depth, allow_duplicates: true }
+  document = json.parse_with(source, options) catch error {
+    fail Place.top().refusal("{error.reason}")
+  }
+
+  if document.root().has_duplicate_names() {
+    fail repeated_name(Part.top(document)).refusal("is given twice in one object")
+  }
+
+  document
+}
+
+fn repeated_name(top: Part) -> Place {
+  var pending: List<Part> = [top]
+  while pending.pop() is some(outer) {
+    Part { node, place, .. } = take outer
+    var parts = parts_of(node, place)
+    var names = Set<Text>()
+    for part in parts {
+      if not names.add(part.name) { return part.place }
+    }
+
+    parts.reverse()
+    pending.append(parts)
+  }
+
+  panic("the parser found a repeated name")
+}
+
+// The problems that have been found so far in one text, by their positions.
+pub type Findings { faults: Map<List<Size>, Fault> = Map(), has_half_pair: Bool }
+
+type Fault { pointer: Text, reasons: List<Text> = [] }
+
+pub fn Findings.new(source: [u8]) -> Findings {
+  Findings { has_half_pair: json.has_lone_surrogate(source) }
+}
+
+pub fn Findings.add(edit self, place: Place, reason: Str) {
+  edit fault = @faults.get_or_insert(place.position(), Fault { pointer: place.pointer() })
+  _ = fault.reasons.push_unique(reason)
+}
+
+pub fn Findings.refuse_if_any(take self) fails Refusal {
+  if @faults.is_empty() { return }
+
+  var entries = @faults.entry_list()
+  entries.sort_with((a, b) => a.key < b.key)
+  fail Refusal {
+    problems: entries.map(entry => Problem {
+      pointer: entry.value.pointer,
+      reason: entry.value.reasons.join("; "),
+    }),
+  }
+}
+
+// Returns none after adding a problem. 5.0 and 1e3 are whole, and nothing is rounded.
+pub fn Findings.whole(edit self, part: Part) -> Int? {
+  // `decimal` would also take a long number in quotes.
+  if part.node.value() is not :number(_) {
+    @add(part.place, "must be a number")
+    return none
+  }
+
+  part.node.decimal(Int.min_value(), Int.max_value(), places: 0) catch _ {
+    @add(part.place, "must be a whole number that fits in 64 bits")
+    return none
+  }
+}
+
+// The parser reads half of a surrogate pair as U+FFFD, which would make it a different text.
+pub fn Findings.check_text(edit self, text: Str, place: Place) {
+  if @has_half_pair and text.contains("\u{fffd}") {
+    @add(place, "can't have half of a surrogate pair")
+  }
+}
