@@ -11,6 +11,7 @@ import ./src/constraints
 import ./src/examples
 import ./src/lengths
 import ./src/meet
+import ./src/read_schema as schema_reader
 import ./src/read_value as value_reader
 import ./src/refusals
 import ./src/schemas { allows, is_pruned }
@@ -99,6 +100,10 @@ pub fn example(schema: Schema) -> Value? {
   simple = simplify(schema)
   if simple is :nothing { none } else { examples.example_of(simple) }
 }
+
+// Reads a JSON Schema document, by draft 2020-12. README.md lists the keywords that it takes. If it
+// can't keep each of the document's rules, it fails with every problem.
+pub fn read_schema(json: [u8]) -> Schema fails Refusal { schema_reader.read_schema(json) }
 
 // Reads a value from JSON. Its numbers have to be whole and fit in 64 bits, and it can have up to
 // 200 levels of lists and records.

@@ -76,7 +76,7 @@ pub fn Findings.new(source: [u8]) -> Findings {
 
 pub fn Findings.add(edit self, place: Place, reason: Str) {
   edit fault = @faults.get_or_insert(place.position(), Fault { pointer: place.pointer() })
-  _ = fault.reasons.push_unique(reason)
+  fault.reasons.push_unique(reason)
 }
 
 pub fn Findings.refuse_if_any(take self) fails Refusal {
