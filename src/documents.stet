@@ -1,12 +1,15 @@
 // A JSON Schema document as data, with its keywords as they're written.
 
 import ./steps { Step }
+import ./values { Literal }
 
 pub type Subschema = boolean(Bool) | object(Frozen<Keywords>)
 
 // A keyword that's absent has the value that asks for nothing.
 pub data Keywords {
   types: List<Type>? = none,
+  enum: List<Literal>? = none,
+  constant: Literal? = none,
   numbers: NumberKeywords = NumberKeywords {},
   characters: Counts = Counts {},  // `minLength` and `maxLength`
   items: Subschema = :boolean(true),
@@ -14,6 +17,8 @@ pub data Keywords {
   properties: Map<Text, Subschema> = Map(),
   required: Set<Text> = Set(),
   additional_properties: Subschema = :boolean(true),
+  any_of: List<Subschema>? = none,
+  all_of: List<Subschema> = [],
 }
 
 // Each case has the name that `type` gives it.

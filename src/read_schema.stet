@@ -2,6 +2,7 @@
 
 import ./documents { Count, Keywords, Subschema, Type }
 import ./input { Findings, Part }
+import ./read_value { literal_of }
 import ./refusals { Refusal }
 import ./schemas { Schema }
 import ./steps { Step }
@@ -20,7 +21,7 @@ const ignored_keywords: List<Text> = [
 pub fn read_schema(source: [u8]) -> Schema fails Refusal {
   document = input.parse(source, max_depth: max_json_levels)
   var reader = Reader { findings: Findings(source) }
-  top = reader.subschema(Part.top(document), depth: 1)
+  top = reader.subschema(Part.top(document), Scope { depth: 1, is_typed: false })
   (take reader.findings).refuse_if_any()
   translate.schema_of(top)
 }
@@ -28,24 +29,18 @@ pub fn read_schema(source: [u8]) -> Schema fails Refusal {
 // After a problem, it goes on with a stand-in for what was wrong, only so as to find the rest.
 type Reader { findings: Findings }
 
-fn Reader.subschema(edit self, part: Part, depth: Int) -> Subschema fails Refusal {
-  if depth > max_levels { fail part.place.refusal("is over {max_levels} schemas deep") }
+// Where a schema stands. It's typed if a schema for the same value includes it and has a `type`.
+data Scope { depth: Int, is_typed: Bool }
+
+fn Scope.for_same_value(self) -> Scope { Scope { ..self, depth: @depth + 1 } }
+fn Scope.for_inner_value(self) -> Scope { Scope { depth: @depth + 1, is_typed: false } }
+
+fn Reader.subschema(edit self, part: Part, scope: Scope) -> Subschema fails Refusal {
+  if scope.depth > max_levels { fail part.place.refusal("is over {max_levels} schemas deep") }
 
   match part.node.value() {
     :bool(flag) => :boolean(flag)
-    :object(_) => {
-      is_typed = part.node.get("type") is not none
-      var keywords = Keywords {}
-      for member in part.parts() {
-        if @read_typed_keyword(member, edit keywords, depth) {
-          if not is_typed { @findings.add(member.place, "needs a `type` beside it") }
-        } else {
-          @read_general_keyword(member, edit keywords, depth)
-        }
-      }
-
-      :object(Frozen.of(keywords))
-    }
+    :object(_) => :object(Frozen.of(@keywords(part, scope)))
     else => {
       @findings.add(part.place, "must be a schema, which is an object, true or false")
       :boolean(true)
@@ -53,8 +48,22 @@ fn Reader.subschema(edit self, part: Part, depth: Int) -> Subschema fails Refusa
   }
 }
 
+fn Reader.keywords(edit self, part: Part, outer: Scope) -> Keywords fails Refusal {
+  scope = Scope { ..outer, is_typed: outer.is_typed or part.node.get("type") is not none }
+  var keywords = Keywords {}
+  for member in part.parts() {
+    if not @read_typed_keyword(member, edit keywords, scope.for_inner_value()) {
+      @read_general_keyword(member, edit keywords, scope)
+    } else if not scope.is_typed {
+      @findings.add(member.place, "needs a `type` beside it, or in a schema that includes it")
+    }
+  }
+
+  keywords
+}
+
 // Returns false if the member isn't a keyword about numbers, texts, lists or records.
-fn Reader.read_typed_keyword(edit self, member: Part, edit keywords: Keywords, depth: Int) -> Bool
+fn Reader.read_typed_keyword(edit self, member: Part, edit keywords: Keywords, inner: Scope) -> Bool
     fails Refusal {
   match member.name {
     "minimum" => keywords.numbers.minimum = @findings.whole(member)
@@ -64,29 +73,38 @@ fn Reader.read_typed_keyword(edit self, member: Part, edit keywords: Keywords, d
     "multipleOf" => keywords.numbers.multiple_of = @step(member) else 1
     "minLength" => keywords.characters.min = @count(member) else 0
     "maxLength" => keywords.characters.max = @count(member)
-    "items" => keywords.items = @subschema(member, depth + 1)
+    "items" => keywords.items = @subschema(member, inner)
     "minItems" => keywords.item_counts.min = @count(member) else 0
     "maxItems" => keywords.item_counts.max = @count(member)
     "properties" => for property in @members(member) {
       @findings.check_text(property.name, property.place)
-      keywords.properties[property.name] = @subschema(property, depth + 1)
+      keywords.properties[property.name] = @subschema(property, inner)
     }
     "required" => keywords.required = @names(member)
-    "additionalProperties" => keywords.additional_properties = @subschema(member, depth + 1)
+    "additionalProperties" => keywords.additional_properties = @subschema(member, inner)
     else => return false
   }
 
   true
 }
 
-fn Reader.read_general_keyword(edit self, member: Part, edit keywords: Keywords, depth: Int) {
+fn Reader.read_general_keyword(edit self, member: Part, edit keywords: Keywords, scope: Scope)
+    fails Refusal {
   match member.name {
     "type" => keywords.types = @types(member)
-    "$id" => if depth > 1 { @findings.add(member.place, "is only allowed at the top") }
+    "enum" => keywords.enum = @items(member).filter_map(item => literal_of(item, edit @findings))
+    "const" => keywords.constant = literal_of(member, edit @findings)
+    "anyOf" => keywords.any_of = @subschemas(member, scope.for_same_value())
+    "allOf" => keywords.all_of.append(@subschemas(member, scope.for_same_value()))
+    "$id" => if scope.depth > 1 { @findings.add(member.place, "is only allowed at the top") }
     else => if not ignored_keywords.has(member.name) and not member.name.starts_with("x-") {
       @findings.add(member.place, "isn't a keyword that can be read")
     }
   }
+}
+
+fn Reader.subschemas(edit self, part: Part, scope: Scope) -> List<Subschema> fails Refusal {
+  @some_items(part).map(item => @subschema(item, scope))
 }
 
 fn Reader.types(edit self, part: Part) -> List<Type> {

@@ -1,23 +1,55 @@
-// Turns a document into a schema that accepts the same values. It tightens nothing, so that a clash
-// can quote the document's own numbers.
+// Turns a document into a schema that accepts the same values. It only tightens where several rules
+// are about one value, so that elsewhere a clash can quote the document's own numbers.
 
 import ./documents { Counts, Keywords, NumberKeywords, Subschema, Type }
 import ./lengths { Lengths }
+import ./meet { meet }
 import ./schemas { Field, ListSchema, RecordSchema, Schema }
 import ./wholes { Wholes }
 
-pub fn schema_of(subschema: Subschema) -> Schema {
+pub fn schema_of(subschema: Subschema) -> Schema { schema_among(subschema, Type.all) }
+
+// The result is only right for values of these types, which are all that the includer lets by.
+fn schema_among(subschema: Subschema, types: [Type]) -> Schema {
   match subschema {
     :boolean(true) => :anything
     :boolean(false) => :nothing
-    :object(keywords) => typed_schema(keywords)
+    :object(keywords) => {
+      var merged: Schema = :anything
+      for rule in rules_of(keywords, keywords.types else types) { merged = meet(merged, rule) }
+      merged
+    }
   }
 }
 
-// Returns what `type` and the keywords about each type ask for.
-fn typed_schema(keywords: Keywords) -> Schema {
-  types = keywords.types else return :anything
-  var branches = types.map(each => schema_of_type(keywords, each))
+// Returns schemas that all apply. Those that can settle a choice come ahead of `anyOf`.
+fn rules_of(keywords: Keywords, types: [Type]) -> List<Schema> {
+  var rules = List<Schema>()
+  if keywords.constant is some(literal) { rules.push(:one_of([literal])) }
+  if keywords.enum is some(literals) { rules.push(:one_of(literals)) }
+  if keywords.types is not none or has_typed_keywords(keywords) {
+    rules.push(choice_of(types.map(each => schema_of_type(keywords, each))))
+  }
+
+  for part in keywords.all_of { rules.push(schema_among(part, types)) }
+  if keywords.any_of is some(branches) {
+    rules.push(choice_of(branches.map(branch => schema_among(branch, types))))
+  }
+
+  rules
+}
+
+fn has_typed_keywords(keywords: Keywords) -> Bool {
+  keywords.numbers != NumberKeywords {}
+    or keywords.characters != Counts {}
+    or keywords.items is not :boolean(true)
+    or keywords.item_counts != Counts {}
+    or not keywords.properties.is_empty()
+    or not keywords.required.is_empty()
+    or keywords.additional_properties is not :boolean(true)
+}
+
+fn choice_of(take branches: List<Schema>) -> Schema {
   if branches.size == 1 { branches.remove(0) } else { :any_of(branches) }
 }
 

@@ -57,6 +57,35 @@ test "a record has its properties in order, and then its other required names" {
   expect "{read_schema(document)}" == "{expected}"
 }
 
+test "allowed values have to meet the keywords beside them" {
+  expect read_schema(`{"enum":[null,true,1.0,"1"]}`)
+    == :one_of([:null, :boolean(true), :whole(1), :text("1")])
+  expect read_schema(`{"const":null}`) == null()
+  expect read_schema(`{"enum":[1,2],"const":2e0}`) == :one_of([:whole(2)])
+  expect read_schema(`{"enum":[1,7,"a"],"type":"integer","minimum":2}`) == :one_of([:whole(7)])
+  expect not accepts(`{"enum":[]}`, "null")
+}
+
+test "an alternative takes its type from the schema that includes it" {
+  document = `{"type":"object","required":["owner"],`
+    + `"additionalProperties":{"type":"string","maxLength":2},`
+    + `"anyOf":[{"required":["a"]},{"required":["b"]}]}`
+  expect accepts(document, `{"owner":"é😀","b":""}`)
+  expect not accepts(document, `{"owner":1,"a":""}`) and not accepts(document, `{"owner":"x"}`)
+}
+
+test "a type reaches through several levels, and a keyword lets the other types by" {
+  document = `{"allOf":[{"anyOf":[{"minimum":3}]}],"type":["integer","string"]}`
+  expect accepts(document, "3") and accepts(document, `""`)
+  expect not accepts(document, "2") and not accepts(document, "null")
+}
+
+test "additional properties are those that the same schema doesn't name" {
+  document = `{"type":"object","allOf":[{"properties":{"a":true},"additionalProperties":false},`
+    + `{"properties":{"b":true}}]}`
+  expect accepts(document, `{"a":1}`) and not accepts(document, `{"b":1}`)
+}
+
 test "annotations are ignored, whatever they hold" {
   keyword = each(
     "$schema",

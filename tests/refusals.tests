@@ -15,7 +15,7 @@ test "every problem is given, in the document's order" {
   expect "{refusal_of(document)}" == """
     /properties/a~1b/pattern: isn't a keyword that can be read
     /properties/cpu/type: can't be "number", since only whole numbers can be read
-    /properties/n/maximum: needs a `type` beside it
+    /properties/n/maximum: needs a `type` beside it, or in a schema that includes it
     /properties/pattern/multipleOf: must be at least 1
     """
 }
@@ -47,6 +47,16 @@ test "a malformed keyword is refused" {
     (`"required":["a","b","a"]`, "/required/2"),
     (`"required":["\ud800"]`, "/required/0"),
     (`"additionalProperties":0`, "/additionalProperties"),
+    (`"enum":"a"`, "/enum"),
+    (`"enum":[1,[]]`, "/enum/1"),
+    (`"enum":[0.5]`, "/enum/0"),
+    (`"const":{}`, "/const"),
+    (`"const":1e19`, "/const"),
+    (`"const":"\ud800"`, "/const"),
+    (`"anyOf":[]`, "/anyOf"),
+    (`"anyOf":[true,1]`, "/anyOf/1"),
+    (`"allOf":[]`, "/allOf"),
+    (`"allOf":{}`, "/allOf"),
     (`"not":{"pattern":"x"}`, "/not"),
     (`"X-team":1`, "/X-team"),
   )
@@ -89,10 +99,17 @@ test "a keyword about one type needs a type, even at its default" {
   expect refused_at(`{"type":"array","items":` + untyped + "}") == ["/items/{keyword}"]
 }
 
+test "a type only counts for the schemas that its own includes" {
+  expect refused_at(`{"allOf":[{"type":"integer"},{"minimum":1}]}`) == ["/allOf/1/minimum"]
+  expect refused_at(`{"anyOf":[{"type":"integer"}],"minimum":1}`) == ["/minimum"]
+  expect refused_at(`{"const":5,"minimum":1}`) == ["/minimum"]
+}
+
 test "a keyword comes before the problems inside it, and its own faults share a line" {
   expect refused_at(`{"items":{"minimum":0.5}}`) == ["/items", "/items/minimum"]
   expect "{refusal_of(`{"minimum":0.5}`)}"
-    == "/minimum: must be a whole number that fits in 64 bits; needs a `type` beside it"
+    == "/minimum: must be a whole number that fits in 64 bits; "
+      + "needs a `type` beside it, or in a schema that includes it"
 }
 
 fn nested(levels: Size) -> Text {
