@@ -3,6 +3,7 @@
 import ./steps { Step }
 import ./values { Literal }
 
+// All the references to one definition share it.
 pub type Subschema = boolean(Bool) | object(Frozen<Keywords>)
 
 // A keyword that's absent has the value that asks for nothing.
@@ -18,7 +19,7 @@ pub data Keywords {
   required: Set<Text> = Set(),
   additional_properties: Subschema = :boolean(true),
   any_of: List<Subschema>? = none,
-  all_of: List<Subschema> = [],
+  all_of: List<Subschema> = [],  // What a `$ref` leads to is one of these.
 }
 
 // Each case has the name that `type` gives it.

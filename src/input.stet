@@ -14,7 +14,8 @@ pub fn Part.top(document: json.Doc) -> Part {
 // Returns the members of an object or the items of a list. Any other value has none.
 pub fn Part.parts(self) -> List<Part> { parts_of(@node, @place) }
 
-fn parts_of(node: Node, place: Place) -> List<Part> {
+// The result can outlive the part that `node` is from.
+pub fn parts_of(node: Node, place: Place) -> List<Part> {
   from node
 
   var parts = List<Part>()

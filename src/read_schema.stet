@@ -1,14 +1,17 @@
 // Reads a JSON Schema document, and finds all that's wrong with it.
 
+import json
 import ./documents { Count, Keywords, Subschema, Type }
-import ./input { Findings, Part }
+import ./input { Findings, Part, parts_of }
 import ./read_value { literal_of }
-import ./refusals { Refusal }
+import ./refusals { Place, Refusal }
 import ./schemas { Schema }
 import ./steps { Step }
 import ./translate
 
+// These count a definition again for each reference to it.
 const max_levels = 200
+const max_schemas = 1_000_000
 
 // The most that the JSON parser allows. What's ignored may be far deeper than any schema.
 const max_json_levels = 10_000
@@ -20,14 +23,41 @@ const ignored_keywords: List<Text> = [
 
 pub fn read_schema(source: [u8]) -> Schema fails Refusal {
   document = input.parse(source, max_depth: max_json_levels)
-  var reader = Reader { findings: Findings(source) }
+  var reader = Reader { findings: Findings(source), definitions: definitions_in(document.root()) }
   top = reader.subschema(Part.top(document), Scope { depth: 1, is_typed: false })
   (take reader.findings).refuse_if_any()
   translate.schema_of(top)
 }
 
+// Returns the top's definitions by their pointers.
+fn definitions_in(top: json.Node) -> Map<Text, Part> {
+  var definitions = Map<Text, Part>()
+  for section in take parts_of(top, Place.top()) {
+    Part { name, node, place } = take section
+    if name is "$defs" | "definitions" and node.value() is :object(_) {
+      for entry in take parts_of(node, place) { definitions[entry.place.pointer()] = entry }
+    }
+  }
+
+  definitions
+}
+
 // After a problem, it goes on with a stand-in for what was wrong, only so as to find the rest.
-type Reader { findings: Findings }
+type Reader {
+  findings: Findings,
+  definitions: Map<Text, Part>,
+
+  // Definitions by their pointers. One that's finished is also found by whether it was typed.
+  unfinished: Set<Text> = Set(),
+  finished: Map<(Text, Bool), Definition> = Map(),
+
+  // How many schemas have been reached, and the depth of the deepest.
+  schema_count: Int = 0,
+  deepest: Int = 0,
+}
+
+// `levels_below` is 0 if there's no schema inside this one.
+data Definition { subschema: Subschema, schema_count: Int, levels_below: Int }
 
 // Where a schema stands. It's typed if a schema for the same value includes it and has a `type`.
 data Scope { depth: Int, is_typed: Bool }
@@ -36,8 +66,7 @@ fn Scope.for_same_value(self) -> Scope { Scope { ..self, depth: @depth + 1 } }
 fn Scope.for_inner_value(self) -> Scope { Scope { depth: @depth + 1, is_typed: false } }
 
 fn Reader.subschema(edit self, part: Part, scope: Scope) -> Subschema fails Refusal {
-  if scope.depth > max_levels { fail part.place.refusal("is over {max_levels} schemas deep") }
-
+  @reach(1, scope.depth, part.place)
   match part.node.value() {
     :bool(flag) => :boolean(flag)
     :object(_) => :object(Frozen.of(@keywords(part, scope)))
@@ -46,6 +75,18 @@ fn Reader.subschema(edit self, part: Part, scope: Scope) -> Subschema fails Refu
       :boolean(true)
     }
   }
+}
+
+// Counts some more schemas, of which the deepest is at `depth`.
+fn Reader.reach(edit self, count: Int, depth: Int, place: Place) fails Refusal {
+  if depth > max_levels { fail place.refusal("goes over {max_levels} schemas deep") }
+  if count > max_schemas - @schema_count {
+    fail Place.top()
+      .refusal("holds over {max_schemas.with_commas()} schemas, with its references followed")
+  }
+
+  @schema_count += count
+  @deepest = max(@deepest, depth)
 }
 
 fn Reader.keywords(edit self, part: Part, outer: Scope) -> Keywords fails Refusal {
@@ -96,6 +137,10 @@ fn Reader.read_general_keyword(edit self, member: Part, edit keywords: Keywords,
     "const" => keywords.constant = literal_of(member, edit @findings)
     "anyOf" => keywords.any_of = @subschemas(member, scope.for_same_value())
     "allOf" => keywords.all_of.append(@subschemas(member, scope.for_same_value()))
+    "$ref" => if @reference(member, scope.for_same_value()) is some(target) {
+      keywords.all_of.push(target)
+    }
+    "$defs" | "definitions" => _ = @members(member)  // An entry is only read if it's referred to.
     "$id" => if scope.depth > 1 { @findings.add(member.place, "is only allowed at the top") }
     else => if not ignored_keywords.has(member.name) and not member.name.starts_with("x-") {
       @findings.add(member.place, "isn't a keyword that can be read")
@@ -105,6 +150,51 @@ fn Reader.read_general_keyword(edit self, member: Part, edit keywords: Keywords,
 
 fn Reader.subschemas(edit self, part: Part, scope: Scope) -> List<Subschema> fails Refusal {
   @some_items(part).map(item => @subschema(item, scope))
+}
+
+// Returns what a `$ref` leads to, or none after adding a problem.
+fn Reader.reference(edit self, part: Part, scope: Scope) -> Subschema? fails Refusal {
+  pointer = @target_of(part) else {
+    @findings.add(part.place, "must lead to an entry in the top's `$defs` or `definitions`")
+    return none
+  }
+
+  @findings.check_text(pointer, part.place)
+  if @unfinished.has(pointer) {
+    @findings.add(part.place, "leads back into itself")
+    return none
+  }
+
+  known = @finished.get((pointer, scope.is_typed)) else return @definition(pointer, scope)
+  @reach(known.schema_count, scope.depth + known.levels_below, part.place)
+  known.subschema
+}
+
+// Returns the pointer of the definition that a `$ref` names, if it names one.
+fn Reader.target_of(self, part: Part) -> Text? {
+  fragment = try (try part.node.as_text()).strip_prefix("#")
+  pointer = try fragment.percent_decode()
+  if @definitions.has(pointer) { pointer } else { none }
+}
+
+// Reads a definition, and remembers it for the next reference.
+fn Reader.definition(edit self, pointer: Text, scope: Scope) -> Subschema fails Refusal {
+  entry = @definitions.get(pointer) else panic("the caller has found the definition")
+  count_before = @schema_count
+  deepest_before = replace(edit @deepest, scope.depth)
+
+  _ = @unfinished.add(pointer)
+  subschema = @subschema(entry, scope)
+  _ = @unfinished.swap_remove(pointer)
+
+  @finished[(pointer, scope.is_typed)] = Definition {
+    subschema,
+    schema_count: @schema_count - count_before,
+    levels_below: @deepest - scope.depth,
+  }
+
+  @deepest = max(@deepest, deepest_before)
+  subschema
 }
 
 fn Reader.types(edit self, part: Part) -> List<Type> {

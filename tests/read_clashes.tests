@@ -2,6 +2,38 @@
 
 import intersect { Source, merge, read_schema }
 
+pub fn platform_and_policy() -> List<Source> {
+  platform = `{"type":"object","required":["memory"],"properties":{`
+    + `"memory":{"type":"integer","minimum":128,"multipleOf":64},`
+    + `"debug_port":{"type":"integer","minimum":1024}},"additionalProperties":false}`
+  policy = `{"title":"Limits","type":"object","properties":{`
+    + `"memory":{"type":"integer","exclusiveMaximum":2048},`
+    + `"debug_port":{"type":"integer","maximum":1023}}}`
+  [
+    Source { name: "platform", schema: read_schema(platform) },
+    Source { name: "policy", schema: read_schema(policy) },
+  ]
+}
+
+test "a clash quotes a definition's bound, and the number inside an exclusive one" {
+  team = read_schema(
+    `{"type":"object","properties":{"memory":{"$ref":"#/$defs/size"}},"$defs":{`
+      + `"size":{"type":"integer","minimum":2000,"multipleOf":3},"unused":{"pattern":"x"}}}`
+  )
+  _ = merge(platform_and_policy() + [Source { name: "team", schema: team }]) catch contradiction {
+    expect "{contradiction}" == """
+      memory is impossible:
+        platform: memory is required
+        platform: memory must be a multiple of 64
+        policy: memory must be at most 2047
+        team: memory must be at least 2000
+      """
+    return
+  }
+
+  panic("expected a contradiction")
+}
+
 // The sources are named by their positions.
 fn clash_of(documents: [Str]) -> Text {
   sources = List.filled_by(documents.size, at => Source {
@@ -34,6 +66,7 @@ test "a bound is quoted as it's written, unless another rule is about the same v
     "\{{fields}}",
     `{"allOf":[{` + fields + "}]}",
     `{"anyOf":[{` + fields + "}]}",
+    `{"$ref":"#/$defs/a","title":"Ours","$defs":{"a":{` + fields + "}}}",
     `{"allOf":[{"required":["other"]}],` + fields + "}",
     `{"type":"object","additionalProperties":` + size + `,"required":["n"]}`,
   )
