@@ -19,6 +19,7 @@ import ./src/simplify as simplifier
 import ./src/steps
 import ./src/values
 import ./src/wholes
+import ./src/write_schema as schema_writer
 
 pub type Value = values.Value
 pub type Literal = values.Literal
@@ -42,6 +43,7 @@ pub type Spacing = constraints.Spacing
 
 pub type Refusal = refusals.Refusal
 pub type Problem = refusals.Problem
+pub type Unwritable = schema_writer.Unwritable
 
 // Returns a simplified schema that accepts just what all the sources accept. If no value satisfies
 // them all, it fails with the constraints that clash.
@@ -104,6 +106,10 @@ pub fn example(schema: Schema) -> Value? {
 // Reads a JSON Schema document, by draft 2020-12. README.md lists the keywords that it takes. If it
 // can't keep each of the document's rules, it fails with every problem.
 pub fn read_schema(json: [u8]) -> Schema fails Refusal { schema_reader.read_schema(json) }
+
+// Writes an indented JSON Schema document that accepts the same values. It fails if a step's offset
+// isn't a multiple of that step, since no keyword says so.
+pub fn write_schema(schema: Schema) -> Text fails Unwritable { schema_writer.write_schema(schema) }
 
 // Reads a value from JSON. Its numbers have to be whole and fit in 64 bits, and it can have up to
 // 200 levels of lists and records.

@@ -9,6 +9,7 @@ import ./implied { disputed_levels, implied_kind }
 import ./refusals { Problem }
 import ./schemas { Field, RecordSchema, Schema }
 import ./values { Literal }
+import ./write_schema { Unwritable }
 
 pub fn describe_schema(schema: Schema) -> Text {
   match schema {
@@ -80,18 +81,30 @@ pub fn describe_constraint(constraint: Constraint, preface: Str = "") -> Text {
   source = describe_label(constraint.source)
   subject = describe_path(constraint.path)
   var text = "{source}: {preface}{subject} {verb} {describe_rule(constraint.rule)}"
-  for at, level in constraint.path {
-    if level is :alternative(alternative) {
-      place = describe_path(constraint.path[..at])
-      text.add(", in alternative {alternative.index + 1} of {alternative.count} for {place}")
-    }
-  }
-
+  text.add(describe_alternatives(constraint.path))
   if constraint.path.any(level => level is :other_fields(_)) {
     text.add(" (* is any field that {source} doesn't name)")
   }
 
   text
+}
+
+// Says which alternatives a path goes through, as the end of a sentence.
+fn describe_alternatives(path: [PathPart]) -> Text {
+  var text = ""
+  for at, level in path {
+    if level is :alternative(alternative) {
+      place = describe_path(path[..at])
+      text.add(", in alternative {alternative.index + 1} of {alternative.count} for {place}")
+    }
+  }
+
+  text
+}
+
+pub fn describe_unwritable(unwritable: Unwritable) -> Text {
+  rule = "{describe_path(unwritable.path)} must be {describe_spacing(unwritable.spacing)}"
+  "JSON Schema can't say that {rule}{describe_alternatives(unwritable.path)}"
 }
 
 pub fn describe_problem(problem: Problem) -> Text {
