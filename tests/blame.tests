@@ -9,7 +9,10 @@ import intersect {
 import random
 
 test "a clash is real, has no constraint to spare, and quotes its sources truly" {
-  inputs = schemas_for(each(0..6000))
+  check_clashes(schemas_for(each(0..6000)))
+}
+
+pub fn check_clashes(inputs: [Schema]) {
   for clash in clashes_of(inputs) {
     expect meaning(clash.constraints) == :nothing
     for at, constraint in clash.constraints {
@@ -146,7 +149,7 @@ table meaning_of_rule(rule: Rule) -> Schema {
 }
 
 // Follows the path into the schema, and looks for the rule there.
-fn is_written(schema: Schema, path: [PathPart], rule: Rule) -> Bool {
+pub fn is_written(schema: Schema, path: [PathPart], rule: Rule) -> Bool {
   level = path.first() else return has_rule(schema, rule)
   match (schema, level) {
     (:record(fields), :field(name)) => match fields.fields.get(name) {

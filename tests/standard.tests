@@ -1,0 +1,210 @@
+// Checks reading and writing against a plain validator, which follows JSON Schema 2020-12 one
+// keyword at a time and shares no code with the package.
+
+import intersect { Schema, Value, example, intersection, read_schema, write_schema }
+import json { Node }
+import random { Rng }
+import ./blame { check_clashes, is_written }
+import ./generate { schemas_for, some_value }
+
+fn is_valid(top: Node, schema: Node, value: Value) -> Bool {
+  if schema.as_bool() is some(flag) { return flag }
+  schema.entries().list().all(keyword => holds(top, schema, keyword.name, keyword.value, value))
+}
+
+fn holds(top: Node, schema: Node, keyword: Str, given: Node, value: Value) -> Bool {
+  match (keyword, value) {
+    ("type", _) => given.as_text() == type_of(value)
+      or (given.as_list() is some(names) and names.any(name => name.as_text() == type_of(value)))
+    ("enum", _) => given.items().any(item => is_same(item, value))
+    ("const", _) => is_same(given, value)
+    ("anyOf", _) => given.items().any(branch => is_valid(top, branch, value))
+    ("allOf", _) => given.items().all(part => is_valid(top, part, value))
+    ("$ref", _) => is_valid(top, top.at("$defs").at(given.text().trim_prefix("#/$defs/")), value)
+    ("minimum", :whole(number)) => number >= given.int()
+    ("maximum", :whole(number)) => number <= given.int()
+    ("exclusiveMinimum", :whole(number)) => number > given.int()
+    ("exclusiveMaximum", :whole(number)) => number < given.int()
+    ("multipleOf", :whole(number)) => number % given.int() == 0
+    ("minLength", :text(text)) => text.char_count() >= given.int()
+    ("maxLength", :text(text)) => text.char_count() <= given.int()
+    ("items", :list(items)) => items.all(item => is_valid(top, given, item))
+    ("minItems", :list(items)) => items.size >= given.int()
+    ("maxItems", :list(items)) => items.size <= given.int()
+    ("properties", :record(members)) => members.all((name, member) => {
+      given.get(name) is not some(_) or is_valid(top, given.at(name), member)
+    })
+    ("required", :record(members)) => given.items().all(name => members.has(name.text()))
+    ("additionalProperties", :record(members)) => members.all((name, member) => {
+      schema.at("properties").get(name) is not none or is_valid(top, given, member)
+    })
+    else => true
+  }
+}
+
+fn type_of(value: Value) -> Str {
+  match value {
+    :null => "null"
+    :boolean(_) => "boolean"
+    :whole(_) => "integer"
+    :text(_) => "string"
+    :list(_) => "array"
+    :record(_) => "object"
+  }
+}
+
+fn is_same(given: Node, value: Value) -> Bool {
+  match value {
+    :null => given.value() is :null
+    :boolean(flag) => given.as_bool() == flag
+    :whole(number) => given.as_int() == number
+    :text(text) => given.as_text() == text[..]
+    :list(_) | :record(_) => false
+  }
+}
+
+// The definitions are named 0 and 1, and each may refer to those before it.
+fn some_document(edit rng: Rng) -> Text {
+  definitions = List.filled_by(2, at => "\"{at}\":{some_subschema(edit rng, 1, false, at)}")
+  keywords = some_keywords(edit rng, 2, false, 2) + ["\"$defs\":\{{definitions.join(",")}}"]
+  "\{{keywords.join(",")}}"
+}
+
+fn some_subschema(edit rng: Rng, depth: Int, is_typed: Bool, definitions: Int) -> Text {
+  if depth < 0 or rng.below(8) == 0 { return "{rng.below(4) > 0}" }
+  "\{{some_keywords(edit rng, depth, is_typed, definitions).join(",")}}"
+}
+
+fn some_keywords(edit rng: Rng, depth: Int, was_typed: Bool, definitions: Int) -> List<Text> {
+  var found = List<Text>()
+  if rng.below(4) < if was_typed { 1 } else { 3 } {
+    types = some_of(edit rng, ["null", "boolean", "integer", "string", "array", "object"])
+    found.push(if types.size < 2 { `"type":"object"` } else { "\"type\":{json.encode(types)}" })
+  }
+
+  is_typed = was_typed or not found.is_empty()
+  if is_typed {
+    found.append(some_typed_keywords(edit rng, depth, definitions))
+  }
+
+  if rng.below(12) == 0 {
+    found.push("\"const\":{some_literals(edit rng).first() else "0"}")
+  }
+
+  if rng.below(8) == 0 { found.push("\"enum\":[{some_literals(edit rng).join(",")}]") }
+  if definitions > 0 and rng.below(5) == 0 {
+    found.push("\"$ref\":\"#/$defs/{rng.below(definitions)}\"")
+  }
+
+  for keyword in ["anyOf", "allOf"] {
+    if rng.below(3) > 0 { continue }
+    parts = List.filled_by(1 + rng.below(3), _ => {
+      some_subschema(edit rng, depth - 1, is_typed, definitions)
+    })
+
+    found.push("\"{keyword}\":[{parts.join(",")}]")
+  }
+
+  rng.shuffle(edit found)
+  found
+}
+
+fn some_typed_keywords(edit rng: Rng, depth: Int, definitions: Int) -> List<Text> {
+  var found = List<Text>()
+  for keyword in some_of(edit rng, ["minimum", "exclusiveMinimum", "maximum", "exclusiveMaximum"]) {
+    found.push("\"{keyword}\":{rng.below(9) - if keyword.ends_with("inimum") { 6 } else { 0 }}")
+  }
+
+  for keyword in some_of(edit rng, ["minLength", "maxLength", "minItems", "maxItems"]) {
+    found.push("\"{keyword}\":{rng.below(3)}")
+  }
+
+  for keyword in some_of(edit rng, ["items", "additionalProperties"]) {
+    found.push("\"{keyword}\":{some_subschema(edit rng, depth - 1, false, definitions)}")
+  }
+
+  properties = some_of(edit rng, ["a", "b", "c"]).map(name => {
+    "\"{name}\":{some_subschema(edit rng, depth - 1, false, definitions)}"
+  })
+
+  if rng.below(3) > 0 { found.push("\"properties\":\{{properties.join(",")}}") }
+  if rng.below(3) == 0 { found.push("\"multipleOf\":{1 + rng.below(4)}") }
+  if rng.below(2) == 0 {
+    found.push("\"required\":{json.encode(some_of(edit rng, ["a", "b", "c"]))}")
+  }
+
+  found
+}
+
+fn some_literals(edit rng: Rng) -> List<Text> {
+  some_of(edit rng, ["-2", "0", "1", "4", `""`, `"é"`, `"éé"`, "null", "true", "false"])
+}
+
+fn some_of(edit rng: Rng, choices: [Str]) -> List<Text> {
+  choices.filter_map(choice => if rng.below(3) == 0 { copy choice } else { none })
+}
+
+// Returns how many of the values the document accepts.
+fn check_agrees(document: Str, schema: Schema, values: [Value]) -> Size {
+  parsed = json.parse(document)
+  values.count(value => {
+    expected = is_valid(parsed.root(), parsed.root(), value)
+    expect schema.accepts(value) == expected
+    expected
+  })
+}
+
+fn some_values(edit rng: Rng) -> List<Value> { List.filled_by(40, _ => some_value(edit rng)) }
+
+test "a document that's read accepts just what the standard says" {
+  var rng = random.new(each(0..3000))
+  document = some_document(edit rng)
+  schema = read_schema(document)
+  _ = check_agrees(document, schema, some_values(edit rng) + [example(schema) else :null])
+}
+
+test "the random documents often accept some values and not others" {
+  var rng = random.new(0)
+  counts = List.filled_by(300, _ => {
+    document = some_document(edit rng)
+    check_agrees(document, read_schema(document), some_values(edit rng))
+  })
+
+  expect counts.count(count => 0 < count < 40) > 100
+}
+
+test "documents merge into one that accepts what they all do, or else clash truly" {
+  var rng = random.new(each(0..1000))
+  documents = List.filled_by(1 + rng.below(3), _ => some_document(edit rng))
+  schemas = documents.map(document => read_schema(document))
+  check_clashes(schemas)
+
+  merged = intersection(schemas)
+  values = some_values(edit rng) + [example(merged) else :null]
+  for at, document in documents {
+    _ = check_agrees(document, schemas[at], values)
+    _ = check_agrees(write_schema(schemas[at]), schemas[at], values)
+  }
+
+  _ = check_agrees(write_schema(merged), merged, values)
+  _ = check_agrees(write_schema(merged), read_schema(write_schema(merged)), values)
+}
+
+test "a schema built in code is written truly and reads back, unless a step has an offset" {
+  seed = each(0..2000)
+  var rng = random.new(seed)
+  for schema in schemas_for(seed) {
+    document = write_schema(schema) catch unwritable {
+      expect unwritable.spacing.offset % unwritable.spacing.step != 0
+      expect is_written(schema, unwritable.path, :step(unwritable.spacing))
+      continue
+    }
+
+    values = some_values(edit rng)
+    _ = check_agrees(document, schema, values)
+    _ = check_agrees(document, read_schema(document), values)
+
+    // Random values seldom reach the far schemas' numbers and depths.
+    expect intersect.simplify(read_schema(document)) == intersect.simplify(schema)
+  }
+}
