@@ -14,6 +14,7 @@ import ./src/meet
 import ./src/read_schema as schema_reader
 import ./src/read_value as value_reader
 import ./src/refusals
+import ./src/room { default_extra_bytes }
 import ./src/schemas { allows, is_pruned }
 import ./src/simplify as simplifier
 import ./src/steps
@@ -105,15 +106,23 @@ pub fn example(schema: Schema) -> Value? {
 
 // Reads a JSON Schema document, by draft 2020-12. README.md lists the keywords that it takes. If it
 // can't keep each of the document's rules, it fails with every problem.
-pub fn read_schema(json: [u8]) -> Schema fails Refusal { schema_reader.read_schema(json) }
+//
+// A short document can stand for a huge schema. It's refused if the copies that it calls for would
+// take more than about `max_extra_bytes`, which is 1 GiB unless you give it.
+pub fn read_schema(json: [u8], max_extra_bytes: Size = default_extra_bytes) -> Schema
+    fails Refusal {
+  schema_reader.read_schema(json, max_extra_bytes)
+}
 
 // Writes an indented JSON Schema document that accepts the same values. It fails if a step's offset
 // isn't a multiple of that step, since no keyword says so.
 pub fn write_schema(schema: Schema) -> Text fails Unwritable { schema_writer.write_schema(schema) }
 
 // Reads a value from JSON. Its numbers have to be whole and fit in 64 bits, and it can have up to
-// 200 levels of lists and records.
-pub fn read_value(json: [u8]) -> Value fails Refusal { value_reader.read_value(json) }
+// 200 levels of lists and records. `max_extra_bytes` limits the memory for a refusal's pointers.
+pub fn read_value(json: [u8], max_extra_bytes: Size = default_extra_bytes) -> Value fails Refusal {
+  value_reader.read_value(json, max_extra_bytes)
+}
 
 pub fn null() -> Schema {
   claim every value: Value { allows(result, value) == (value is :null) }

@@ -3,6 +3,7 @@
 
 import json { Node }
 import ./refusals { Place, Problem, Refusal }
+import ./room { Room }
 
 // A JSON value and where it is. An item of a list is named by its index.
 pub data Part { name: Text, node: Node, place: Place }
@@ -67,16 +68,19 @@ fn repeated_name(top: Part) -> Place {
 }
 
 // The problems that have been found so far in one text, by their positions.
-pub type Findings { faults: Map<List<Size>, Fault> = Map(), has_half_pair: Bool }
+pub type Findings { faults: Map<List<Size>, Fault> = Map(), has_half_pair: Bool, room: Room }
 
 type Fault { pointer: Text, reasons: List<Text> = [] }
 
-pub fn Findings.new(source: [u8]) -> Findings {
-  Findings { has_half_pair: json.has_lone_surrogate(source) }
+pub fn Findings.new(source: [u8], room: Room) -> Findings {
+  Findings { has_half_pair: json.has_lone_surrogate(source), room }
 }
 
-pub fn Findings.add(edit self, place: Place, reason: Str) {
-  edit fault = @faults.get_or_insert(place.position(), Fault { pointer: place.pointer() })
+pub fn Findings.add(edit self, place: Place, reason: Str) fails Refusal {
+  pointer = place.pointer()
+  position = place.position()
+  @room.spend(pointer.size + 8 * position.size)
+  edit fault = @faults.get_or_insert(position, Fault { pointer })
   fault.reasons.push_unique(reason)
 }
 

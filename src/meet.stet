@@ -66,7 +66,7 @@ fn alternatives_last(inputs: [Schema]) -> List<Schema> {
 }
 
 // True if the schema offers a choice at any depth.
-fn has_alternatives(schema: Schema) -> Bool {
+pub fn has_alternatives(schema: Schema) -> Bool {
   match schema {
     :any_of(_) => true
     :list(list) => has_alternatives(list.items)

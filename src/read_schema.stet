@@ -5,6 +5,7 @@ import ./documents { Count, Keywords, Subschema, Type }
 import ./input { Findings, Part, parts_of }
 import ./read_value { literal_of }
 import ./refusals { Place, Refusal }
+import ./room { Room }
 import ./schemas { Schema }
 import ./steps { Step }
 import ./translate
@@ -21,12 +22,17 @@ const ignored_keywords: List<Text> = [
   "writeOnly", "format",
 ]
 
-pub fn read_schema(source: [u8]) -> Schema fails Refusal {
+pub fn read_schema(source: [u8], max_extra_bytes: Size) -> Schema fails Refusal {
   document = input.parse(source, max_depth: max_json_levels)
-  var reader = Reader { findings: Findings(source), definitions: definitions_in(document.root()) }
+  var room = Room(source, max_extra_bytes)
+  var reader = Reader {
+    findings: Findings(source, room),
+    definitions: definitions_in(document.root()),
+  }
+
   top = reader.subschema(Part.top(document), Scope { depth: 1, is_typed: false })
   (take reader.findings).refuse_if_any()
-  translate.schema_of(top)
+  translate.schema_of(top, edit room)
 }
 
 // Returns the top's definitions by their pointers.

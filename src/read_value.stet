@@ -2,13 +2,14 @@
 
 import ./input { Findings, Part }
 import ./refusals { Refusal }
+import ./room { Room }
 import ./values { Literal, Value }
 
 const max_levels = 200
 
-pub fn read_value(source: [u8]) -> Value fails Refusal {
+pub fn read_value(source: [u8], max_extra_bytes: Size) -> Value fails Refusal {
   document = input.parse(source, max_depth: max_levels)
-  var findings = Findings(source)
+  var findings = Findings(source, Room(source, max_extra_bytes))
   value = value_of(Part.top(document), edit findings)
   findings.refuse_if_any()
   value else panic("a value is only missing if it had a problem")

@@ -1,42 +1,58 @@
 // Turns a document into a schema that accepts the same values. It only tightens where several rules
 // are about one value, so that elsewhere a clash can quote the document's own numbers.
 
+import ./combine
 import ./documents { Counts, Keywords, NumberKeywords, Subschema, Type }
 import ./lengths { Lengths }
-import ./meet { meet }
+import ./refusals { Refusal }
+import ./room { Room }
 import ./schemas { Field, ListSchema, RecordSchema, Schema }
 import ./wholes { Wholes }
 
-pub fn schema_of(subschema: Subschema) -> Schema { schema_among(subschema, Type.all) }
+// Fails only if it runs out of room.
+pub fn schema_of(subschema: Subschema, edit room: Room) -> Schema fails Refusal {
+  schema_among(subschema, Type.all, edit room)
+}
 
 // The result is only right for values of these types, which are all that the includer lets by.
-fn schema_among(subschema: Subschema, types: [Type]) -> Schema {
-  match subschema {
-    :boolean(true) => :anything
-    :boolean(false) => :nothing
-    :object(keywords) => {
-      var merged: Schema = :anything
-      for rule in rules_of(keywords, keywords.types else types) { merged = meet(merged, rule) }
-      merged
-    }
+fn schema_among(subschema: Subschema, types: [Type], edit room: Room) -> Schema fails Refusal {
+  keywords = match subschema {
+    :boolean(flag) => return if flag { :anything } else { :nothing }
+    :object(keywords) => keywords
   }
+
+  before = room
+  var rules = rules_of(keywords, keywords.types else types, edit room)
+  if rules.size == 1 { return rules.remove(0) }
+
+  merged = combine.all_of(rules, edit room)
+  room.keep_only(merged, before)
+  merged
 }
 
 // Returns schemas that all apply. Those that can settle a choice come ahead of `anyOf`.
-fn rules_of(keywords: Keywords, types: [Type]) -> List<Schema> {
+fn rules_of(keywords: Keywords, types: [Type], edit room: Room) -> List<Schema> fails Refusal {
   var rules = List<Schema>()
-  if keywords.constant is some(literal) { rules.push(:one_of([literal])) }
-  if keywords.enum is some(literals) { rules.push(:one_of(literals)) }
+  if keywords.constant is some(literal) { rules.push(paid_for(:one_of([literal]), edit room)) }
+  if keywords.enum is some(literals) { rules.push(paid_for(:one_of(literals), edit room)) }
   if keywords.types is not none or has_typed_keywords(keywords) {
-    rules.push(choice_of(types.map(each => schema_of_type(keywords, each))))
+    branches = types.map(each => paid_for(schema_of_type(keywords, each, edit room), edit room))
+    rules.push(choice_of(branches, edit room))
   }
 
-  for part in keywords.all_of { rules.push(schema_among(part, types)) }
-  if keywords.any_of is some(branches) {
-    rules.push(choice_of(branches.map(branch => schema_among(branch, types))))
+  for part in keywords.all_of { rules.push(schema_among(part, types, edit room)) }
+  if keywords.any_of is some(parts) {
+    branches = parts.map(part => schema_among(part, types, edit room))
+    rules.push(choice_of(branches, edit room))
   }
 
   rules
+}
+
+// The schemas inside this one have been paid for already.
+fn paid_for(take schema: Schema, edit room: Room) -> Schema fails Refusal {
+  room.spend_on_top(schema)
+  schema
 }
 
 fn has_typed_keywords(keywords: Keywords) -> Bool {
@@ -49,11 +65,11 @@ fn has_typed_keywords(keywords: Keywords) -> Bool {
     or keywords.additional_properties is not :boolean(true)
 }
 
-fn choice_of(take branches: List<Schema>) -> Schema {
-  if branches.size == 1 { branches.remove(0) } else { :any_of(branches) }
+fn choice_of(take branches: List<Schema>, edit room: Room) -> Schema fails Refusal {
+  if branches.size == 1 { branches.remove(0) } else { paid_for(:any_of(branches), edit room) }
 }
 
-fn schema_of_type(keywords: Keywords, kind: Type) -> Schema {
+fn schema_of_type(keywords: Keywords, kind: Type, edit room: Room) -> Schema fails Refusal {
   match kind {
     :null => :one_of([:null])
     :boolean => :one_of([:boolean(false), :boolean(true)])
@@ -61,9 +77,9 @@ fn schema_of_type(keywords: Keywords, kind: Type) -> Schema {
     :string => :text(lengths_of(keywords.characters) else return :nothing)
     :array => {
       lengths = lengths_of(keywords.item_counts) else return :nothing
-      :list(ListSchema { items: schema_of(keywords.items), lengths })
+      :list(ListSchema { items: schema_of(keywords.items, edit room), lengths })
     }
-    :object => :record(record_of(keywords))
+    :object => :record(record_of(keywords, edit room))
   }
 }
 
@@ -90,16 +106,19 @@ fn lengths_of(counts: Counts) -> Lengths? {
   Lengths { min: try Size.of(counts.min), max }
 }
 
-fn record_of(keywords: Keywords) -> RecordSchema {
-  others = schema_of(keywords.additional_properties)
+fn record_of(keywords: Keywords, edit room: Room) -> RecordSchema fails Refusal {
+  others = schema_of(keywords.additional_properties, edit room)
   var fields = Map<Text, Field>()
   for name, property in keywords.properties {
-    fields[name] = field_of(schema_of(property), is_required: keywords.required.has(name))
+    fields[name] =
+      field_of(schema_of(property, edit room), is_required: keywords.required.has(name))
   }
 
   // Requiring a name doesn't stop it from being an additional property.
   for name in keywords.required {
-    if not keywords.properties.has(name) { fields[name] = :required(others) }
+    if keywords.properties.has(name) { continue }
+    room.spend_on(others)
+    fields[name] = :required(others)
   }
 
   RecordSchema { fields, others }

@@ -1,0 +1,92 @@
+// Combines the rules that one document has for one value. It follows meet.stet, but can run out of
+// room, and doesn't compare each pair in a long list of alternatives.
+
+import ./alternatives { union }
+import ./lengths
+import ./meet { has_alternatives, meet }
+import ./refusals { Refusal }
+import ./room { Room }
+import ./schemas { Field, RecordSchema, Schema, accepted_literals, requires, schema_at }
+import ./simplify { pruned_field, pruned_list, pruned_literals }
+
+// Dropping covered alternatives keeps a repeated choice from multiplying, but compares each pair.
+const most_alternatives_to_compare = 1000
+
+// Returns a schema that accepts what all of these do.
+pub fn all_of(inputs: [Schema], edit room: Room) -> Schema fails Refusal {
+  before = room
+
+  // One at a time, a record's first fields would be copied again for each later input. But choices
+  // stay in order, since an earlier input may settle them.
+  if inputs.size > 2 and not inputs.any(input => has_alternatives(input)) {
+    middle = inputs.size / 2
+
+    // allow(deep-input): the inputs halve with each call.
+    first = all_of(inputs[..middle], edit room)
+    second = all_of(inputs[middle..], edit room)
+    common = both(first, second, edit room)
+    room.keep_only(common, before)
+    return common
+  }
+
+  var merged: Schema = :anything
+  for input in inputs {
+    merged = both(merged, input, edit room)
+    room.keep_only(merged, before)
+  }
+
+  merged
+}
+
+// What only one side asks for is left as it is.
+fn both(a: Schema, b: Schema, edit room: Room) -> Schema fails Refusal {
+  common = match (a, b) {
+    (:anything, only) | (only, :anything) => {
+      room.spend_on(only)
+      return copy only
+    }
+    (:one_of(literals), other) | (other, :one_of(literals)) =>
+      pruned_literals(accepted_literals(other, literals))
+    (:any_of(_), _) | (_, :any_of(_)) => {
+      var found = List<Schema>()
+      add_pairs(edit found, a, b, edit room)
+      if found.size <= most_alternatives_to_compare { union(found) } else { :any_of(found) }
+    }
+    (:list(x), :list(y)) => {
+      range = lengths.overlap(x.lengths, y.lengths) else return :nothing
+      pruned_list(both(x.items, y.items, edit room), range)
+    }
+    (:record(x), :record(y)) => :record(both_records(x, y, edit room) else return :nothing)
+    else => meet(a, b)
+  }
+
+  room.spend_on_top(common)
+  common
+}
+
+// Adds what each alternative of `a` has in common with each of `b`.
+fn add_pairs(edit found: List<Schema>, a: Schema, b: Schema, edit room: Room) fails Refusal {
+  match (a, b) {
+    (:any_of(branches), _) => for branch in branches { add_pairs(edit found, branch, b, edit room) }
+    (_, :any_of(branches)) => for branch in branches { add_pairs(edit found, a, branch, edit room) }
+    else => {
+      before = room
+      common = both(a, b, edit room)
+      if common is :nothing { return room.keep_only(common, before) }
+      room.spend_on_alternative()
+      found.push(common)
+    }
+  }
+}
+
+// Returns none if a required field is impossible.
+fn both_records(a: RecordSchema, b: RecordSchema, edit room: Room) -> RecordSchema? fails Refusal {
+  names = a.fields.keys() + b.fields.keys().filter(name => not a.fields.has(name))
+  var fields = Map<Text, Field>()
+  for name in names {
+    schema = both(schema_at(a, name), schema_at(b, name), edit room)
+    fields[name] = try pruned_field(schema, is_required: requires(a, name) or requires(b, name))
+  }
+
+  RecordSchema { fields, others: both(a.others, b.others, edit room) }
+}
