@@ -49,6 +49,8 @@ fn both(a: Schema, b: Schema, edit room: Room) -> Schema fails Refusal {
       pruned_literals(accepted_literals(other, literals))
     (:any_of(_), _) | (_, :any_of(_)) => {
       var found = List<Schema>()
+
+      // allow(may-not-terminate): it goes one level into a or b before it calls this again.
       add_pairs(edit found, a, b, edit room)
       if found.size <= most_alternatives_to_compare { union(found) } else { :any_of(found) }
     }

@@ -13,26 +13,38 @@ pub fn Part.top(document: json.Doc) -> Part {
 }
 
 // Returns the members of an object or the items of a list. Any other value has none.
-pub fn Part.parts(self) -> List<Part> { parts_of(@node, @place) }
+pub fn Part.parts(self) -> Parts { parts_of(@node, @place) }
 
 // The result can outlive the part that `node` is from.
-pub fn parts_of(node: Node, place: Place) -> List<Part> {
+pub fn parts_of(node: Node, place: Place) -> Parts {
   from node
 
-  var parts = List<Part>()
-  match node.value() {
-    :object(members) => for member in members {
-      name = member.name
-      parts.push(Part { name, node: member.value, place: place.inside(name, parts.size) })
-    }
-    :list(items) => for item in items {
-      name = "{parts.size}"
-      parts.push(Part { name, node: item, place: place.inside(name, parts.size) })
-    }
-    else => {}
+  Parts {
+    members: node.as_object() else json.no_members,
+    items: node.as_list() else json.no_items,
+    outer: place,
   }
+}
 
-  parts
+// A part takes far more memory than a short item's text, so they're made one at a time.
+pub type Parts { members: json.Members, items: json.Items, outer: Place, index: Size = 0 }
+
+pub fn Parts.empty() -> Parts {
+  Parts { members: json.no_members, items: json.no_items, outer: Place.top() }
+}
+
+pub Parts is Iterator {
+  fn next(edit self) -> Part? {
+    (name, node) = if @members.next() is some(member) {
+      (copy member.name, member.value)
+    } else {
+      ("{@index}", try @items.next())
+    }
+
+    place = @outer.inside(name, @index)
+    @index += 1
+    Part { name, node, place }
+  }
 }
 
 // Refuses text that isn't JSON, repeats a name or has over `max_depth` levels of lists and objects.
@@ -54,7 +66,7 @@ fn repeated_name(top: Part) -> Place {
   var pending: List<Part> = [top]
   while pending.pop() is some(outer) {
     Part { node, place, .. } = take outer
-    var parts = parts_of(node, place)
+    var parts = parts_of(node, place).list()
     var names = Set<Text>()
     for part in parts {
       if not names.add(part.name) { return part.place }

@@ -2,7 +2,7 @@
 
 import json
 import ./documents { Count, Keywords, Subschema, Type }
-import ./input { Findings, Part, parts_of }
+import ./input { Findings, Part, Parts, parts_of }
 import ./read_value { literal_of }
 import ./refusals { Place, Refusal }
 import ./room { Room }
@@ -38,10 +38,10 @@ pub fn read_schema(source: [u8], max_extra_bytes: Size) -> Schema fails Refusal 
 // Returns the top's definitions by their pointers.
 fn definitions_in(top: json.Node) -> Map<Text, Part> {
   var definitions = Map<Text, Part>()
-  for section in take parts_of(top, Place.top()) {
+  for section in parts_of(top, Place.top()) {
     Part { name, node, place } = take section
     if name is "$defs" | "definitions" and node.value() is :object(_) {
-      for entry in take parts_of(node, place) { definitions[entry.place.pointer()] = entry }
+      for entry in parts_of(node, place) { definitions[entry.place.pointer()] = entry }
     }
   }
 
@@ -75,6 +75,7 @@ fn Reader.subschema(edit self, part: Part, scope: Scope) -> Subschema fails Refu
   @reach(1, scope.depth, part.place)
   match part.node.value() {
     :bool(flag) => :boolean(flag)
+    // allow(may-not-terminate): each call is one level deeper, and `reach` limits those.
     :object(_) => :object(Frozen.of(@keywords(part, scope)))
     else => {
       @findings.add(part.place, "must be a schema, which is an object, true or false")
@@ -204,7 +205,7 @@ fn Reader.definition(edit self, pointer: Text, scope: Scope) -> Subschema fails 
 }
 
 fn Reader.types(edit self, part: Part) -> List<Type> {
-  names: List<Part> = if part.node.value() is :list(_) { @some_items(part) } else { [part] }
+  names: List<Part> = if part.node.value() is :list(_) { @some_items(part).list() } else { [part] }
   var types = Set<Type>()
   for name in names {
     if name.node.as_text() is some(text) and Type.from_name(text) is some(named) {
@@ -246,23 +247,23 @@ fn Reader.count(edit self, part: Part) -> Count? {
   count
 }
 
-fn Reader.members(edit self, part: Part) -> List<Part> {
+fn Reader.members(edit self, part: Part) -> Parts {
   from part
 
   if part.node.value() is :object(_) { return part.parts() }
   @findings.add(part.place, "must be an object")
-  []
+  Parts.empty()
 }
 
-fn Reader.items(edit self, part: Part) -> List<Part> {
+fn Reader.items(edit self, part: Part) -> Parts {
   from part
 
   if part.node.value() is :list(_) { return part.parts() }
   @findings.add(part.place, "must be a list")
-  []
+  Parts.empty()
 }
 
-fn Reader.some_items(edit self, part: Part) -> List<Part> {
+fn Reader.some_items(edit self, part: Part) -> Parts {
   from part
 
   if part.node.value() is :list(items) and items.count() == 0 {

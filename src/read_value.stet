@@ -18,7 +18,7 @@ pub fn read_value(source: [u8], max_extra_bytes: Size) -> Value fails Refusal {
 // A part that has a problem is left out, so that the rest can still be checked.
 fn value_of(part: Part, edit findings: Findings) -> Value? {
   match part.node.value() {
-    // allow(deep-input): the parser has refused anything over `max_levels`.
+    // allow(may-not-terminate): each call goes one level in, and there are at most `max_levels`.
     :list(_) => :list(part.parts().filter_map(item => value_of(item, edit findings)))
     :object(_) => {
       var members = Map<Text, Value>()
