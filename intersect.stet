@@ -116,7 +116,11 @@ pub fn read_schema(json: [u8], max_extra_bytes: Size = default_extra_bytes) -> S
 
 // Writes an indented JSON Schema document that accepts the same values. It fails if a step's offset
 // isn't a multiple of that step, since no keyword says so.
-pub fn write_schema(schema: Schema) -> Text fails Unwritable { schema_writer.write_schema(schema) }
+pub fn write_schema(schema: Schema) -> Text fails Unwritable {
+  claim succeeds == schema_writer.is_writable(schema)
+
+  schema_writer.write_schema(schema)
+}
 
 // Reads a value from JSON. Its numbers have to be whole and fit in 64 bits, and it can have up to
 // 200 levels of lists and records. `max_extra_bytes` limits the memory for a refusal's pointers.

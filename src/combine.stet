@@ -6,14 +6,22 @@ import ./lengths
 import ./meet { has_alternatives, meet }
 import ./refusals { Refusal }
 import ./room { Room }
-import ./schemas { Field, RecordSchema, Schema, accepted_literals, requires, schema_at }
+import ./schemas {
+  Field, RecordSchema, Schema, accepted_literals, all_allow, allows, allows_at, field_allows,
+  record_allows, requires, schema_at,
+}
 import ./simplify { pruned_field, pruned_list, pruned_literals }
+import ./values { Value }
 
 // Dropping covered alternatives keeps a repeated choice from multiplying, but compares each pair.
 const most_alternatives_to_compare = 1000
 
 // Returns a schema that accepts what all of these do.
 pub fn all_of(inputs: [Schema], edit room: Room) -> Schema fails Refusal {
+  claim if succeeds {
+    every value: Value { allows(result, value) == all_allow(inputs, value) }
+  }
+
   before = room
 
   // One at a time, a record's first fields would be copied again for each later input. But choices
@@ -30,7 +38,9 @@ pub fn all_of(inputs: [Schema], edit room: Room) -> Schema fails Refusal {
   }
 
   var merged: Schema = :anything
-  for input in inputs {
+  for at, input in inputs {
+    invariant every value: Value { allows(merged, value) == all_allow(inputs[..at], value) }
+
     merged = both(merged, input, edit room)
     room.keep_only(merged, before)
   }
@@ -40,6 +50,12 @@ pub fn all_of(inputs: [Schema], edit room: Room) -> Schema fails Refusal {
 
 // What only one side asks for is left as it is.
 fn both(a: Schema, b: Schema, edit room: Room) -> Schema fails Refusal {
+  claim if succeeds {
+    every value: Value {
+      allows(result, value) == (allows(a, value) and allows(b, value))
+    }
+  }
+
   common = match (a, b) {
     (:anything, only) | (only, :anything) => {
       room.spend_on(only)
@@ -68,6 +84,13 @@ fn both(a: Schema, b: Schema, edit room: Room) -> Schema fails Refusal {
 
 // Adds what each alternative of `a` has in common with each of `b`.
 fn add_pairs(edit found: List<Schema>, a: Schema, b: Schema, edit room: Room) fails Refusal {
+  claim if succeeds {
+    every value: Value {
+      any_allows(found, value)
+        == (any_allows(old found, value) or (allows(a, value) and allows(b, value)))
+    }
+  }
+
   match (a, b) {
     (:any_of(branches), _) => for branch in branches { add_pairs(edit found, branch, b, edit room) }
     (_, :any_of(branches)) => for branch in branches { add_pairs(edit found, a, branch, edit room) }
@@ -81,14 +104,47 @@ fn add_pairs(edit found: List<Schema>, a: Schema, b: Schema, edit room: Room) fa
   }
 }
 
+spec fn any_allows(branches: [Schema], value: Value) -> Bool {
+  any branch in branches { allows(branch, value) }
+}
+
 // Returns none if a required field is impossible.
 fn both_records(a: RecordSchema, b: RecordSchema, edit room: Room) -> RecordSchema? fails Refusal {
+  claim if succeeds {
+    every members: Map<Text, Value> {
+      (result is some(common) and record_allows(common, members))
+        == (record_allows(a, members) and record_allows(b, members))
+    }
+  }
+
   names = a.fields.keys() + b.fields.keys().filter(name => not a.fields.has(name))
   var fields = Map<Text, Field>()
-  for name in names {
+  for at, name in names {
+    invariant every other: Text { fields.has(other) == names[..at].has(other) }
+    invariant every done, field in fields {
+      every member: Value? {
+        field_allows(field, member) == (allows_at(a, done, member) and allows_at(b, done, member))
+      }
+    }
+
     schema = both(schema_at(a, name), schema_at(b, name), edit room)
     fields[name] = try pruned_field(schema, is_required: requires(a, name) or requires(b, name))
   }
 
-  RecordSchema { fields, others: both(a.others, b.others, edit room) }
+  common = RecordSchema { fields, others: both(a.others, b.others, edit room) }
+  prove every name: Text {
+    every member: Value? {
+      allows_at(common, name, member) == (allows_at(a, name, member) and allows_at(b, name, member))
+    }
+  }
+
+  prove every members: Map<Text, Value> {
+    record_allows(common, members) == (record_allows(a, members) and record_allows(b, members))
+  } by {
+    schemas.field_by_field(a, members)
+    schemas.field_by_field(b, members)
+    schemas.field_by_field(common, members)
+  }
+
+  common
 }

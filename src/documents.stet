@@ -1,7 +1,7 @@
-// A JSON Schema document as data, with its keywords as they're written.
+// A JSON Schema document as data, with its keywords as they're written, and what it means.
 
-import ./steps { Step }
-import ./values { Literal }
+import ./steps { Step, divides }
+import ./values { Literal, Value }
 
 // All the references to one definition share it.
 pub type Subschema = boolean(Bool) | object(Frozen<Keywords>)
@@ -36,3 +36,80 @@ pub data NumberKeywords {
 // A document's lengths can be larger than a Size.
 pub type Count = Int where it >= 0
 pub data Counts { min: Count = 0, max: Count? = none }
+
+// What draft 2020-12 says of a value, one keyword at a time. A keyword about one type lets the
+// other types by.
+pub spec fn validates(subschema: Subschema, value: Value) -> Bool {
+  match subschema {
+    :boolean(flag) => flag
+    :object(keywords) => keywords_validate(keywords, value)
+  }
+}
+
+pub spec fn keywords_validate(keywords: Keywords, value: Value) -> Bool {
+  (if keywords.types is some(types) { types.has(type_of(value)) })
+    and (if keywords.enum is some(literals) {
+      value.literal() is some(literal) and literals.has(literal)
+    })
+    and (if keywords.constant is some(literal) { value.literal() == literal })
+    and typed_keywords_validate(keywords, value)
+    and (every part in keywords.all_of { validates(part, value) })
+    and if keywords.any_of is some(parts) {
+      any part in parts { validates(part, value) }
+    }
+}
+
+pub spec fn type_of(value: Value) -> Type {
+  match value {
+    :null => :null
+    :boolean(_) => :boolean
+    :whole(_) => :integer
+    :text(_) => :string
+    :list(_) => :array
+    :record(_) => :object
+  }
+}
+
+pub spec fn typed_keywords_validate(keywords: Keywords, value: Value) -> Bool {
+  match value {
+    :null | :boolean(_) => true
+    :whole(number) => keywords.numbers.validate(number)
+    :text(text) => keywords.characters.validate(text.char_count())
+    :list(items) => keywords.item_counts.validate(items.size)
+      and every item in items { validates(keywords.items, item) }
+    :record(members) => members_validate(keywords, members)
+  }
+}
+
+pub spec fn members_validate(keywords: Keywords, members: Map<Text, Value>) -> Bool {
+  (every name in keywords.required { members.has(name) })
+    and (every name, property in keywords.properties {
+      if members.get(name) is some(member) { validates(property, member) }
+    })
+    and every name, member in members {
+      keywords.properties.has(name) or validates(keywords.additional_properties, member)
+    }
+}
+
+// What the keywords ask of one name. `member` is none if it's absent.
+pub spec fn member_validates(keywords: Keywords, name: Text, member: Value?) -> Bool {
+  value = member else return not keywords.required.has(name)
+  validates(keywords.properties.get(name) else keywords.additional_properties, value)
+}
+
+pub proof fn member_by_member(keywords: Keywords, members: Map<Text, Value>) {
+  claim members_validate(keywords, members)
+    == every name: Text { member_validates(keywords, name, members.get(name)) }
+}
+
+pub spec fn NumberKeywords.validate(self, number: Int) -> Bool {
+  (if @minimum is some(bound) { number >= bound })
+    and (if @maximum is some(bound) { number <= bound })
+    and (if @exclusive_minimum is some(bound) { number > bound })
+    and (if @exclusive_maximum is some(bound) { number < bound })
+    and divides(@multiple_of, number)
+}
+
+pub spec fn Counts.validate(self, count: Int) -> Bool {
+  count >= @min and if @max is some(max) { count <= max }
+}

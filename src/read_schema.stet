@@ -14,6 +14,9 @@ import ./translate
 const max_levels = 200
 const max_schemas = 1_000_000
 
+type Depth = Int where 0 <= it <= max_levels
+type SchemaCount = Int where 0 <= it <= max_schemas
+
 // The most that the JSON parser allows. What's ignored may be far deeper than any schema.
 const max_json_levels = 10_000
 
@@ -30,7 +33,7 @@ pub fn read_schema(source: [u8], max_extra_bytes: Size) -> Schema fails Refusal 
     definitions: definitions_in(document.root()),
   }
 
-  top = reader.subschema(Part.top(document), Scope { depth: 1, is_typed: false })
+  top = reader.subschema(Part.top(document), Scope { depth: 0, is_typed: false })
   (take reader.findings).refuse_if_any()
   translate.schema_of(top, edit room)
 }
@@ -58,25 +61,28 @@ type Reader {
   finished: Map<(Text, Bool), Definition> = Map(),
 
   // How many schemas have been reached, and the depth of the deepest.
-  schema_count: Int = 0,
-  deepest: Int = 0,
+  schema_count: SchemaCount = 0,
+  deepest: Depth = 0,
 }
 
-// `levels_below` is 0 if there's no schema inside this one.
-data Definition { subschema: Subschema, schema_count: Int, levels_below: Int }
+// A definition reached `deepest` when the schema that referred to it was at `outer_depth`.
+data Definition {
+  subschema: Subschema,
+  schema_count: SchemaCount,
+  outer_depth: Depth,
+  deepest: Depth,
+}
 
-// Where a schema stands. It's typed if a schema for the same value includes it and has a `type`.
-data Scope { depth: Int, is_typed: Bool }
+// The depth of the schema that a keyword is in, and whether a `type` is known for the value that
+// the keyword is about.
+data Scope { depth: Depth, is_typed: Bool }
 
-fn Scope.for_same_value(self) -> Scope { Scope { ..self, depth: @depth + 1 } }
-fn Scope.for_inner_value(self) -> Scope { Scope { depth: @depth + 1, is_typed: false } }
-
-fn Reader.subschema(edit self, part: Part, scope: Scope) -> Subschema fails Refusal {
-  @reach(1, scope.depth, part.place)
+fn Reader.subschema(edit self, part: Part, outer: Scope) -> Subschema fails Refusal {
+  @reach(1, outer.depth + 1, part.place)
   match part.node.value() {
     :bool(flag) => :boolean(flag)
     // allow(may-not-terminate): each call is one level deeper, and `reach` limits those.
-    :object(_) => :object(Frozen.of(@keywords(part, scope)))
+    :object(_) => :object(Frozen.of(@keywords(part, Scope { ..outer, depth: outer.depth + 1 })))
     else => {
       @findings.add(part.place, "must be a schema, which is an object, true or false")
       :boolean(true)
@@ -85,7 +91,9 @@ fn Reader.subschema(edit self, part: Part, scope: Scope) -> Subschema fails Refu
 }
 
 // Counts some more schemas, of which the deepest is at `depth`.
-fn Reader.reach(edit self, count: Int, depth: Int, place: Place) fails Refusal {
+fn Reader.reach(edit self, count: SchemaCount, depth: Int, place: Place) fails Refusal {
+  claim if succeeds { depth <= max_levels }
+
   if depth > max_levels { fail place.refusal("goes over {max_levels} schemas deep") }
   if count > max_schemas - @schema_count {
     fail Place.top()
@@ -100,7 +108,7 @@ fn Reader.keywords(edit self, part: Part, outer: Scope) -> Keywords fails Refusa
   scope = Scope { ..outer, is_typed: outer.is_typed or part.node.get("type") is not none }
   var keywords = Keywords {}
   for member in part.parts() {
-    if not @read_typed_keyword(member, edit keywords, scope.for_inner_value()) {
+    if not @read_typed_keyword(member, edit keywords, Scope { ..scope, is_typed: false }) {
       @read_general_keyword(member, edit keywords, scope)
     } else if not scope.is_typed {
       @findings.add(member.place, "needs a `type` beside it, or in a schema that includes it")
@@ -142,11 +150,9 @@ fn Reader.read_general_keyword(edit self, member: Part, edit keywords: Keywords,
     "type" => keywords.types = @types(member)
     "enum" => keywords.enum = @items(member).filter_map(item => literal_of(item, edit @findings))
     "const" => keywords.constant = literal_of(member, edit @findings)
-    "anyOf" => keywords.any_of = @subschemas(member, scope.for_same_value())
-    "allOf" => keywords.all_of.append(@subschemas(member, scope.for_same_value()))
-    "$ref" => if @reference(member, scope.for_same_value()) is some(target) {
-      keywords.all_of.push(target)
-    }
+    "anyOf" => keywords.any_of = @subschemas(member, scope)
+    "allOf" => keywords.all_of.append(@subschemas(member, scope))
+    "$ref" => if @reference(member, scope) is some(target) { keywords.all_of.push(target) }
     "$defs" | "definitions" => _ = @members(member)  // An entry is only read if it's referred to.
     "$id" => if scope.depth > 1 { @findings.add(member.place, "is only allowed at the top") }
     else => if not ignored_keywords.has(member.name) and not member.name.starts_with("x-") {
@@ -172,9 +178,9 @@ fn Reader.reference(edit self, part: Part, scope: Scope) -> Subschema? fails Ref
     return none
   }
 
-  known = @finished.get((pointer, scope.is_typed)) else return @definition(pointer, scope)
-  @reach(known.schema_count, scope.depth + known.levels_below, part.place)
-  known.subschema
+  target = @definition(pointer, scope)
+  @reach(target.schema_count, scope.depth + target.deepest - target.outer_depth, part.place)
+  target.subschema
 }
 
 // Returns the pointer of the definition that a `$ref` names, if it names one.
@@ -184,24 +190,27 @@ fn Reader.target_of(self, part: Part) -> Text? {
   if @definitions.has(pointer) { pointer } else { none }
 }
 
-// Reads a definition, and remembers it for the next reference.
-fn Reader.definition(edit self, pointer: Text, scope: Scope) -> Subschema fails Refusal {
-  entry = @definitions.get(pointer) else panic("the caller has found the definition")
-  count_before = @schema_count
-  deepest_before = replace(edit @deepest, scope.depth)
+// Reads a definition unless that's been done, and leaves it to the caller to count its schemas.
+fn Reader.definition(edit self, pointer: Text, scope: Scope) -> Definition fails Refusal {
+  key = (pointer, scope.is_typed)
+  if @finished.get(key) is some(known) { return known }
 
+  entry = @definitions.get(pointer) else panic("the caller has found the definition")
+  outer_count = replace(edit @schema_count, 0)
+  outer_deepest = replace(edit @deepest, 0)
   _ = @unfinished.add(pointer)
   subschema = @subschema(entry, scope)
   _ = @unfinished.swap_remove(pointer)
 
-  @finished[(pointer, scope.is_typed)] = Definition {
+  definition = Definition {
     subschema,
-    schema_count: @schema_count - count_before,
-    levels_below: @deepest - scope.depth,
+    schema_count: replace(edit @schema_count, outer_count),
+    outer_depth: scope.depth,
+    deepest: replace(edit @deepest, outer_deepest),
   }
 
-  @deepest = max(@deepest, deepest_before)
-  subschema
+  @finished[key] = definition
+  definition
 }
 
 fn Reader.types(edit self, part: Part) -> List<Type> {

@@ -2,27 +2,44 @@
 // are about one value, so that elsewhere a clash can quote the document's own numbers.
 
 import ./combine
-import ./documents { Counts, Keywords, NumberKeywords, Subschema, Type }
+import ./documents {
+  Counts, Keywords, NumberKeywords, Subschema, Type, keywords_validate, member_validates,
+  members_validate, type_of, typed_keywords_validate, validates,
+}
 import ./lengths { Lengths }
 import ./refusals { Refusal }
 import ./room { Room }
-import ./schemas { Field, ListSchema, RecordSchema, Schema }
+import ./schemas {
+  Field, ListSchema, RecordSchema, Schema, all_allow, allows, allows_at, field_allows,
+  record_allows,
+}
+import ./values { Value }
 import ./wholes { Wholes }
 
 // Fails only if it runs out of room.
 pub fn schema_of(subschema: Subschema, edit room: Room) -> Schema fails Refusal {
+  claim if succeeds {
+    every value: Value { allows(result, value) == validates(subschema, value) }
+  }
+
   schema_among(subschema, Type.all, edit room)
 }
 
 // The result is only right for values of these types, which are all that the includer lets by.
 fn schema_among(subschema: Subschema, types: [Type], edit room: Room) -> Schema fails Refusal {
+  claim if succeeds {
+    every value: Value {
+      if types.has(type_of(value)) { allows(result, value) == validates(subschema, value) }
+    }
+  }
+
   keywords = match subschema {
     :boolean(flag) => return if flag { :anything } else { :nothing }
     :object(keywords) => keywords
   }
 
   before = room
-  var rules = rules_of(keywords, keywords.types else types, edit room)
+  var rules = rules_of(keywords, types, edit room)
   if rules.size == 1 { return rules.remove(0) }
 
   merged = combine.all_of(rules, edit room)
@@ -31,22 +48,55 @@ fn schema_among(subschema: Subschema, types: [Type], edit room: Room) -> Schema 
 }
 
 // Returns schemas that all apply. Those that can settle a choice come ahead of `anyOf`.
-fn rules_of(keywords: Keywords, types: [Type], edit room: Room) -> List<Schema> fails Refusal {
+fn rules_of(keywords: Keywords, outer_types: [Type], edit room: Room) -> List<Schema>
+    fails Refusal {
+  claim if succeeds {
+    every value: Value {
+      if outer_types.has(type_of(value)) {
+        all_allow(result, value) == keywords_validate(keywords, value)
+      }
+    }
+  }
+
+  types = keywords.types else outer_types
   var rules = List<Schema>()
   if keywords.constant is some(literal) { rules.push(paid_for(:one_of([literal]), edit room)) }
   if keywords.enum is some(literals) { rules.push(paid_for(:one_of(literals), edit room)) }
   if keywords.types is not none or has_typed_keywords(keywords) {
-    branches = types.map(each => paid_for(schema_of_type(keywords, each, edit room), edit room))
-    rules.push(choice_of(branches, edit room))
+    rules.push(typed_schema(keywords, types, edit room))
   }
 
-  for part in keywords.all_of { rules.push(schema_among(part, types, edit room)) }
+  rules.append(schemas_among(keywords.all_of, types, edit room))
   if keywords.any_of is some(parts) {
-    branches = parts.map(part => schema_among(part, types, edit room))
-    rules.push(choice_of(branches, edit room))
+    rules.push(choice_of(schemas_among(parts, types, edit room), edit room))
   }
 
   rules
+}
+
+fn schemas_among(parts: [Subschema], types: [Type], edit room: Room) -> List<Schema> fails Refusal {
+  claim if succeeds {
+    result.size == parts.size and every at, part in parts {
+      every value: Value {
+        if types.has(type_of(value)) { allows(result[at], value) == validates(part, value) }
+      }
+    }
+  }
+
+  parts.map(part => schema_among(part, types, edit room))
+}
+
+// Returns a choice among the types, each with the keywords that are about it.
+fn typed_schema(keywords: Keywords, types: [Type], edit room: Room) -> Schema fails Refusal {
+  claim if succeeds {
+    every value: Value {
+      allows(result, value)
+        == (types.has(type_of(value)) and typed_keywords_validate(keywords, value))
+    }
+  }
+
+  branches = types.map(each => paid_for(schema_of_type(keywords, each, edit room), edit room))
+  choice_of(branches, edit room)
 }
 
 // The schemas inside this one have been paid for already.
@@ -66,10 +116,22 @@ fn has_typed_keywords(keywords: Keywords) -> Bool {
 }
 
 fn choice_of(take branches: List<Schema>, edit room: Room) -> Schema fails Refusal {
+  claim if succeeds {
+    every value: Value {
+      allows(result, value) == any branch in old branches { allows(branch, value) }
+    }
+  }
+
   if branches.size == 1 { branches.remove(0) } else { paid_for(:any_of(branches), edit room) }
 }
 
 fn schema_of_type(keywords: Keywords, kind: Type, edit room: Room) -> Schema fails Refusal {
+  claim if succeeds {
+    every value: Value {
+      allows(result, value) == (type_of(value) == kind and typed_keywords_validate(keywords, value))
+    }
+  }
+
   match kind {
     :null => :one_of([:null])
     :boolean => :one_of([:boolean(false), :boolean(true)])
@@ -107,21 +169,58 @@ fn lengths_of(counts: Counts) -> Lengths? {
 }
 
 fn record_of(keywords: Keywords, edit room: Room) -> RecordSchema fails Refusal {
+  claim if succeeds {
+    every members: Map<Text, Value> {
+      record_allows(result, members) == members_validate(keywords, members)
+    }
+  }
+
   others = schema_of(keywords.additional_properties, edit room)
   var fields = Map<Text, Field>()
   for name, property in keywords.properties {
+    invariant every done, field in fields {
+      keywords.properties.has(done) and is_field_for(keywords, done, field)
+    }
+
+    invariant every given, _ in keywords.properties { _rest.has(given) or fields.has(given) }
+
     fields[name] =
       field_of(schema_of(property, edit room), is_required: keywords.required.has(name))
   }
 
   // Requiring a name doesn't stop it from being an additional property.
   for name in keywords.required {
+    invariant every done, field in fields { is_field_for(keywords, done, field) }
+    invariant every given, _ in keywords.properties { fields.has(given) }
+    invariant every given in keywords.required { _rest.has(given) or fields.has(given) }
+
     if keywords.properties.has(name) { continue }
     room.spend_on(others)
     fields[name] = :required(others)
   }
 
-  RecordSchema { fields, others }
+  record = RecordSchema { fields, others }
+  prove every name: Text {
+    every member: Value? {
+      allows_at(record, name, member) == member_validates(keywords, name, member)
+    }
+  }
+
+  prove every members: Map<Text, Value> {
+    record_allows(record, members) == members_validate(keywords, members)
+  } by {
+    schemas.field_by_field(record, members)
+    documents.member_by_member(keywords, members)
+  }
+
+  record
+}
+
+// True if the field asks just what the keywords do of a member with this name.
+spec fn is_field_for(keywords: Keywords, name: Text, field: Field) -> Bool {
+  every member: Value? {
+    field_allows(field, member) == member_validates(keywords, name, member)
+  }
 }
 
 // An impossible required field is kept, so that merging can name it.

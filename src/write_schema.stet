@@ -2,9 +2,15 @@
 
 import json { Encoder }
 import ./constraints { Alternative, PathPart, Spacing }
-import ./documents { Counts, Keywords, NumberKeywords, Subschema }
-import ./schemas { Field, RecordSchema, Schema }
-import ./values { Literal }
+import ./documents {
+  Counts, Keywords, NumberKeywords, Subschema, keywords_validate, member_validates,
+  members_validate, validates,
+}
+import ./schemas {
+  Field, RecordSchema, Schema, allows, allows_at, record_allows, requires, schema_at,
+}
+import ./steps { divides }
+import ./values { Literal, Value }
 import ./wholes { Wholes }
 import ./wording
 
@@ -15,13 +21,33 @@ Unwritable is Shown {
   fn text(self) -> Text { wording.describe_unwritable(self) }
 }
 
+// True if each of the schema's steps gives the multiples of that step.
+pub spec fn is_writable(schema: Schema) -> Bool {
+  match schema {
+    :anything | :nothing | :one_of(_) | :text(_) => true
+    :whole(range) => divides(range.step, range.offset)
+    :list(list) => is_writable(list.items)
+    :record(record) => is_writable(record.others) and every _, field in record.fields {
+      if field is :required(inner) | :optional(inner) { is_writable(inner) }
+    }
+    :any_of(branches) => every branch in branches { is_writable(branch) }
+  }
+}
+
 pub fn write_schema(schema: Schema) -> Text fails Unwritable {
+  claim succeeds == is_writable(schema)
+
   var out = Encoder.new()
   write_subschema(edit out, subschema_of(schema))
   json.pretty(out.finish())
 }
 
 fn subschema_of(schema: Schema) -> Subschema fails Unwritable {
+  claim succeeds == is_writable(schema)
+  claim if succeeds {
+    every value: Value { validates(result, value) == allows(schema, value) }
+  }
+
   keywords = match schema {
     :anything => return :boolean(true)
     :nothing | :one_of([]) | :any_of([]) => return :boolean(false)
@@ -45,12 +71,24 @@ fn subschema_of(schema: Schema) -> Subschema fails Unwritable {
 
 // `level` leads to this schema from the one around it.
 fn subschema_inside(schema: Schema, level: fn() -> PathPart) -> Subschema fails Unwritable {
+  claim succeeds == is_writable(schema)
+  claim if succeeds {
+    every value: Value { validates(result, value) == allows(schema, value) }
+  }
+
   subschema_of(schema) catch inner {
     fail Unwritable { path: [level()] + inner.path, spacing: inner.spacing }
   }
 }
 
 fn subschemas_of(branches: [Schema]) -> List<Subschema> fails Unwritable {
+  claim succeeds == every branch in branches { is_writable(branch) }
+  claim if succeeds {
+    result.size == branches.size and every at, branch in branches {
+      every value: Value { validates(result[at], value) == allows(branch, value) }
+    }
+  }
+
   var found = List<Subschema>()
   for index, branch in branches {
     found.push(subschema_inside(branch, () => :alternative(Alternative {
@@ -81,8 +119,30 @@ fn number_keywords_of(range: Wholes) -> NumberKeywords fails Unwritable {
 }
 
 fn keywords_of_record(record: RecordSchema) -> Keywords fails Unwritable {
+  claim succeeds == is_writable(:record(record))
+  claim if succeeds {
+    every value: Value {
+      keywords_validate(result, value)
+        == (value is :record(members) and record_allows(record, members))
+    }
+  }
+
   var properties = Map<Text, Subschema>(), required = Set<Text>()
   for name, field in record.fields {
+    invariant every given: Text {
+      properties.has(given) == (record.fields.has(given) and not _rest.has(given))
+    }
+
+    invariant every given: Text {
+      required.has(given) == (properties.has(given) and requires(record, given))
+    }
+
+    invariant every done, property in properties {
+      every value: Value {
+        validates(property, value) == allows(schema_at(record, done), value)
+      }
+    }
+
     properties[name] = match field {
       :required(schema) | :optional(schema) => subschema_inside(schema, () => :field(name))
       :forbidden => :boolean(false)
@@ -92,7 +152,21 @@ fn keywords_of_record(record: RecordSchema) -> Keywords fails Unwritable {
   }
 
   others = subschema_inside(record.others, () => :other_fields(Frozen.of(record.fields.keys())))
-  Keywords { types: [:object], properties, required, additional_properties: others }
+  keywords = Keywords { types: [:object], properties, required, additional_properties: others }
+  prove every name: Text {
+    every member: Value? {
+      member_validates(keywords, name, member) == allows_at(record, name, member)
+    }
+  }
+
+  prove every members: Map<Text, Value> {
+    members_validate(keywords, members) == record_allows(record, members)
+  } by {
+    schemas.field_by_field(record, members)
+    documents.member_by_member(keywords, members)
+  }
+
+  keywords
 }
 
 // Writes the keywords that `subschema_of` uses, apart from those at their defaults.
