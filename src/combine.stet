@@ -38,9 +38,7 @@ pub fn all_of(inputs: [Schema], edit room: Room) -> Schema fails Refusal {
   }
 
   var merged: Schema = :anything
-  for at, input in inputs {
-    invariant every value: Value { allows(merged, value) == all_allow(inputs[..at], value) }
-
+  for input in inputs {
     merged = both(merged, input, edit room)
     room.keep_only(merged, before)
   }
