@@ -40,6 +40,11 @@ pub fn accepts(schemas: [Schema], value: Value) -> Bool {
   intersect.simplify(intersect.intersection(schemas)).accepts(value)
 }
 
+pub fn rewrite(document: Str, value: Str) -> Text {
+  schema = intersect.read_schema(document)
+  if schema.accepts(intersect.read_value(value)) { intersect.write_schema(schema) } else { "" }
+}
+
 pub fn build(size: Size, step: Step, number: Int, word: Str, fields: Map<Text, Field>) -> Schema {
   intersect.list(:any_of([
     intersect.null(),
