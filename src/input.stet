@@ -66,14 +66,14 @@ fn repeated_name(top: Part) -> Place {
   var pending: List<Part> = [top]
   while pending.pop() is some(outer) {
     Part { node, place, .. } = take outer
-    var parts = parts_of(node, place).list()
-    var names = Set<Text>()
-    for part in parts {
-      if not names.add(part.name) { return part.place }
+    var names = Set<Text>(), inner = List<Part>()
+    for part in parts_of(node, place) {
+      if node.value() is :object(_) and not names.add(part.name) { return part.place }
+      if part.node.value() is :object(_) | :list(_) { inner.push(part) }
     }
 
-    parts.reverse()
-    pending.append(parts)
+    inner.reverse()
+    pending.append(inner)
   }
 
   panic("the parser found a repeated name")
@@ -99,14 +99,14 @@ pub fn Findings.add(edit self, place: Place, reason: Str) fails Refusal {
 pub fn Findings.refuse_if_any(take self) fails Refusal {
   if @faults.is_empty() { return }
 
-  var entries = @faults.entry_list()
-  entries.sort_with((a, b) => a.key < b.key)
-  fail Refusal {
-    problems: entries.map(entry => Problem {
-      pointer: entry.value.pointer,
-      reason: entry.value.reasons.join("; "),
-    }),
+  // The pointers may fill most of the room, so they're moved and not copied.
+  var problems = List<Problem>()
+  for position in @faults.keys().sorted() {
+    fault = @faults.swap_remove(position) else panic("each position has a fault")
+    problems.push(Problem { reason: fault.reasons.join("; "), pointer: take fault.pointer })
   }
+
+  fail Refusal { problems }
 }
 
 // Returns none after adding a problem. 5.0 and 1e3 are whole, and nothing is rounded.

@@ -122,6 +122,16 @@ fn check_values() {
     "the limit is 200 levels",
   )
   check_value(
+    "1,000 fractions under a name of 1 MB",
+    "\{\"{"x".repeat(1 << 20)}\":[{many(1000, "0.5")}]}",
+    "/999: must be a whole number that fits in 64 bits",
+  )
+  check_value(
+    "a repeated name after 5,000,000 numbers",
+    "[{many(5_000_000, "#")}," + `{"a":1,"a":1}]`,
+    "/5000000/a: is given twice in one object",
+  )
+  check_value(
     "100,000 fractions under a name of 1 MB",
     "\{\"{"x".repeat(1 << 20)}\":[{many(100_000, "0.5")}]}",
     out_of_room,
