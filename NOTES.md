@@ -46,3 +46,4 @@
 - A bound that leaves no value of its type, such as an `exclusiveMinimum` of 2^63 - 1 or a `minLength` over 2^56, is read as forbidding that type. A `maxLength` or `maxItems` over 2^56 leaves that side open.
 - A record that's read has its `properties` in order, and then its other required names.
 - Writing doesn't simplify, so a step that no keyword can say fails even where no value could reach it. The first such step is named.
+- A written document's indentation stops growing after 32 levels of JSON.

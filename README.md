@@ -1,5 +1,5 @@
 # intersect
-Combines several schemas into one that accepts just what they all accept. You get one simplified schema, or the constraints that clash and the source of each.
+Combines several schemas into one that accepts just what they all accept. You get one simplified schema, or the constraints that clash and the source of each. Schemas can be built in code, or [read and written as JSON Schema](#json-schema).
 
 Add it to a program with `stet add PATH/TO/THIS/FOLDER acme/intersect`, and then:
 
@@ -54,6 +54,9 @@ demo/main.stet is a longer example. Build it with `stet build demo/main.stet -o 
 | `simplify(schema)` | Tightens and prunes one schema. |
 | `schema.accepts(value)` | Checks a value. |
 | `example(schema)` | Returns a value that the schema accepts, if there is one. |
+| `read_schema(json)` | Reads a JSON Schema document, or fails with a `Refusal`. |
+| `write_schema(schema)` | Returns an indented JSON Schema document, or fails with `Unwritable`. |
+| `read_value(json)` | Reads a value from JSON, or fails with a `Refusal`. |
 
 A `Contradiction` has `clashes`: one for each impossible required field, or else one for the whole value. Each `Clash` lists constraints that can't all hold, and none of them can be left out. A `Constraint` has its `source`, its `path` in that source's schema, and its `rule`. To learn why an optional field became forbidden, merge again with a source that requires it.
 
@@ -74,8 +77,66 @@ A `Value` is null, a boolean, a 64-bit whole number, a text, a list or a record.
 | `record(fields, others)` | Records. Each named field is `:required(schema)`, `:optional(schema)` or `:forbidden`, and naming one twice panics. The rest have to satisfy `others`, which is `:anything` unless you give it, so `others: :nothing` closes the record |
 | `:any_of([a, b])` | What at least one alternative accepts |
 
+## JSON Schema
+```stet
+import acme/intersect { Source, merge, read_schema, read_value, write_schema }
+
+fn main() {
+  merged = merge([
+    Source { name: "platform", schema: read_schema(`{"type":"integer","multipleOf":64}`) },
+    Source { name: "policy", schema: read_schema(`{"type":"integer","exclusiveMaximum":2048}`) },
+  ])
+
+  Console.print(write_schema(merged))
+  Console.print("{merged.accepts(read_value("1.92e3"))}")
+  _ = read_schema(`{"pattern":"^x","minimum":1}`) catch refusal { Console.print("{refusal}") }
+}
+```
+```text
+{
+  "type": "integer",
+  "maximum": 1984,
+  "multipleOf": 64
+}
+true
+/pattern: isn't a keyword that can be read
+/minimum: needs a `type` beside it, or in a schema that includes it
+```
+
+### Reading
+`read_schema` takes text or bytes. It reads `true`, `false` and these keywords, with their meanings in draft 2020-12:
+- `type` (one name or several, but never "number"), `enum`, `const`
+- `minimum`, `maximum`, `exclusiveMinimum`, `exclusiveMaximum`, `multipleOf`
+- `minLength`, `maxLength`, `items`, `minItems`, `maxItems`
+- `properties`, `required`, `additionalProperties`
+- `anyOf`, `allOf`, and `$ref` to an entry in the top's `$defs` or `definitions`
+
+Numbers are read exactly, and 5.0 and 1e3 are whole. It ignores `$schema`, `$comment`, `title`, `description`, `default`, `examples`, `deprecated`, `readOnly`, `writeOnly`, `format`, keywords that begin with `x-`, unused definitions and an `$id` at the top. It refuses:
+- text that isn't JSON, or gives a name twice in one object
+- any other keyword, or a malformed one
+- a fraction or a number beyond 64 bits in a rule, and a list or record in `enum` or `const`
+- a keyword about numbers, texts, lists or records, unless a `type` stands beside it, or in a schema for the same value that includes it through `anyOf`, `allOf` or `$ref`
+- a `$ref` that leads anywhere else, or back into itself
+- a document that, with its references followed, is over 200 schemas deep or holds over 1,000,000 of them
+
+`read_value` refuses bad JSON, a repeated name, a fraction, a number beyond 64 bits and over 200 levels of lists and records.
+
+A `Refusal` has `problems`, each with its JSON `pointer` and a `reason`, and prints one line for each. It gives every problem once, in the text's order. Bad JSON, a repeated name or an exceeded limit is reported alone.
+
+A short document can stand for more than any machine holds, since `allOf` multiplies choices, and references and required names copy schemas. So a document is also refused if those copies would take more than about 1 GiB, and so is any text whose problems' pointers would. Both calls take `max_extra_bytes` to change that. NOTES.md has the finer points of reading.
+
+### Clashes
+Schemas that were read merge and clash like any others. A document that accepts nothing is still read, so that merging can explain it.
+
+A clash quotes bounds and steps as the document wrote them, and an exclusive bound as the next whole number inside it. Only where `enum`, `const`, `anyOf`, `allOf` or `$ref` combines several rules may it quote what they come to together. So `"allOf":[{"minimum":2000},{"multipleOf":3}]` is quoted as "at least 2001", and combined rules that leave no value as "forbidden". So is a bound that no value here can reach, such as a `minLength` over 2^56. A `type` with several names is quoted as that many alternatives.
+
+### Writing
+`write_schema` uses only the keywords above, with no references and no keyword at its default. Fields keep their order, and a forbidden one is `false`. No keyword says "1 more than a multiple of 2", so such a step fails with an `Unwritable`, which has its `path` and `spacing`. Whatever was read, or merged from what was read, can be written.
+
+A document reads back unless it's over the limits on depth and size. A `type` with several names is written as `anyOf`, which counts as a level.
+
 ## What's proved
-These hold for every call that returns or fails, at any size or depth. The claims in intersect.stet and the laws in proved.stet state them.
+These hold for every call that returns or fails, at any size or depth. The claims in intersect.stet and the laws in proved.stet state them, and those on a document's keywords are in src/translate.stet and src/write_schema.stet.
 - The merged schema accepts a value exactly when every source does. That includes steps and bounds anywhere in 64 bits, and steps whose combination is larger than that.
 - If `merge` fails, no value satisfies all the sources. If it succeeds, some value does.
 - The merged schema has no impossible alternative, and no required or optional field that's impossible. Each bound on its numbers is itself an allowed number.
@@ -85,10 +146,13 @@ These hold for every call that returns or fails, at any size or depth. The claim
 - A clash begins by requiring each field on its own `path`, and no value of the last of those fields meets the rest of its constraints.
 - `example` returns an accepted value, or none only if there isn't one.
 - The functions that build schemas accept what the table above says, and `record` keeps each field that it's given, in order.
+- Once a document's keywords have been taken from its text, the schema that's made of them accepts just the values that they do.
+- The keywords that are chosen for writing accept just the values that the schema does. Writing fails exactly when some step's offset isn't a multiple of that step.
 - No arithmetic overflows, and no index is out of range.
 
 Where the proofs stop:
 - They're about a contradiction's data, and not its printed words.
+- They don't cover JSON text. Taking keywords and values from it, following references, refusing and printing keywords are only tested. `validates` in src/documents.stet says what keywords accept.
 - They read a constraint as described under Calls, so a rule on a field also asks for a record. src/meaning.stet and src/quoting.stet have the definitions, and `allows` in src/schemas.stet says what a schema accepts.
 - "Some value" means that there's a schema of such values for which `example` is proved to give one. That value may be too long to fit in memory.
 - They don't show that a call ends, or has enough stack or memory.
@@ -101,6 +165,9 @@ The tests use examples, and up to 6,000 random sets of schemas. Half of those ha
 - The printed words. Random clashes are read back from their words and compared with their data. The words are also checked to clash for a reader who doesn't know that a rule on a field asks for a record. Generated names and texts are checked not to add a line or control a terminal. Apart from that, a schema's own words are only tested on examples.
 - The order of merged fields, alternatives and allowed values, and that a side with no bound stays open.
 - That an alternative which another one plainly covers is dropped. It may stay if covering it takes several of the other's inner alternatives or allowed values, as with a field of 1 to 2 beside one that allows 1, 2 and 3. Dropping one is proved to change nothing.
+- That a document's text means what the standard says, as it's read and as it's written. Thousands of random documents and schemas are compared with a plain validator (tests/standard.tests), which also checks that what's read or merged can be written and reads back.
+- Refusals, the limits, reading values, and that a clash quotes a document's own numbers. Those are tested on examples.
+- That no text makes reading panic. The tests try damaged copies of their texts, and the largest and most explosive shapes that we know (test/large_json.stet).
 - That a program with `must only panic explicitly` can make every call and still pass `stet prove` (slow/importer.sh, which the gate doesn't run).
 
 ## Speed
@@ -111,4 +178,6 @@ Two records of 20,000 fields, or two lists of 200,000 allowed values, merge or a
 
 `intersection` skips the explanation. `accepts` goes through the allowed values one at a time, for each item that it checks.
 
-The package sets no limit on size or depth, and nesting that is deep enough to overflow the stack panics. `example` builds a text or a list as long as its minimum, so `text(min_length: 1 << 40)` uses up the memory. If your schemas come from strangers, limit their depth, the CPU time and the memory, and check that no record names a field twice.
+A document of 1,000,000 schemas is read, written and read back in about six seconds, with under 2 GB. Reading limits memory but not time. Two long lists of alternatives that apply to one value are tried pair by pair, and many parts of an `allOf` that offer choices take time by the square of their number. If documents come from strangers, limit the CPU time for reading and merging them, and the memory for merging.
+
+Schemas that are built in code are trusted. They have no limit on size or depth, and nesting that is deep enough to overflow the stack panics. `example` builds a text or a list as long as its minimum, so `text(min_length: 1 << 40)` uses up the memory. That goes for a `minLength` that was read too. If you build schemas from strangers' data, limit their depth, the CPU time and the memory, and check that no record names a field twice.
