@@ -1,7 +1,7 @@
 # Notes
 
 ## Open questions
-- **May a document within the limits be refused for the memory that it needs?** A few kilobytes can stand for more than any machine holds, as with `allOf` over 40 two-way choices, or 40 levels of `required` beside `additionalProperties`. No text may make reading panic, so such a document is refused once its copies pass about 1 GiB. The caller can change that amount.
+- **Is it right to refuse a `oneOf` whose alternatives overlap?** The ticket doesn't say. The standard rejects a value that matches two alternatives, so reading them as `anyOf` would break rule 7. Taking the overlap out can leave what no schema here says or writes, such as the even numbers that aren't multiples of 3. So it's refused, even where it could be said, as with one alternative that requires `a` and one that requires `b`.
 
 ## Rules that must always hold
 1. The merged schema accepts a value exactly when every one of my schemas does.
@@ -34,11 +34,12 @@
 
 ### JSON
 - The top schema is 1 deep. `true`, `false`, a schema that has a `$ref` and the definition that it leads to each count as one schema, and as one level.
+- A document within the limits may be refused for the memory that it needs.
 - A value's levels are its nested lists and records, so 200 lists around a number are read.
 - A place with two faults, such as a fraction in a `minimum` that has no `type`, is one problem that gives both reasons.
 - A bad item of `type`, `enum` or `required` is refused at that item. Nothing is looked at inside a keyword that isn't read.
 - A loop of references is refused at the `$ref` that closes it, counting from the top.
-- An empty `type`, `anyOf` or `allOf` is malformed, and so is a repeat in `type` or `required`. An empty `enum` accepts nothing.
+- An empty `type`, `anyOf`, `oneOf` or `allOf` is malformed, and so is a repeat in `type` or `required`. An empty `enum` accepts nothing.
 - An ignored keyword may hold any JSON. Definitions below the top can't be used, so they're ignored too.
 - Even where it's ignored, JSON can't be nested over 10,000 levels, and a text has to be under 1 GiB. Those are the JSON parser's limits.
 - Half of a surrogate pair, such as `"\ud800"`, is refused in a rule or a value, since no text here can hold it. If the JSON has such a half anywhere, U+FFFD is refused in those places too, as the parser doesn't tell them apart.
@@ -47,3 +48,10 @@
 - A record that's read has its `properties` in order, and then its other required names.
 - Writing doesn't simplify, so a step that no keyword can say fails even where no value could reach it. The first such step is named.
 - A written document's indentation stops growing after 32 levels of JSON.
+
+### oneOf
+- Whether alternatives overlap is judged among the values that the rules around them allow: the keywords beside the `oneOf`, and all those of the schemas that include it for the same value. What a record or a list further out says of that value elsewhere doesn't count, just as its `type` wouldn't.
+- An overlap is refused even if no value could reach that field or item, or an outer `anyOf` would accept the value anyway.
+- An overlap is one problem, at the `oneOf`. It names the first alternative that overlaps an earlier one, and the first such earlier one. A definition has to be free of overlaps at every reference.
+- In looking for overlaps, a schema that has a problem of its own counts as accepting nothing, so mending it may reveal one. Any other `oneOf` counts as an `anyOf`.
+- Where `anyOf` and `oneOf` stand side by side, the combined alternatives follow the order of `anyOf` first.
