@@ -111,7 +111,7 @@ true
 - `properties`, `required`, `additionalProperties`
 - `anyOf`, `allOf`, and `$ref` to an entry in the top's `$defs` or `definitions`
 
-Numbers are read exactly, and 5.0 and 1e3 are whole. It ignores `$schema`, `$comment`, `title`, `description`, `default`, `examples`, `deprecated`, `readOnly`, `writeOnly`, `format`, keywords that begin with `x-`, unused definitions and an `$id` at the top. It refuses:
+Numbers are read exactly, and 5.0 and 1e3 are whole. It ignores `$schema`, `$comment`, `title`, `description`, `default`, `examples`, `deprecated`, `readOnly`, `writeOnly`, `format`, `discriminator`, keywords that begin with `x-`, unused definitions and an `$id` at the top. It refuses:
 - text that isn't JSON, or gives a name twice in one object
 - any other keyword, or a malformed one
 - a fraction or a number beyond 64 bits in a rule, and a list or record in `enum` or `const`

@@ -22,7 +22,7 @@ const max_json_levels = 10_000
 
 const ignored_keywords: List<Text> = [
   "$schema", "$comment", "title", "description", "default", "examples", "deprecated", "readOnly",
-  "writeOnly", "format",
+  "writeOnly", "format", "discriminator",
 ]
 
 pub fn read_schema(source: [u8], max_extra_bytes: Size) -> Schema fails Refusal {

@@ -98,6 +98,7 @@ test "annotations are ignored, whatever they hold" {
     "readOnly",
     "writeOnly",
     "format",
+    "discriminator",
     "x-",
     "x-team",
     "$id",
