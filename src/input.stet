@@ -80,7 +80,14 @@ fn repeated_name(top: Part) -> Place {
 }
 
 // The problems that have been found so far in one text, by their positions.
-pub type Findings { faults: Map<List<Size>, Fault> = Map(), has_half_pair: Bool, room: Room }
+pub type Findings {
+  faults: Map<List<Size>, Fault> = Map(),
+  has_half_pair: Bool,
+  room: Room,
+
+  // Each problem sets this, and the caller may clear it.
+  pub has_new: Bool = false,
+}
 
 type Fault { pointer: Text, reasons: List<Text> = [] }
 
@@ -94,7 +101,10 @@ pub fn Findings.add(edit self, place: Place, reason: Str) fails Refusal {
   @room.spend(pointer.size + 8 * position.size)
   edit fault = @faults.get_or_insert(position, Fault { pointer })
   fault.reasons.push_unique(reason)
+  @has_new = true
 }
+
+pub fn Findings.has(self, place: Place) -> Bool { @faults.has(place.position()) }
 
 pub fn Findings.refuse_if_any(take self) fails Refusal {
   if @faults.is_empty() { return }

@@ -1,7 +1,8 @@
 // Reads a JSON Schema document, and finds all that's wrong with it.
 
 import json
-import ./documents { Count, Keywords, Subschema, Type }
+import ./documents { Count, Keywords, OneOf, Subschema, Type }
+import ./exclusive
 import ./input { Findings, Part, Parts, parts_of }
 import ./read_value { literal_of }
 import ./refusals { Place, Refusal }
@@ -34,7 +35,9 @@ pub fn read_schema(source: [u8], max_extra_bytes: Size) -> Schema fails Refusal 
   }
 
   top = reader.subschema(Part.top(document), Scope { depth: 0, is_typed: false })
-  (take reader.findings).refuse_if_any()
+  var findings = take reader.findings
+  if reader.has_one_of { exclusive.add_overlaps(top, edit findings, room) }
+  findings.refuse_if_any()
   translate.schema_of(top, edit room)
 }
 
@@ -51,7 +54,8 @@ fn definitions_in(top: json.Node) -> Map<Text, Part> {
   definitions
 }
 
-// After a problem, it goes on with a stand-in for what was wrong, only so as to find the rest.
+// After a problem, it goes on with a stand-in for what was wrong, only so as to find the rest. A
+// schema with a problem of its own accepts nothing, so that it can't make alternatives overlap.
 type Reader {
   findings: Findings,
   definitions: Map<Text, Part>,
@@ -63,6 +67,8 @@ type Reader {
   // How many schemas have been reached, and the depth of the deepest.
   schema_count: SchemaCount = 0,
   deepest: Depth = 0,
+
+  has_one_of: Bool = false,
 }
 
 // A definition reached `deepest` when the schema that referred to it was at `outer_depth`.
@@ -79,15 +85,19 @@ data Scope { depth: Depth, is_typed: Bool }
 
 fn Reader.subschema(edit self, part: Part, outer: Scope) -> Subschema fails Refusal {
   @reach(1, outer.depth + 1, part.place)
-  match part.node.value() {
+  outer_has_problem = replace(edit @findings.has_new, false)
+  subschema: Subschema = match part.node.value() {
     :bool(flag) => :boolean(flag)
     // allow(may-not-terminate): each call is one level deeper, and `reach` limits those.
     :object(_) => :object(Frozen.of(@keywords(part, Scope { ..outer, depth: outer.depth + 1 })))
     else => {
       @findings.add(part.place, "must be a schema, which is an object, true or false")
-      :boolean(true)
+      :boolean(false)
     }
   }
+
+  @findings.has_new = outer_has_problem
+  subschema
 }
 
 // Counts some more schemas, of which the deepest is at `depth`.
@@ -115,6 +125,7 @@ fn Reader.keywords(edit self, part: Part, outer: Scope) -> Keywords fails Refusa
     }
   }
 
+  if @findings.has_new { keywords.enum = List() }
   keywords
 }
 
@@ -151,6 +162,11 @@ fn Reader.read_general_keyword(edit self, member: Part, edit keywords: Keywords,
     "enum" => keywords.enum = @items(member).filter_map(item => literal_of(item, edit @findings))
     "const" => keywords.constant = literal_of(member, edit @findings)
     "anyOf" => keywords.any_of = @subschemas(member, scope)
+    "oneOf" => {
+      @has_one_of = true
+      alternatives = @subschemas(member, scope)
+      keywords.one_of = Frozen.of(OneOf { alternatives, place: member.place })
+    }
     "allOf" => keywords.all_of.append(@subschemas(member, scope))
     "$ref" => if @reference(member, scope) is some(target) { keywords.all_of.push(target) }
     "$defs" | "definitions" => _ = @members(member)  // An entry is only read if it's referred to.

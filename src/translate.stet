@@ -1,5 +1,7 @@
 // Turns a document into a schema that accepts the same values. It only tightens where several rules
 // are about one value, so that elsewhere a clash can quote the document's own numbers.
+//
+// It takes `oneOf` as `anyOf`. exclusive.stet finds where that would be wrong.
 
 import ./combine
 import ./documents {
@@ -19,7 +21,9 @@ import ./wholes { Wholes }
 // Fails only if it runs out of room.
 pub fn schema_of(subschema: Subschema, edit room: Room) -> Schema fails Refusal {
   claim if succeeds {
-    every value: Value { allows(result, value) == validates(subschema, value) }
+    every value: Value {
+      allows(result, value) == validates(subschema, value, :at_least_one)
+    }
   }
 
   schema_among(subschema, Type.all, edit room)
@@ -29,7 +33,9 @@ pub fn schema_of(subschema: Subschema, edit room: Room) -> Schema fails Refusal 
 fn schema_among(subschema: Subschema, types: [Type], edit room: Room) -> Schema fails Refusal {
   claim if succeeds {
     every value: Value {
-      if types.has(type_of(value)) { allows(result, value) == validates(subschema, value) }
+      if types.has(type_of(value)) {
+        allows(result, value) == validates(subschema, value, :at_least_one)
+      }
     }
   }
 
@@ -47,13 +53,13 @@ fn schema_among(subschema: Subschema, types: [Type], edit room: Room) -> Schema 
   merged
 }
 
-// Returns schemas that all apply. Those that can settle a choice come ahead of `anyOf`.
+// Returns schemas that all apply. Those that can settle a choice come ahead of the choices.
 fn rules_of(keywords: Keywords, outer_types: [Type], edit room: Room) -> List<Schema>
     fails Refusal {
   claim if succeeds {
     every value: Value {
       if outer_types.has(type_of(value)) {
-        all_allow(result, value) == keywords_validate(keywords, value)
+        all_allow(result, value) == keywords_validate(keywords, value, :at_least_one)
       }
     }
   }
@@ -71,14 +77,21 @@ fn rules_of(keywords: Keywords, outer_types: [Type], edit room: Room) -> List<Sc
     rules.push(choice_of(schemas_among(parts, types, edit room), edit room))
   }
 
+  if keywords.one_of is some(choice) {
+    rules.push(choice_of(schemas_among(choice.alternatives, types, edit room), edit room))
+  }
+
   rules
 }
 
-fn schemas_among(parts: [Subschema], types: [Type], edit room: Room) -> List<Schema> fails Refusal {
+pub fn schemas_among(parts: [Subschema], types: [Type], edit room: Room) -> List<Schema>
+    fails Refusal {
   claim if succeeds {
     result.size == parts.size and every at, part in parts {
       every value: Value {
-        if types.has(type_of(value)) { allows(result[at], value) == validates(part, value) }
+        if types.has(type_of(value)) {
+          allows(result[at], value) == validates(part, value, :at_least_one)
+        }
       }
     }
   }
@@ -91,7 +104,7 @@ fn typed_schema(keywords: Keywords, types: [Type], edit room: Room) -> Schema fa
   claim if succeeds {
     every value: Value {
       allows(result, value)
-        == (types.has(type_of(value)) and typed_keywords_validate(keywords, value))
+        == (types.has(type_of(value)) and typed_keywords_validate(keywords, value, :at_least_one))
     }
   }
 
@@ -128,7 +141,8 @@ fn choice_of(take branches: List<Schema>, edit room: Room) -> Schema fails Refus
 fn schema_of_type(keywords: Keywords, kind: Type, edit room: Room) -> Schema fails Refusal {
   claim if succeeds {
     every value: Value {
-      allows(result, value) == (type_of(value) == kind and typed_keywords_validate(keywords, value))
+      allows(result, value)
+        == (type_of(value) == kind and typed_keywords_validate(keywords, value, :at_least_one))
     }
   }
 
@@ -171,7 +185,7 @@ fn lengths_of(counts: Counts) -> Lengths? {
 fn record_of(keywords: Keywords, edit room: Room) -> RecordSchema fails Refusal {
   claim if succeeds {
     every members: Map<Text, Value> {
-      record_allows(result, members) == members_validate(keywords, members)
+      record_allows(result, members) == members_validate(keywords, members, :at_least_one)
     }
   }
 
@@ -202,15 +216,15 @@ fn record_of(keywords: Keywords, edit room: Room) -> RecordSchema fails Refusal 
   record = RecordSchema { fields, others }
   prove every name: Text {
     every member: Value? {
-      allows_at(record, name, member) == member_validates(keywords, name, member)
+      allows_at(record, name, member) == member_validates(keywords, name, member, :at_least_one)
     }
   }
 
   prove every members: Map<Text, Value> {
-    record_allows(record, members) == members_validate(keywords, members)
+    record_allows(record, members) == members_validate(keywords, members, :at_least_one)
   } by {
     schemas.field_by_field(record, members)
-    documents.member_by_member(keywords, members)
+    documents.member_by_member(keywords, members, :at_least_one)
   }
 
   record
@@ -219,7 +233,7 @@ fn record_of(keywords: Keywords, edit room: Room) -> RecordSchema fails Refusal 
 // True if the field asks just what the keywords do of a member with this name.
 spec fn is_field_for(keywords: Keywords, name: Text, field: Field) -> Bool {
   every member: Value? {
-    field_allows(field, member) == member_validates(keywords, name, member)
+    field_allows(field, member) == member_validates(keywords, name, member, :at_least_one)
   }
 }
 

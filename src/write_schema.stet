@@ -45,7 +45,9 @@ pub fn write_schema(schema: Schema) -> Text fails Unwritable {
 fn subschema_of(schema: Schema) -> Subschema fails Unwritable {
   claim succeeds == is_writable(schema)
   claim if succeeds {
-    every value: Value { validates(result, value) == allows(schema, value) }
+    every value: Value {
+      validates(result, value, :exactly_one) == allows(schema, value)
+    }
   }
 
   keywords = match schema {
@@ -73,7 +75,9 @@ fn subschema_of(schema: Schema) -> Subschema fails Unwritable {
 fn subschema_inside(schema: Schema, level: fn() -> PathPart) -> Subschema fails Unwritable {
   claim succeeds == is_writable(schema)
   claim if succeeds {
-    every value: Value { validates(result, value) == allows(schema, value) }
+    every value: Value {
+      validates(result, value, :exactly_one) == allows(schema, value)
+    }
   }
 
   subschema_of(schema) catch inner {
@@ -85,7 +89,9 @@ fn subschemas_of(branches: [Schema]) -> List<Subschema> fails Unwritable {
   claim succeeds == every branch in branches { is_writable(branch) }
   claim if succeeds {
     result.size == branches.size and every at, branch in branches {
-      every value: Value { validates(result[at], value) == allows(branch, value) }
+      every value: Value {
+        validates(result[at], value, :exactly_one) == allows(branch, value)
+      }
     }
   }
 
@@ -122,7 +128,7 @@ fn keywords_of_record(record: RecordSchema) -> Keywords fails Unwritable {
   claim succeeds == is_writable(:record(record))
   claim if succeeds {
     every value: Value {
-      keywords_validate(result, value)
+      keywords_validate(result, value, :exactly_one)
         == (value is :record(members) and record_allows(record, members))
     }
   }
@@ -139,7 +145,7 @@ fn keywords_of_record(record: RecordSchema) -> Keywords fails Unwritable {
 
     invariant every done, property in properties {
       every value: Value {
-        validates(property, value) == allows(schema_at(record, done), value)
+        validates(property, value, :exactly_one) == allows(schema_at(record, done), value)
       }
     }
 
@@ -155,15 +161,15 @@ fn keywords_of_record(record: RecordSchema) -> Keywords fails Unwritable {
   keywords = Keywords { types: [:object], properties, required, additional_properties: others }
   prove every name: Text {
     every member: Value? {
-      member_validates(keywords, name, member) == allows_at(record, name, member)
+      member_validates(keywords, name, member, :exactly_one) == allows_at(record, name, member)
     }
   }
 
   prove every members: Map<Text, Value> {
-    members_validate(keywords, members) == record_allows(record, members)
+    members_validate(keywords, members, :exactly_one) == record_allows(record, members)
   } by {
     schemas.field_by_field(record, members)
-    documents.member_by_member(keywords, members)
+    documents.member_by_member(keywords, members, :exactly_one)
   }
 
   keywords

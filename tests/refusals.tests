@@ -55,6 +55,9 @@ test "a malformed keyword is refused" {
     (`"const":"\ud800"`, "/const"),
     (`"anyOf":[]`, "/anyOf"),
     (`"anyOf":[true,1]`, "/anyOf/1"),
+    (`"oneOf":[]`, "/oneOf"),
+    (`"oneOf":true`, "/oneOf"),
+    (`"oneOf":[true,1]`, "/oneOf/1"),
     (`"allOf":[]`, "/allOf"),
     (`"allOf":{}`, "/allOf"),
     (`"not":{"pattern":"x"}`, "/not"),

@@ -6,7 +6,7 @@ import intersect {
 import json
 
 // Leaves out the spacing.
-fn written(schema: Schema) -> Text { json.parse(write_schema(schema)).root().json() }
+pub fn written(schema: Schema) -> Text { json.parse(write_schema(schema)).root().json() }
 
 test "a merge of documents is written as one indented document" {
   merged = merge(platform_and_policy())
