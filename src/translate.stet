@@ -54,7 +54,7 @@ fn schema_among(subschema: Subschema, types: [Type], edit room: Room) -> Schema 
 }
 
 // Returns schemas that all apply. Those that can settle a choice come ahead of the choices.
-fn rules_of(keywords: Keywords, outer_types: [Type], edit room: Room) -> List<Schema>
+pub fn rules_of(keywords: Keywords, outer_types: [Type], edit room: Room) -> List<Schema>
     fails Refusal {
   claim if succeeds {
     every value: Value {

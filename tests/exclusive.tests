@@ -1,6 +1,7 @@
 // The standard rejects a value that matches two alternatives of a `oneOf`, so reading them like
 // those of `anyOf` would let that value in.
 
+import ./read_schema as read_tests { accepts }
 import ./references { reference_to, with_definitions }
 import ./refusals { refusal_of, refused_at }
 
@@ -66,4 +67,55 @@ test "an alternative that can't be read isn't blamed for an overlap too" {
     (`{"not":true,"allOf":[true]}`, "/not"),
   )
   expect refused_at(`{"oneOf":[true,` + alternative + "]}") == ["/oneOf/1{pointer}"]
+}
+
+// These overlap on a record that has no `kind`.
+const by_kind = `"oneOf":[{"properties":{"kind":{"const":"disk"}},"required":["size"]},`
+  + `{"properties":{"kind":{"const":"memory"}}}]`
+
+test "the tag may be required beside the oneOf, or by any schema that includes it" {
+  keywords = each(
+    `"required":["kind"],#`,
+    `#,"allOf":[{"required":["kind"]}]`,
+    `#,"anyOf":[{"required":["kind","size"]},{"required":["kind"]}]`,
+    `"required":["kind"],"anyOf":[{"oneOf":[{#}]}]`,
+    `"required":["kind"],"$ref":"@","$defs":{"a":{#}}`,
+    `"allOf":[{"required":["kind"]},{#}]`,
+    `"allOf":[{#},{"$ref":"@"}],"$defs":{"a":{"required":["kind"]}}`,
+  )
+  document = `{"type":"object",` + keywords.replace("#", by_kind).replace("@", "#/$defs/a") + "}"
+  expect accepts(document, each(`{"kind":"disk","size":1}`, `{"kind":"memory"}`))
+  expect not accepts(document, each(`{"kind":"disk"}`, `{"size":1}`))
+}
+
+test "a rule doesn't keep alternatives apart unless it always applies to their value" {
+  (keywords, pointer) = each(
+    (`#,"anyOf":[{"required":["kind"]},{"required":["size"]}]`, "/oneOf"),
+    (`"anyOf":[{"required":["kind"]},{#}]`, "/anyOf/1/oneOf"),
+    (`"required":["kind"],"properties":{"a":{"type":"object",#}}`, "/properties/a/oneOf"),
+  )
+  expect refused_at(`{"type":"object",` + keywords.replace("#", by_kind) + "}") == [pointer]
+}
+
+test "a definition has to be free of overlaps at every reference" {
+  tagged = `{"required":["kind"],"$ref":"#/$defs/0"}`
+  uses = each([tagged, reference_to(0)], [reference_to(0), tagged]).join(",")
+  expect refused_at(with_definitions(`"type":"object","anyOf":[` + uses + "]", ["\{{by_kind}}"]))
+    == ["/$defs/0/oneOf"]
+}
+
+test "bounds, steps and allowed values can rule an overlap out" {
+  choice = `{"type":"integer","oneOf":[{"multipleOf":2},{"multipleOf":3}],`
+  document = choice + each(`"minimum":1,"maximum":5}`, `"enum":[2,3,5]}`)
+  expect accepts(document, each("2", "3")) and not accepts(document, each("5", "6"))
+  expect refused_at(choice + `"minimum":1,"maximum":6}`) == ["/oneOf"]
+}
+
+test "a rule that can't be read may be what keeps alternatives apart" {
+  expect refused_at(`{"type":"object","required":"kind",` + by_kind + "}") == ["/required"]
+}
+
+test "two that overlap on the same value don't excuse each other" {
+  expect refused_at(`{"allOf":[#,#]}`.replace("#", overlapping))
+    == ["/allOf/0/oneOf", "/allOf/1/oneOf"]
 }
