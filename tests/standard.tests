@@ -6,6 +6,7 @@ import json { Node }
 import random { Rng }
 import ./blame { check_clashes, is_written }
 import ./generate { schemas_for, some_value }
+import ./refusals { refusal_of }
 
 fn is_valid(top: Node, schema: Node, value: Value) -> Bool {
   if schema.as_bool() is some(flag) { return flag }
@@ -19,6 +20,7 @@ fn holds(top: Node, schema: Node, keyword: Str, given: Node, value: Value) -> Bo
     ("enum", _) => given.items().any(item => is_same(item, value))
     ("const", _) => is_same(given, value)
     ("anyOf", _) => given.items().any(branch => is_valid(top, branch, value))
+    ("oneOf", _) => given.items().list().count(branch => is_valid(top, branch, value)) == 1
     ("allOf", _) => given.items().all(part => is_valid(top, part, value))
     ("$ref", _) => is_valid(top, top.at("$defs").at(given.text().trim_prefix("#/$defs/")), value)
     ("minimum", :whole(number)) => number >= given.int()
@@ -176,6 +178,10 @@ test "the random documents often accept some values and not others" {
 test "documents merge into one that accepts what they all do, or else clash truly" {
   var rng = random.new(each(0..1000))
   documents = List.filled_by(1 + rng.below(3), _ => some_document(edit rng))
+  check_merge(documents, edit rng)
+}
+
+fn check_merge(documents: [Text], edit rng: Rng) {
   schemas = documents.map(document => read_schema(document))
   check_clashes(schemas)
 
@@ -207,4 +213,62 @@ test "a schema built in code is written truly and reads back, unless a step has 
     // Random values seldom reach the far schemas' numbers and depths.
     expect intersect.simplify(read_schema(document)) == intersect.simplify(schema)
   }
+}
+
+// Renames one keyword to `oneOf`, at any depth, until that gives a document that's read.
+fn some_readable_one_of(edit rng: Rng) -> Text {
+  loop {
+    keyword = if rng.below(2) == 0 { "anyOf" } else { "allOf" }
+    document = some_document(edit rng).replace(keyword, "oneOf")
+    _ = read_schema(document) catch refusal {
+      expect refusal.problems.all(problem => problem.pointer.ends_with("/oneOf"))
+      continue
+    }
+
+    if document.contains("oneOf") { return document }
+  }
+}
+
+test "documents with oneOf accept just what the standard says, and merge, clash and are written" {
+  var rng = random.new(each(0..1000))
+  documents = List.filled_by(1 + rng.below(3), _ => some_readable_one_of(edit rng))
+  check_merge(documents, edit rng)
+}
+
+// Puts a `oneOf` of these parts at the # in `frame`, and returns whether that's read.
+fn check_one_of(frame: Str, parts: [Text]) -> Bool {
+  document = frame.replace("#", "\"oneOf\":[{parts.join(",")}]")
+  as_any_of = document.replace("oneOf", "anyOf")
+  for later, part in parts {
+    for earlier, other in parts[..later] {
+      both = frame.replace("#", "\"allOf\":[{other},{part}]")
+      shared = example(read_schema(both)) else continue
+      expect check_agrees(as_any_of, :anything, [shared]) == 1
+      expect check_agrees(document, :nothing, [shared]) == 0
+      expect "{refusal_of(document)}".ends_with("both oneOf/{earlier} and oneOf/{later}")
+      return false
+    }
+  }
+
+  expect read_schema(document) == read_schema(as_any_of)
+  true
+}
+
+fn check_some_one_of(edit rng: Rng) -> Bool {
+  types = json.encode(rng.choice(["integer", "string", "array", "object"]) else panic("not empty"))
+  sibling = some_subschema(edit rng, 1, true, 0)
+  beside = some_typed_keywords(edit rng, 1, 0) + ["#"]
+  frame = "\{\"type\":{types},\"allOf\":[\{{beside.join(",")}},{sibling}]}"
+  check_one_of(frame, List.filled_by(2 + rng.below(3), _ => some_subschema(edit rng, 1, true, 0)))
+}
+
+test "a oneOf is refused if some value would tell it from anyOf, and else gives the same schema" {
+  var rng = random.new(each(0..3000))
+  _ = check_some_one_of(edit rng)
+}
+
+test "the random oneOfs are often read, and often refused" {
+  var rng = random.new(0)
+  outcomes = List.filled_by(500, _ => check_some_one_of(edit rng))
+  expect 50 < outcomes.count(is_read => is_read) < 450
 }
