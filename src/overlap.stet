@@ -2,20 +2,87 @@
 
 import ./lengths
 import ./schemas { RecordSchema, Schema, accepted_literals, requires, schema_at }
+import ./values { Literal }
 import ./wholes
 
 // Two positions in a list.
 pub data Pair { earlier: Size, later: Size }
 
-// Returns the first schema that overlaps an earlier one, with the first of those.
+// Returns the first schema that overlaps an earlier one, with the first of those. Schemas whose
+// tags differ aren't compared, so a tagged union doesn't take time by the square of its size.
 pub fn overlapping_pair(schemas: [Schema]) -> Pair? {
+  name = tag_name(schemas)
+  var seen = Seen {}
   for later, schema in schemas {
-    if schemas[..later].find_where(other => overlaps(other, schema)) is some(earlier) {
+    tags = tags_of(schema, name)
+    if seen.rivals(tags).first_where(at => overlaps(schemas[at], schema)) is some(earlier) {
       return Pair { earlier, later }
     }
+
+    seen.add(tags)
   }
 
   none
+}
+
+// The positions of the schemas so far, by their tags.
+type Seen { count: Size = 0, tagged: Map<Literal, List<Size>> = Map(), untagged: List<Size> = [] }
+
+fn Seen.add(edit self, tags: List<Literal>?) {
+  match tags {
+    some(listed) => for tag in listed { @tagged.get_or_insert(tag, []).push(@count) }
+    none => @untagged.push(@count)
+  }
+
+  @count += 1
+}
+
+// Returns the positions of those that may overlap a schema with these tags, in order.
+fn Seen.rivals(self, tags: List<Literal>?) -> List<Size> {
+  listed = tags else return List.filled_by(@count, at => at)
+  var found = Set.of(@untagged)
+  for tag in listed {
+    if @tagged.get(tag) is some(positions) { found.extend(positions) }
+  }
+
+  found.keys().sorted()
+}
+
+// Returns the required field that has the most allowed values among the schemas. Any other name
+// would give the same pair, but more slowly.
+fn tag_name(schemas: [Schema]) -> Text {
+  var tags = Map<Text, Set<Literal>>()
+  for schema in schemas { gather_tags(edit tags, schema) }
+  tags.entry_list().max_by(entry => entry.value.size)?.key else ""
+}
+
+fn gather_tags(edit tags: Map<Text, Set<Literal>>, schema: Schema) {
+  match schema {
+    :record(record) => for name, field in record.fields {
+      if field is :required(:one_of(literals)) { tags.get_or_insert(name, Set()).extend(literals) }
+    }
+    :any_of(branches) => for branch in branches { gather_tags(edit tags, branch) }
+    :anything | :nothing | :one_of(_) | :whole(_) | :text(_) | :list(_) => {}
+  }
+}
+
+// Returns each tag that the schema's values can have, or none if it doesn't list them. A literal is
+// its own tag, and a record's is its field with this name.
+fn tags_of(schema: Schema, name: Text) -> List<Literal>? {
+  match schema {
+    :nothing => List()
+    :one_of(literals) => literals
+    :record(record) => match record.fields.get(name) {
+      some(:required(:one_of(literals))) => literals
+      else => none
+    }
+    :any_of(branches) => {
+      var tags = List<Literal>()
+      for branch in branches { tags.append(try tags_of(branch, name)) }
+      tags
+    }
+    :anything | :whole(_) | :text(_) | :list(_) => none
+  }
 }
 
 // Returns true if some value satisfies both. They needn't have been simplified.

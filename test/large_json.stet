@@ -113,6 +113,41 @@ fn check_short_documents() {
   )
 }
 
+fn one_of(keywords: Str, alternatives: Str) -> Text { "\{{keywords},\"oneOf\":[{alternatives}]}" }
+
+fn check_unions() {
+  titled = many(999_998, `{"const":"#","title":"#"}`)
+  check_document("1,000,000 schemas in a oneOf", one_of(`"type":"string"`, titled + ",false"))
+  check_document(
+    "the same, with an overlap at the end",
+    one_of(`"type":"string"`, titled + `,{"const":"7"}`),
+    "both oneOf/7 and oneOf/999998",
+  )
+
+  tagged = `{"required":["api","kind"],"properties":{"api":{"const":1},"kind":{"const":#}}}`
+  check_document("100,000 tagged records", one_of(`"type":"object"`, many(100_000, tagged)))
+  check_document(
+    "100,000 records whose tag is required beside them",
+    one_of(
+      `"type":"object","required":["kind"]`,
+      many(100_000, `{"properties":{"kind":{"const":#}}}`),
+    ),
+  )
+  check_document(
+    "5,000 alternatives with no tag",
+    one_of(`"type":"integer"`, many(5000, `{"minimum":#,"maximum":#}`)),
+  )
+  check_document(
+    "100,000 fields that each have an overlap",
+    record_of(many(100_000, `"f#":{"oneOf":[true,true]}`)),
+    "both oneOf/0 and oneOf/1",
+  )
+  check_document(
+    "a oneOf at each of 200 levels",
+    `{"type":"object","required":["a"],"oneOf":[false,`.repeat(199) + "true" + "]}".repeat(199),
+  )
+}
+
 fn check_values() {
   check_value("5,000,000 numbers", "[{many(5_000_000, "#")}]")
   check_value("1,000,000 fields", "\{{many(1_000_000, `"f#":[#]`)}}")
@@ -141,5 +176,6 @@ fn check_values() {
 fn main() {
   check_largest_documents()
   check_short_documents()
+  check_unions()
   check_values()
 }

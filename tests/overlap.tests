@@ -1,6 +1,7 @@
 // Checks the search for an overlap against merging each pair, which is proved to be exact.
 
-import intersect { Schema, intersection, list, null, record, text, whole }
+import intersect { Field, Schema, intersection, list, null, one_of_wholes, record, text, whole }
+import random { Rng }
 import ../src/overlap { Pair, overlapping_pair }
 import ./generate { schemas_for }
 
@@ -16,6 +17,25 @@ fn pair_by_merging(schemas: [Schema]) -> Pair? {
 
 test "the pair that's found is the first that can be merged" {
   schemas = schemas_for(each(0..6000))
+  expect overlapping_pair(schemas) == pair_by_merging(schemas)
+}
+
+// Tags are numbers that are seldom shared, and now and then a schema has none.
+fn some_tagged(edit rng: Rng) -> Schema {
+  tags = one_of_wholes(List.filled_by(rng.below(3), _ => rng.below(12)))
+  other: Field = :required(one_of_wholes([rng.below(3)]))
+  match rng.below(12) {
+    0 | 1 => tags
+    2 => whole(step: 5)
+    3 => :any_of(List.filled_by(rng.below(3), _ => some_tagged(edit rng)))
+    4 => record([("kind", :optional(tags)), ("other", other)])
+    else => record([("other", other), ("kind", :required(tags))])
+  }
+}
+
+test "going by tags misses no pair" {
+  var rng = random.new(each(0..3000))
+  schemas = List.filled_by(rng.below(16), _ => some_tagged(edit rng))
   expect overlapping_pair(schemas) == pair_by_merging(schemas)
 }
 
