@@ -76,19 +76,26 @@ fn overlaps_in(
   found
 }
 
-// Returns two alternatives that share a value which the includers' other keywords allow. Nothing
-// that it builds is kept, so it spends a copy of the room.
-fn pair_among(parts: [Subschema], types: [Type], includers: [Includer], take room: Room) -> Pair?
+// Returns two alternatives that share a value which the includers' other keywords allow.
+fn pair_among(parts: [Subschema], types: [Type], includers: [Includer], given: Room) -> Pair?
     fails Refusal {
+  var room = given  // Nothing that's built here is kept.
   alternatives = translate.schemas_among(parts, types, edit room)
 
   // Most unions need no help from the rules around them.
   if overlapping_pair(alternatives) is none { return none }
 
-  var rules = List<Schema>()
+  // Each alternative takes the first place in turn, where it can settle the others' choices.
+  var rules: List<Schema> = [:anything]
   for includer in includers {
     rules.append(translate.rules_of(includer.other_keywords(), types, edit room))
   }
 
-  overlapping_pair(alternatives.map(each => combine.all_of([each] + rules, edit room)))
+  var narrowed = List<Schema>()
+  for alternative in take alternatives {
+    rules[0] = alternative
+    narrowed.push(combine.all_of(rules, edit room))
+  }
+
+  overlapping_pair(narrowed)
 }

@@ -2,6 +2,7 @@
 
 import ./lengths
 import ./schemas { RecordSchema, Schema, accepted_literals, requires, schema_at }
+import ./simplify { simplify }
 import ./values { Literal }
 import ./wholes
 
@@ -88,12 +89,12 @@ fn tags_of(schema: Schema, name: Text) -> List<Literal>? {
 // Returns true if some value satisfies both. They needn't have been simplified.
 fn overlaps(a: Schema, b: Schema) -> Bool {
   match (a, b) {
-    (:anything, :anything) => true
+    (:anything, only) | (only, :anything) => has_value(only)
     (:one_of(literals), other) | (other, :one_of(literals)) =>
       not accepted_literals(other, literals).is_empty()
+    // allow(may-not-terminate): each call goes one level into a schema, and no higher in the other.
     (:any_of(branches), other) | (other, :any_of(branches)) =>
       branches.any(branch => overlaps(branch, other))
-    (:anything, only) | (only, :anything) => overlaps(only, only)
     (:whole(x), :whole(y)) => wholes.overlap(x, y) is not :listed([])
     (:text(x), :text(y)) => lengths.overlap(x, y) is not none
     (:list(x), :list(y)) => lengths.overlap(x.lengths, y.lengths) is some(range)
@@ -113,4 +114,18 @@ fn records_overlap(a: RecordSchema, b: RecordSchema) -> Bool {
 
 fn fields_overlap(a: RecordSchema, b: RecordSchema, name: Text) -> Bool {
   overlaps(schema_at(a, name), schema_at(b, name))
+}
+
+// Simplifying would tell too, but it compares each pair of alternatives.
+fn has_value(schema: Schema) -> Bool {
+  match schema {
+    :anything => true
+    :one_of(literals) => not literals.is_empty()
+    :nothing | :whole(_) | :text(_) => simplify(schema) is not :nothing
+    :list(list) =>
+      list.lengths.has(list.lengths.min) and (list.lengths.min == 0 or has_value(list.items))
+    :record(record) =>
+      not record.fields.any((_, field) => { field is :required(inner) and not has_value(inner) })
+    :any_of(branches) => branches.any(branch => has_value(branch))
+  }
 }

@@ -58,3 +58,12 @@ test "a field that both require is only compared once, or each level would doubl
   for _ in 0..100 { schema = record([("a", :required(schema))]) }
   expect overlapping_pair([schema, :anything]) is not none
 }
+
+test "nor does each level of impossible alternatives double the time" {
+  var schema: Schema = :nothing
+  for _ in 0..100 {
+    schema = :any_of([record([("a", :required(schema))]), record([("b", :required(:nothing))])])
+  }
+
+  expect overlapping_pair([schema, :anything, schema]) is none
+}

@@ -78,3 +78,13 @@ test "the room for parts that were combined or impossible is used again" {
     + "]}"
   expect outcome(all_of(joined(5, _ => tags)), max_extra_bytes: 0) == "read"
 }
+
+test "looking for overlaps can run out of room, and gives back what it used" {
+  long = "x".repeat(10_000)
+  tagged = `{"type":"object","required":["t","` + long + `"],"oneOf":[#]}`
+  tags = joined(1000, at => `{"properties":{"t":{"const":` + "{at}}}}")
+  expect outcome(tagged.replace("#", tags)) == out_of_room
+
+  fields = joined(1000, at => "\"{at}\":" + `{"oneOf":[{"type":"object"},{"const":0}]}`)
+  expect outcome(`{"type":"object","properties":{` + fields + "}}", max_extra_bytes: 0) == "read"
+}
