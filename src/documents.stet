@@ -81,6 +81,45 @@ pub spec fn alternatives_validate(parts: [Subschema], value: Value, matches: Mat
     }
 }
 
+pub spec fn is_stricter(subschema: Subschema, value: Value) -> Bool {
+  if validates(subschema, value, :exactly_one) { validates(subschema, value, :at_least_one) }
+}
+
+pub proof fn exactly_one_is_stricter(subschema: Subschema, value: Value) {
+  claim is_stricter(subschema, value)
+
+  :object(keywords) = subschema else return
+  prove every part in keywords.all_of { is_stricter(part, value) } by {
+    exactly_one_is_stricter(part, value)
+  }
+
+  if keywords.any_of is some(parts) {
+    prove every part in parts { is_stricter(part, value) } by {
+      exactly_one_is_stricter(part, value)
+    }
+  }
+
+  if keywords.one_of is some(choice) {
+    prove every part in choice.alternatives { is_stricter(part, value) } by {
+      exactly_one_is_stricter(part, value)
+    }
+  }
+
+  prove every inner: Value { is_stricter(keywords.items, inner) } by {
+    exactly_one_is_stricter(keywords.items, inner)
+  }
+
+  prove every inner: Value { is_stricter(keywords.additional_properties, inner) } by {
+    exactly_one_is_stricter(keywords.additional_properties, inner)
+  }
+
+  prove every _, property in keywords.properties {
+    every inner: Value { is_stricter(property, inner) }
+  } by {
+    exactly_one_is_stricter(property, inner)
+  }
+}
+
 pub spec fn type_of(value: Value) -> Type {
   match value {
     :null => :null

@@ -104,6 +104,8 @@ pub fn Findings.add(edit self, place: Place, reason: Str) fails Refusal {
   @has_new = true
 }
 
+pub spec fn Findings.is_empty(self) -> Bool { @faults.is_empty() }
+
 pub fn Findings.has(self, place: Place) -> Bool { @faults.has(place.position()) }
 
 pub fn Findings.refuse_if_any(take self) fails Refusal {

@@ -1,9 +1,11 @@
 // Finds schemas that have a value in common, without building what they share.
 
 import ./lengths
-import ./schemas { RecordSchema, Schema, accepted_literals, requires, schema_at }
+import ./schemas {
+  RecordSchema, Schema, accepted_literals, allows, record_allows, requires, schema_at,
+}
 import ./simplify { simplify }
-import ./values { Literal }
+import ./values { Literal, Value }
 import ./wholes
 
 // Two positions in a list.
@@ -12,12 +14,30 @@ pub data Pair { earlier: Size, later: Size }
 // Returns the first schema that overlaps an earlier one, with the first of those. Schemas whose
 // tags differ aren't compared, so a tagged union doesn't take time by the square of its size.
 pub fn overlapping_pair(schemas: [Schema]) -> Pair? {
+  claim if result is none {
+    every later in 0..schemas.size {
+      every earlier in 0..later { are_apart(schemas[earlier], schemas[later]) }
+    }
+  }
+
   name = tag_name(schemas)
   var seen = Seen {}
   for later, schema in schemas {
+    invariant seen.count == later
+    invariant every at in 0..later {
+      every value: Value {
+        if allows(schemas[at], value) { seen.lists(at, tag_of(value, name)) }
+      }
+    }
+
+    invariant every done in 0..later {
+      every earlier in 0..done { are_apart(schemas[earlier], schemas[done]) }
+    }
+
     tags = tags_of(schema, name)
-    if seen.rivals(tags).first_where(at => overlaps(schemas[at], schema)) is some(earlier) {
-      return Pair { earlier, later }
+    for earlier in seen.rivals(tags) {
+      other = schemas.get(earlier) else panic("only the schemas' positions have been seen")
+      if overlaps(other, schema) { return Pair { earlier, later } }
     }
 
     seen.add(tags)
@@ -26,10 +46,35 @@ pub fn overlapping_pair(schemas: [Schema]) -> Pair? {
   none
 }
 
+pub spec fn are_apart(a: Schema, b: Schema) -> Bool {
+  every value: Value { not (allows(a, value) and allows(b, value)) }
+}
+
 // The positions of the schemas so far, by their tags.
 type Seen { count: Size = 0, tagged: Map<Literal, List<Size>> = Map(), untagged: List<Size> = [] }
 
+// True if the schema at this position may accept a value with this tag.
+spec fn Seen.lists(self, at: Int, tag: Literal?) -> Bool {
+  @untagged.has(at)
+    or (tag is some(literal) and @tagged.get(literal) is some(found) and found.has(at))
+}
+
+spec fn can_have(tags: List<Literal>?, tag: Literal?) -> Bool {
+  if tags is some(listed) { tag is some(literal) and listed.has(literal) }
+}
+
 fn Seen.add(edit self, tags: List<Literal>?) {
+  claim @count == old @count + 1
+  claim every tag: Literal? {
+    if can_have(tags, tag) { @lists(old @count, tag) }
+  }
+
+  claim every at in 0..old @count {
+    every tag: Literal? {
+      if (old self).lists(at, tag) { @lists(at, tag) }
+    }
+  }
+
   match tags {
     some(listed) => for tag in listed { @tagged.get_or_insert(tag, []).push(@count) }
     none => @untagged.push(@count)
@@ -40,9 +85,22 @@ fn Seen.add(edit self, tags: List<Literal>?) {
 
 // Returns the positions of those that may overlap a schema with these tags, in order.
 fn Seen.rivals(self, tags: List<Literal>?) -> List<Size> {
+  claim every at in 0..@count {
+    every tag: Literal? {
+      if can_have(tags, tag) and @lists(at, tag) { result.has(at) }
+    }
+  }
+
   listed = tags else return List.filled_by(@count, at => at)
   var found = Set.of(@untagged)
-  for tag in listed {
+  for done, tag in listed {
+    invariant every at in @untagged { found.has(at) }
+    invariant every earlier in listed[..done] {
+      if @tagged.get(earlier) is some(positions) {
+        every at in positions { found.has(at) }
+      }
+    }
+
     if @tagged.get(tag) is some(positions) { found.extend(positions) }
   }
 
@@ -67,9 +125,18 @@ fn gather_tags(edit tags: Map<Text, Set<Literal>>, schema: Schema) {
   }
 }
 
-// Returns each tag that the schema's values can have, or none if it doesn't list them. A literal is
-// its own tag, and a record's is its field with this name.
+// A literal is its own tag, and a record's is its field with this name.
+spec fn tag_of(value: Value, name: Text) -> Literal? {
+  :record(members) = value else return value.literal()
+  (try members.get(name)).literal()
+}
+
+// Returns each tag that the schema's values can have, or none if it doesn't list them.
 fn tags_of(schema: Schema, name: Text) -> List<Literal>? {
+  claim every value: Value {
+    if allows(schema, value) { can_have(result, tag_of(value, name)) }
+  }
+
   match schema {
     :nothing => List()
     :one_of(literals) => literals
@@ -88,6 +155,8 @@ fn tags_of(schema: Schema, name: Text) -> List<Literal>? {
 
 // Returns true if some value satisfies both. They needn't have been simplified.
 fn overlaps(a: Schema, b: Schema) -> Bool {
+  claim result or are_apart(a, b)
+
   match (a, b) {
     (:anything, only) | (only, :anything) => has_value(only)
     (:one_of(literals), other) | (other, :one_of(literals)) =>
@@ -106,6 +175,10 @@ fn overlaps(a: Schema, b: Schema) -> Bool {
 
 // A field that neither record requires can be left out.
 fn records_overlap(a: RecordSchema, b: RecordSchema) -> Bool {
+  claim result or every members: Map<Text, Value> {
+    not (record_allows(a, members) and record_allows(b, members))
+  }
+
   a.fields.all((name, field) => field is not :required(_) or fields_overlap(a, b, name))
     and b.fields.all((name, field) => {
       field is not :required(_) or requires(a, name) or fields_overlap(a, b, name)
@@ -113,11 +186,15 @@ fn records_overlap(a: RecordSchema, b: RecordSchema) -> Bool {
 }
 
 fn fields_overlap(a: RecordSchema, b: RecordSchema, name: Text) -> Bool {
+  claim result or are_apart(schema_at(a, name), schema_at(b, name))
+
   overlaps(schema_at(a, name), schema_at(b, name))
 }
 
 // Simplifying would tell too, but it compares each pair of alternatives.
 fn has_value(schema: Schema) -> Bool {
+  claim result or every value: Value { not allows(schema, value) }
+
   match schema {
     :anything => true
     :one_of(literals) => not literals.is_empty()

@@ -1,15 +1,16 @@
 // Reads a JSON Schema document, and finds all that's wrong with it.
 
 import json
-import ./documents { Count, Keywords, OneOf, Subschema, Type }
+import ./documents { Count, Keywords, OneOf, Subschema, Type, validates }
 import ./exclusive
 import ./input { Findings, Part, Parts, parts_of }
 import ./read_value { literal_of }
 import ./refusals { Place, Refusal }
 import ./room { Room }
-import ./schemas { Schema }
+import ./schemas { Schema, allows }
 import ./steps { Step }
 import ./translate
+import ./values { Value }
 
 // These count a definition again for each reference to it.
 const max_levels = 200
@@ -35,8 +36,21 @@ pub fn read_schema(source: [u8], max_extra_bytes: Size) -> Schema fails Refusal 
   }
 
   top = reader.subschema(Part.top(document), Scope { depth: 0, is_typed: false })
-  var findings = take reader.findings
-  if reader.has_one_of { exclusive.add_overlaps(top, edit findings, room) }
+  schema_of(top, reader.has_one_of, take reader.findings, edit room)
+}
+
+// A document with no `oneOf` isn't searched for overlaps, since `Matches` makes no difference to
+// it.
+fn schema_of(top: Subschema, has_one_of: Bool, take findings: Findings, edit room: Room) -> Schema
+    fails Refusal {
+  claim if succeeds {
+    every value: Value {
+      allows(result, value)
+        == validates(top, value, if has_one_of { :exactly_one } else { :at_least_one })
+    }
+  }
+
+  if has_one_of { exclusive.add_overlaps(top, edit findings, room) }
   findings.refuse_if_any()
   translate.schema_of(top, edit room)
 }
