@@ -52,9 +52,7 @@ pub fn add_overlaps(top: Subschema, edit findings: Findings, room: Room) fails R
     documents.exactly_one_is_stricter(top, value)
   }
 
-  for at, overlap in overlaps_in(top, Type.all, [], room) {
-    invariant at == 0 or not findings.is_empty()
-
+  for overlap in overlaps_in(top, Type.all, [], room) {
     // A definition is checked again at each reference.
     if findings.has(overlap.place) { continue }
     findings.add(
@@ -197,7 +195,6 @@ fn pair_among(parts: [Subschema], types: [Type], includers: [Includer], given: R
   // Each alternative takes the first place in turn, where it can settle the others' choices.
   var rules: List<Schema> = [:anything]
   for includer in includers {
-    invariant rules.size > 0
     invariant every value: Value {
       if is_admitted(value, types, includers) { all_allow(rules, value) }
     }
@@ -208,12 +205,6 @@ fn pair_among(parts: [Subschema], types: [Type], includers: [Includer], given: R
   var narrowed = List<Schema>()
   for at, alternative in alternatives {
     invariant narrowed.size == at and rules.size > 0
-    invariant every value: Value {
-      if is_admitted(value, types, includers) {
-        every other in 1..rules.size { allows(rules[other], value) }
-      }
-    }
-
     invariant every done in 0..at {
       every value: Value {
         if is_admitted(value, types, includers) and validates(parts[done], value, :at_least_one) {
