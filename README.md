@@ -109,34 +109,49 @@ true
 - `minimum`, `maximum`, `exclusiveMinimum`, `exclusiveMaximum`, `multipleOf`
 - `minLength`, `maxLength`, `items`, `minItems`, `maxItems`
 - `properties`, `required`, `additionalProperties`
-- `anyOf`, `allOf`, and `$ref` to an entry in the top's `$defs` or `definitions`
+- `anyOf`, [`oneOf`](#tagged-unions-and-oneof), `allOf`, and `$ref` to an entry in the top's `$defs` or `definitions`
 
 Numbers are read exactly, and 5.0 and 1e3 are whole. It ignores `$schema`, `$comment`, `title`, `description`, `default`, `examples`, `deprecated`, `readOnly`, `writeOnly`, `format`, `discriminator`, keywords that begin with `x-`, unused definitions and an `$id` at the top. It refuses:
 - text that isn't JSON, or gives a name twice in one object
 - any other keyword, or a malformed one
 - a fraction or a number beyond 64 bits in a rule, and a list or record in `enum` or `const`
-- a keyword about numbers, texts, lists or records, unless a `type` stands beside it, or in a schema for the same value that includes it through `anyOf`, `allOf` or `$ref`
+- a keyword about numbers, texts, lists or records, unless a `type` stands beside it, or in a schema for the same value that includes it through `anyOf`, `oneOf`, `allOf` or `$ref`
+- a `oneOf` where one value can match two alternatives
 - a `$ref` that leads anywhere else, or back into itself
 - a document that, with its references followed, is over 200 schemas deep or holds over 1,000,000 of them
 
 `read_value` refuses bad JSON, a repeated name, a fraction, a number beyond 64 bits and over 200 levels of lists and records.
 
-A `Refusal` has `problems`, each with its JSON `pointer` and a `reason`, and prints one line for each. It gives every problem once, in the text's order. Bad JSON, a repeated name or an exceeded limit is reported alone.
+A `Refusal` has `problems`, each with its JSON `pointer` and a `reason`, and prints one line for each. It gives every problem once, in the text's order, though an overlap in a `oneOf` may only show once the schemas that it depends on can be read. Bad JSON, a repeated name or an exceeded limit is reported alone.
 
 A short document can stand for more than any machine holds, since `allOf` multiplies choices, and references and required names copy schemas. So a document is also refused if those copies would take more than about 1 GiB, and so is any text whose problems' pointers would. Both calls take `max_extra_bytes` to change that. NOTES.md has the finer points of reading.
+
+### Tagged unions and oneOf
+`oneOf` accepts a value that matches exactly one of its alternatives. It's read if no value can match two of them, as with a required tag that differs, different types, separate ranges or a `const` for each title. They're then merged, pruned and quoted like those of `anyOf`.
+```json
+{"type": "object", "required": ["kind"], "oneOf": [
+  {"properties": {"kind": {"const": "disk"}}, "required": ["size"]},
+  {"properties": {"kind": {"const": "memory"}}}
+]}
+```
+The keywords beside it help to keep the alternatives apart, and so do those of the schemas that include it for the same value. Without `"required": ["kind"]` above, `{"size":1}` would match both, and the document is refused:
+```text
+/oneOf: needs alternatives that exclude one another, but one value can match both oneOf/0 and oneOf/1
+```
+To mend that, require the tag, or write `anyOf` if a value may match several. `discriminator` is ignored, whatever it holds, so it doesn't require the tag or choose an alternative.
 
 ### Clashes
 Schemas that were read merge and clash like any others. A document that accepts nothing is still read, so that merging can explain it.
 
-A clash quotes bounds and steps as the document wrote them, and an exclusive bound as the next whole number inside it. Only where `enum`, `const`, `anyOf`, `allOf` or `$ref` combines several rules may it quote what they come to together. So `"allOf":[{"minimum":2000},{"multipleOf":3}]` is quoted as "at least 2001", and combined rules that leave no value as "forbidden". So is a bound that no value here can reach, such as a `minLength` over 2^56. A `type` with several names is quoted as that many alternatives.
+A clash quotes bounds and steps as the document wrote them, and an exclusive bound as the next whole number inside it. Only where `enum`, `const`, `anyOf`, `oneOf`, `allOf` or `$ref` combines several rules may it quote what they come to together. So `"allOf":[{"minimum":2000},{"multipleOf":3}]` is quoted as "at least 2001", and combined rules that leave no value as "forbidden". So is a bound that no value here can reach, such as a `minLength` over 2^56. A `type` with several names is quoted as that many alternatives.
 
 ### Writing
-`write_schema` uses only the keywords above, with no references and no keyword at its default. Fields keep their order, and a forbidden one is `false`. No keyword says "1 more than a multiple of 2", so such a step fails with an `Unwritable`, which has its `path` and `spacing`. Whatever was read, or merged from what was read, can be written.
+`write_schema` uses only the keywords above, with no references and no keyword at its default. It writes alternatives with `anyOf`, and never uses `oneOf` or `discriminator`. Fields keep their order, and a forbidden one is `false`. No keyword says "1 more than a multiple of 2", so such a step fails with an `Unwritable`, which has its `path` and `spacing`. Whatever was read, or merged from what was read, can be written.
 
 A document reads back unless it's over the limits on depth and size. A `type` with several names is written as `anyOf`, which counts as a level.
 
 ## What's proved
-These hold for every call that returns or fails, at any size or depth. The claims in intersect.stet and the laws in proved.stet state them, and those on a document's keywords are in src/translate.stet and src/write_schema.stet.
+These hold for every call that returns or fails, at any size or depth. The claims in intersect.stet and the laws in proved.stet state them, and those on a document's keywords are in src/read_schema.stet and src/write_schema.stet.
 - The merged schema accepts a value exactly when every source does. That includes steps and bounds anywhere in 64 bits, and steps whose combination is larger than that.
 - If `merge` fails, no value satisfies all the sources. If it succeeds, some value does.
 - The merged schema has no impossible alternative, and no required or optional field that's impossible. Each bound on its numbers is itself an allowed number.
@@ -146,13 +161,13 @@ These hold for every call that returns or fails, at any size or depth. The claim
 - A clash begins by requiring each field on its own `path`, and no value of the last of those fields meets the rest of its constraints.
 - `example` returns an accepted value, or none only if there isn't one.
 - The functions that build schemas accept what the table above says, and `record` keeps each field that it's given, in order.
-- Once a document's keywords have been taken from its text, the schema that's made of them accepts just the values that they do.
+- Once a document's keywords have been taken from its text, the schema that's made of them accepts just the values that they do. So a `oneOf` that's read asks for exactly one of its alternatives.
 - The keywords that are chosen for writing accept just the values that the schema does. Writing fails exactly when some step's offset isn't a multiple of that step.
 - No arithmetic overflows, and no index is out of range.
 
 Where the proofs stop:
 - They're about a contradiction's data, and not its printed words.
-- They don't cover JSON text. Taking keywords and values from it, following references, refusing and printing keywords are only tested. `validates` in src/documents.stet says what keywords accept.
+- They don't cover JSON text. Taking keywords and values from it, noticing that it has a `oneOf`, following references, refusing and printing keywords are only tested. `validates` in src/documents.stet says what keywords accept.
 - They read a constraint as described under Calls, so a rule on a field also asks for a record. src/meaning.stet and src/quoting.stet have the definitions, and `allows` in src/schemas.stet says what a schema accepts.
 - "Some value" means that there's a schema of such values for which `example` is proved to give one. That value may be too long to fit in memory.
 - They don't show that a call ends, or has enough stack or memory.
@@ -166,6 +181,7 @@ The tests use examples, and up to 6,000 random sets of schemas. Half of those ha
 - The order of merged fields, alternatives and allowed values, and that a side with no bound stays open.
 - That an alternative which another one plainly covers is dropped. It may stay if covering it takes several of the other's inner alternatives or allowed values, as with a field of 1 to 2 beside one that allows 1, 2 and 3. Dropping one is proved to change nothing.
 - That a document's text means what the standard says, as it's read and as it's written. Thousands of random documents and schemas are compared with a plain validator (tests/standard.tests), which also checks that what's read or merged can be written and reads back.
+- That a `oneOf` is only refused for an overlap if some value does match both alternatives, and otherwise gives the same schema as `anyOf`. Those are tested on thousands of random documents.
 - Refusals, the limits, reading values, and that a clash quotes a document's own numbers. Those are tested on examples.
 - That no text makes reading panic. The tests try damaged copies of their texts, and the largest and most explosive shapes that we know (test/large_json.stet).
 - That a program with `must only panic explicitly` can make every call and still pass `stet prove` (slow/importer.sh, which the gate doesn't run).
@@ -179,5 +195,7 @@ Two records of 20,000 fields, or two lists of 200,000 allowed values, merge or a
 `intersection` skips the explanation. `accepts` goes through the allowed values one at a time, for each item that it checks.
 
 A document of 1,000,000 schemas is read, written and read back in about six seconds, with under 2 GB. Reading limits memory but not time. Two long lists of alternatives that apply to one value are tried pair by pair, and many parts of an `allOf` that offer choices take time by the square of their number. If documents come from strangers, limit the CPU time for reading and merging them, and the memory for merging.
+
+A `oneOf` of 1,000,000 schemas is read in about two seconds, if its alternatives are allowed values, or records that a required `const` or `enum` field tells apart. Other alternatives are compared pair by pair, so 5,000 ranges take half a second and 40,000 about 40 seconds. A schema is gone through again for each `oneOf` around it, so 1,000,000 schemas inside 99 of them take about 30 seconds.
 
 Schemas that are built in code are trusted. They have no limit on size or depth, and nesting that is deep enough to overflow the stack panics. `example` builds a text or a list as long as its minimum, so `text(min_length: 1 << 40)` uses up the memory. That goes for a `minLength` that was read too. If you build schemas from strangers' data, limit their depth, the CPU time and the memory, and check that no record names a field twice.
