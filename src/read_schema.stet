@@ -36,7 +36,10 @@ pub fn read_schema(source: [u8], max_extra_bytes: Size) -> Schema fails Refusal 
   }
 
   top = reader.subschema(Part.top(document), Scope { depth: 0, is_typed: false })
-  schema_of(top, reader.has_one_of, take reader.findings, edit room)
+
+  // Taking the reader apart here lets the parsed JSON be freed before the schema is built.
+  Reader { findings, has_one_of, .. } = take reader
+  schema_of(top, has_one_of, findings, edit room)
 }
 
 // A document with no `oneOf` isn't searched for overlaps, since `Matches` makes no difference to
