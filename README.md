@@ -151,28 +151,36 @@ A clash quotes bounds and steps as the document wrote them, and an exclusive bou
 A document reads back unless it's over the limits on depth and size. A `type` with several names is written as `anyOf`, which counts as a level.
 
 ## What's proved
-These hold for every call that returns or fails, at any size or depth. The claims in intersect.stet and the laws in proved.stet state them, and those on a document's keywords are in src/read_schema.stet and src/write_schema.stet.
+These hold at any size or depth, for every call that returns or fails.
+
+Merging:
 - The merged schema accepts a value exactly when every source does. That includes steps and bounds anywhere in 64 bits, and steps whose combination is larger than that.
 - If `merge` fails, no value satisfies all the sources. If it succeeds, some value does.
 - The merged schema has no impossible alternative, and no required or optional field that's impossible. Each bound on its numbers is itself an allowed number.
+
+Clashes:
 - A contradiction has at least one clash, and no value meets all of a clash's constraints.
 - If any one constraint is left out of a clash, some value meets the rest.
-- Each constraint is in the source that it blames, at its `path`, with its numbers as they were written.
-- A clash begins by requiring each field on its own `path`, and no value of the last of those fields meets the rest of its constraints.
-- `example` returns an accepted value, or none only if there isn't one.
+- Each constraint is in the schema that it blames, at its `path`, with the same numbers. That's the schema that `merge` was given. If it was read from a document, its numbers and the order and count of its alternatives [can differ from the text's](#clashes).
+- A clash's `path` leads through required fields, and the last of them is impossible.
+
+Building schemas and examples:
 - The functions that build schemas accept what the table above says, and `record` keeps each field that it's given, in order.
-- Once a document's keywords have been taken from its text, the schema that's made of them accepts just the values that they do. So a `oneOf` that's read asks for exactly one of its alternatives.
-- The keywords that are chosen for writing accept just the values that the schema does. Writing fails exactly when some step's offset isn't a multiple of that step.
-- No arithmetic overflows, and no index is out of range.
+- `example` returns an accepted value, or none only if there isn't one.
+
+JSON Schema:
+- A schema that's read accepts just the values that its document's keywords do, so a `oneOf` asks for exactly one of its alternatives. Taking those keywords from the text is only tested, including following references and noticing that there's a `oneOf`.
+- A written document's keywords accept just the values that its schema does. Printing them as text is only tested.
+- Writing fails exactly when some step's offset isn't a multiple of that step.
 
 Where the proofs stop:
-- They're about a contradiction's data, and not its printed words.
-- They don't cover JSON text. Taking keywords and values from it, noticing that it has a `oneOf`, following references, refusing and printing keywords are only tested. `validates` in src/documents.stet says what keywords accept.
-- They read a constraint as described under Calls, so a rule on a field also asks for a record. src/meaning.stet and src/quoting.stet have the definitions, and `allows` in src/schemas.stet says what a schema accepts.
-- "Some value" means that there's a schema of such values for which `example` is proved to give one. That value may be too long to fit in memory.
 - They don't show that a call ends, or has enough stack or memory.
+- They don't rule out every panic. The package's indexes are proved to be in range, and its arithmetic not to overflow, apart from counters that go up by one. But a few of its own assumptions are checked on every call instead, and so is the rule that `record` is given no name twice.
+- They don't say which documents are refused, or cover `read_value`.
+- They're about a contradiction's data, and not its printed words. In that data, a rule on a field also asks for a record, as described under [Calls](#calls).
+- Where "some value" is promised, it may be too long to fit in memory.
 
-That `record` is given no name twice is checked on every call.
+The claims are in intersect.stet, proved.stet, src/read_schema.stet and src/write_schema.stet. They rest on definitions of what a schema accepts (`allows` in src/schemas.stet), what keywords accept (`validates` in src/documents.stet) and what a constraint says (src/meaning.stet and src/quoting.stet).
 
 ## What's only tested
 The tests use examples, and up to 6,000 random sets of schemas. Half of those have numbers anywhere in 64 bits, and up to nine levels.
