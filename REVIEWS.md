@@ -51,3 +51,69 @@ README.md or NOTES.md names each of these gaps. Each was tried, and could hurt a
 - **A union that can be read quickly may not merge quickly.** 10,000 tagged records take 4 s to merge with a source that picks one, and 50,000 were stopped at 60 s.
 - **Some common `oneOf`s still have to be edited by hand** (the open question in NOTES.md). These are refused: a union with a `discriminator` whose tag isn't required, "exactly one of a and b", a list of texts or a list of numbers, and alternatives that differ only in `format`. So is a field's union whose tag is required only by another part of the outer record's schema, though no valid value could match two alternatives.
 - **What's read may not read back once it's written.** 150 nested `"type":["array","null"]` are read and written, but the written document is refused as too deep.
+
+## 2027-01-07, at bf82bc7
+This looked where the review above didn't: at explanations, refusals, order and the ticket's promise about older documents. No schema accepted or rejected the wrong value, and nothing panicked. There are three more bugs. The first two are about a clash in a field that stands beside a union.
+
+What was tried, through a caller built with `stet build`:
+- 10,000 random `oneOf`s inside up to three levels of `allOf`, `anyOf` and `$ref`, of which 4,661 were refused. Each verdict, pointer and named pair agreed with a search of values by Python's `jsonschema`.
+- 20,000 random documents with no `oneOf`. Each is printed and written just as at dd1aa84, before the ticket, and none grows when five copies of it are merged. Four large ones are read as quickly as before.
+- 18,190 of those with faults planted in them, some under odd names. Each refusal had just the planted pointers, in the text's order.
+- 80,000 damaged texts, each read as a schema and as a value. They were refused as bad JSON just when Python's `json` refused them.
+- Numbers of a million digits, and writing and merging 199 nested records that may be null.
+- Clashes in unions that are nested, side by side, in a list or beside shared fields. Three or four ran at once on four cores.
+
+### Bugs
+The inputs in Python are passed as `json.dumps(…)`.
+```python
+def events(n, m):  # There are n kinds of event, which share m more fields.
+    shared = {f"f{i}": {"type": ["string", "null"]} for i in range(m)}
+    return {"type": "object", "required": ["kind", "memory"],
+            "properties": {"memory": {"type": "integer", "minimum": 128}, **shared},
+            "oneOf": [{"properties": {"kind": {"const": f"k{i}"}}} for i in range(n)]}
+
+def switches(n):  # Each switch that's on needs its options.
+    return {"type": "object", "required": ["memory"] + [f"s{i}" for i in range(n)],
+            "properties": {"memory": {"type": "integer", "minimum": 128}},
+            "allOf": [{"oneOf": [{"properties": {f"s{i}": {"const": True}}, "required": [f"o{i}"]},
+                                 {"properties": {f"s{i}": {"const": False}}}]} for i in range(n)]}
+
+policy = {"type": "object", "properties": {"memory": {"type": "integer", "maximum": 64}}}
+```
+
+**1. Explaining two bounds that clash takes minutes, if their field stands beside unions that play no part.**
+- Input: `merge` of `switches(10)`, which is under 2 KB, with `policy`.
+- Right answer: within seconds, that `memory` is required, at least 128 and at most 64. README.md warns of choices that play a part in a clash, and none of these does. Even for 1,000 alternatives against one, it gives about ten seconds.
+- Seen: 2,051 lines, after 145 s in one run and 187 s in another. They repeat the two rules for each "alternative N of 1024". `switches(11)` was stopped at 400 s. A single union does it too: `events(300, 50)`, which is 15 KB, takes 65 to 88 s and prints 603 lines.
+- To compare: move the `allOf` or `oneOf` to a source of its own, with the same `type` and `required`. Then the clash has those three constraints, and takes 3.7 s for `switches(10)` and 0.6 s for `events(300, 50)`.
+
+**2. Beside a union, an impossible required field gets no clash of its own, and a second one isn't reported.**
+- Input: `merge` of these two, as s0 and s1.
+  ```json
+  {"type":"object","required":["memory","cpu","kind"],"properties":{"memory":{"type":"integer","minimum":128},"cpu":{"type":"integer","minimum":2}},"oneOf":[{"properties":{"kind":{"const":"a"}}},{"properties":{"kind":{"const":"b"}}}]}
+  {"type":"object","properties":{"memory":{"type":"integer","maximum":64},"cpu":{"type":"integer","maximum":1}}}
+  ```
+- Right answer: two clashes, at `memory` and at `cpu`. README.md promises "one for each impossible required field". NOTES.md excepts fields inside an alternative, but the document has these outside its alternatives. README.md lets combined rules be quoted as what they come to, but doesn't say that a clash may go missing.
+- Seen: one clash, for the whole value, with nothing about `cpu`. It also sends the user to alternatives that don't mention `memory`. `anyOf` gives the same.
+  ```text
+  the value is impossible:
+    s0: memory is required, in alternative 1 of 2 for the value
+    s0: memory must be at least 128, in alternative 1 of 2 for the value
+    s0: memory is required, in alternative 2 of 2 for the value
+    s0: memory must be at least 128, in alternative 2 of 2 for the value
+    s1: memory must be at most 64
+  ```
+- To compare: without the `oneOf`, or with it in a source of its own, both clashes are reported.
+
+**3. A later source that lists no values can reorder the first source's allowed values.** This one is minor.
+- Input: `merge` of `{"enum":["auto",1,2,4]}` with `{"type":["integer","string"]}`.
+- Right answer: `{"enum":["auto",1,2,4]}`. NOTES.md says that allowed values follow the order of the sources, and only the first source lists any. A form that's made from the result would show that order.
+- Seen: `{"enum":[1,2,4,"auto"]}`. With both keywords in one document, the order is kept.
+
+### For the owner to decide
+README.md or NOTES.md names each of these gaps. Each was tried, and could hurt a user.
+- **A document that contradicts its own base isn't explained.** If a `$ref` requires a `port` of at least 1024, and `properties` beside it gives `{"const":80}`, the whole clash is "the value is forbidden". It names no field and no number.
+- **Extending a base with `allOf` is refused unless the `type` is repeated.** `{"allOf":[{"$ref":"#/$defs/base"},{"required":["a"]}]}` is refused at `required`, though the base says `"type":"object"`.
+- **Explaining is far slower than README.md's figures if the variants have many fields.** Take a required, non-empty list of 200 closed variants with 20 more fields each, against a policy that each item has an `owner`. It takes 172 s, where README.md gives about ten seconds for 300 inside a list.
+- **A document of an older draft is read as 2020-12 without a word.** Draft 7 ignores the keywords beside a `$ref`, but here they apply even if `$schema` names that draft. So the result can reject values that the document's own validator accepts.
+- **Ignored keywords are missing from what's written, without a word.** `{"type":"integer","format":"int32","default":1}` comes back as `{"type":"integer"}`. A tool that enforces `format` accepts more from the merged document than from its source.
