@@ -14,7 +14,7 @@ const probes = `{"type":"object","required":["probe"],"properties":{"probe":{`
   + `"exec":{"type":"object","required":["kind"],"properties":{"kind":{"const":"exec"}}}}}`
 
 // Returns the merged document, or the contradiction.
-fn merged(platform: Str, team: Str) -> Text {
+pub fn merged(platform: Str, team: Str) -> Text {
   sources = [
     Source { name: "platform", schema: read_schema(platform) },
     Source { name: "team", schema: read_schema(team) },
