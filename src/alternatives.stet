@@ -1,6 +1,6 @@
 // Joins alternatives into one schema.
 
-import ./covering { covers }
+import ./covering { covers, may_cover, telling_order }
 import ./schemas { Schema, allows, is_pruned }
 import ./values { Literal, Value }
 
@@ -27,15 +27,22 @@ pub fn union(branches: [Schema]) -> Schema {
   gathered.finish()
 }
 
-type Gathered { shapes: List<Schema> = [], literals: Set<Literal> = Set() }
+type Gathered { shapes: List<Shape> = [], literals: Set<Literal> = Set() }
+
+// Each pair of these is compared, so `order` has a record's fields with the most telling first.
+data Shape { schema: Schema, order: List<Text> }
+
+fn Shape.covers(self, narrow: Schema) -> Bool {
+  may_cover(@schema, narrow, @order) and covers(@schema, narrow)
+}
 
 spec fn Gathered.allows(self, value: Value) -> Bool {
-  (any shape in @shapes { allows(shape, value) })
+  (any shape in @shapes { allows(shape.schema, value) })
     or (value.literal() is some(literal) and @literals.has(literal))
 }
 
 spec fn Gathered.is_pruned(self) -> Bool {
-  every shape in @shapes { is_pruned(shape) and shape is not :nothing }
+  every shape in @shapes { is_pruned(shape.schema) and shape.schema is not :nothing }
 }
 
 fn Gathered.add(edit self, branch: Schema) {
@@ -60,18 +67,27 @@ fn Gathered.add_shape(edit self, shape: Schema) {
 
   claim if (old self).is_pruned() and is_pruned(shape) and shape is not :nothing { @is_pruned() }
 
-  if @shapes.any(earlier => covers(earlier, shape)) { return }
-  @shapes.retain(earlier => not covers(shape, earlier))
-  @shapes.push(shape)
+  if @shapes.any(earlier => earlier.covers(shape)) { return }
+  order = telling_order(shape, neighbor: @shapes.last()?.schema)
+  added = Shape { schema: shape, order }
+  @shapes.retain(earlier => not added.covers(earlier.schema))
+  @shapes.push(added)
 }
 
 fn Gathered.finish(take self) -> Schema {
   claim every value: Value { allows(result, value) == (old self).allows(value) }
   claim if (old self).is_pruned() { is_pruned(result) }
 
+  var branches = List<Schema>()
+  for at, shape in take @shapes {
+    invariant branches.size == at
+      and every done, branch in branches { identical(branch, (old @shapes)[done].schema) }
+
+    branches.push(take shape.schema)
+  }
+
   literals =
-    @literals.keys().filter(literal => not @shapes.any(shape => shape.accepts(literal.value())))
-  var branches = take @shapes
+    @literals.keys().filter(literal => not branches.any(shape => shape.accepts(literal.value())))
   if not literals.is_empty() { branches.push(:one_of(literals)) }
   match branches {
     [] => :nothing

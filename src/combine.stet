@@ -8,9 +8,10 @@ import ./refusals { Refusal }
 import ./room { Room }
 import ./schemas {
   Field, RecordSchema, Schema, accepted_literals, all_allow, allows, allows_at, field_allows,
-  record_allows, requires, schema_at,
+  record_allows, requires, schema_at, single_values,
 }
 import ./simplify { pruned_field, pruned_list, pruned_literals }
+import ./tags { tags_clash }
 import ./values { Value }
 
 // Dropping covered alternatives keeps a repeated choice from multiplying, but compares each pair.
@@ -61,6 +62,8 @@ fn both(a: Schema, b: Schema, edit room: Room) -> Schema fails Refusal {
     }
     (:one_of(literals), other) | (other, :one_of(literals)) =>
       pruned_literals(accepted_literals(other, literals))
+    (:any_of(branches), :any_of(_)) if single_values(branches) is some(literals) =>
+      pruned_literals(accepted_literals(b, literals))
     (:any_of(_), _) | (_, :any_of(_)) => {
       var found = List<Schema>()
 
@@ -72,6 +75,7 @@ fn both(a: Schema, b: Schema, edit room: Room) -> Schema fails Refusal {
       range = lengths.overlap(x.lengths, y.lengths) else return :nothing
       pruned_list(both(x.items, y.items, edit room), range)
     }
+    (:record(x), :record(y)) if tags_clash(x, y) => return :nothing
     (:record(x), :record(y)) => :record(both_records(x, y, edit room) else return :nothing)
     else => meet(a, b)
   }

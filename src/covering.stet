@@ -3,6 +3,7 @@
 import ./lengths
 import ./schemas {
   RecordSchema, Schema, accepted_literals, allows, allows_at, record_allows, requires, schema_at,
+  single_values,
 }
 import ./values { Value }
 import ./wholes
@@ -19,7 +20,10 @@ pub fn covers(wide: Schema, narrow: Schema) -> Bool {
   match (wide, narrow) {
     (:anything, _) | (_, :nothing) => true
     // allow(may-not-terminate): each call goes one level into a schema, and no higher in the other.
-    (_, :any_of(branches)) => branches.all(branch => covers(wide, branch))
+    (_, :any_of(branches)) => match single_values(branches) {
+      some(literals) => accepted_literals(wide, literals).size == literals.size
+      none => branches.all(branch => covers(wide, branch))
+    }
     (_, :one_of(literals)) => accepted_literals(wide, literals).size == literals.size
     (:any_of(branches), _) => branches.any(branch => covers(branch, narrow))
     (:whole(x), :whole(y)) => wholes.covers(x, y)
@@ -74,4 +78,44 @@ fn field_covers(wide: RecordSchema, narrow: RecordSchema, name: Text) -> Bool {
 
   (requires(narrow, name) or not requires(wide, name))
     and covers(schema_at(wide, name), schema_at(narrow, name))
+}
+
+// Returns false if one of these fields shows that `wide` doesn't cover `narrow`.
+pub fn may_cover(wide: Schema, narrow: Schema, names: [Text]) -> Bool {
+  (:record(x), :record(y)) = (wide, narrow) else return true
+  names.all(name => field_covers(x, y, name))
+}
+
+// Returns a record's fields in the order that should soonest tell it from the alternatives around
+// it. A tag differs from the neighbor's, and is smaller than most other fields that do.
+pub fn telling_order(schema: Schema, neighbor: read Schema?) -> List<Text> {
+  :record(record) = schema else return []
+  var ranked = record.fields.map((name, field) => {
+    is_shared = neighbor is some(:record(other)) and other.fields.get(name) == field
+    (is_shared, size_of(schema_at(record, name)), name)
+  })
+
+  ranked.sort()
+  ranked.map(((_, _, name)) => name)
+}
+
+// Counts the schemas and allowed values in a schema.
+fn size_of(schema: Schema) -> Int {
+  var size = 1
+  match schema {
+    :anything | :nothing | :whole(_) | :text(_) => {}
+    :one_of(literals) => size = literals.size
+    :list(list) => size = size.saturating_add(size_of(list.items))
+    :record(record) => {
+      size = size.saturating_add(size_of(record.others))
+      for _, field in record.fields {
+        if field is :required(inner) | :optional(inner) {
+          size = size.saturating_add(size_of(inner))
+        }
+      }
+    }
+    :any_of(branches) => for branch in branches { size = size.saturating_add(size_of(branch)) }
+  }
+
+  size
 }

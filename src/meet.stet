@@ -8,6 +8,7 @@ import ./schemas {
 }
 import ./search { finds_common_value }
 import ./simplify { pruned_field, pruned_list, pruned_literals, pruned_wholes, simplify }
+import ./tags { tags_clash }
 import ./values { Value }
 import ./wholes
 
@@ -105,7 +106,7 @@ pub fn meet(a: Schema, b: Schema) -> Schema {
       range = lengths.overlap(x.lengths, y.lengths) else return :nothing
       pruned_list(meet(x.items, y.items), range)
     }
-    (:record(x), :record(y)) => meet_records(x, y)
+    (:record(x), :record(y)) => if tags_clash(x, y) { :nothing } else { meet_records(x, y) }
     (:nothing | :whole(_) | :text(_) | :list(_) | :record(_), _) => :nothing
   }
 }

@@ -5,6 +5,7 @@ import ./schemas {
   RecordSchema, Schema, accepted_literals, allows, record_allows, requires, schema_at,
 }
 import ./simplify { simplify }
+import ./tags { listed_values, tags_clash }
 import ./values { Literal, Value }
 import ./wholes
 
@@ -107,21 +108,42 @@ fn Seen.rivals(self, tags: List<Literal>?) -> List<Size> {
   found.keys().sorted()
 }
 
-// Returns the required field that has the most allowed values among the schemas. Any other name
-// would give the same pair, but more slowly.
+// Returns the required field that best tells the schemas apart: the most schemas list its values,
+// and the fewest share any one of them. Any other name would give the same pair, but more slowly.
 fn tag_name(schemas: [Schema]) -> Text {
-  var tags = Map<Text, Set<Literal>>()
-  for schema in schemas { gather_tags(edit tags, schema) }
-  tags.entry_list().max_by(entry => entry.value.size)?.key else ""
+  var tallies = Map<Text, Tally>()
+  for schema in schemas {
+    for name in required_names(schema) {
+      listed = tags_of(schema, name) else continue
+      edit tally = tallies.get_or_insert(name, Tally {})
+      tally.tagged += 1
+      for tag in Set.of(listed) { tally.sharing.increment(tag) }
+    }
+  }
+
+  tallies.entry_list().min_by(entry => entry.value.most_rivals(schemas.size))?.key else ""
 }
 
-fn gather_tags(edit tags: Map<Text, Set<Literal>>, schema: Schema) {
+// How many schemas list a field's values, and how many list each value.
+type Tally { tagged: Int = 0, sharing: Map<Literal, Int> = Map() }
+
+fn Tally.most_rivals(self, schema_count: Size) -> i128 {
+  i128(schema_count) - @tagged + (@sharing.values().max() else 0)
+}
+
+// Any tag is among these. The first alternative that's a record has to require it too.
+fn required_names(schema: Schema) -> List<Text> {
   match schema {
-    :record(record) => for name, field in record.fields {
-      if field is :required(:one_of(literals)) { tags.get_or_insert(name, Set()).extend(literals) }
+    :record(record) => record.fields.keys().filter(name => requires(record, name))
+    :any_of(branches) => {
+      for branch in branches {
+        names = required_names(branch)
+        if not names.is_empty() { return names }
+      }
+
+      []
     }
-    :any_of(branches) => for branch in branches { gather_tags(edit tags, branch) }
-    :anything | :nothing | :one_of(_) | :whole(_) | :text(_) | :list(_) => {}
+    :anything | :nothing | :one_of(_) | :whole(_) | :text(_) | :list(_) => []
   }
 }
 
@@ -141,7 +163,7 @@ fn tags_of(schema: Schema, name: Text) -> List<Literal>? {
     :nothing => List()
     :one_of(literals) => literals
     :record(record) => match record.fields.get(name) {
-      some(:required(:one_of(literals))) => literals
+      some(:required(tag)) => listed_values(tag)
       else => none
     }
     :any_of(branches) => {
@@ -168,7 +190,7 @@ fn overlaps(a: Schema, b: Schema) -> Bool {
     (:text(x), :text(y)) => lengths.overlap(x, y) is not none
     (:list(x), :list(y)) => lengths.overlap(x.lengths, y.lengths) is some(range)
       and (range.min == 0 or overlaps(x.items, y.items))
-    (:record(x), :record(y)) => records_overlap(x, y)
+    (:record(x), :record(y)) => not tags_clash(x, y) and records_overlap(x, y)
     (:nothing | :whole(_) | :text(_) | :list(_) | :record(_), _) => false
   }
 }

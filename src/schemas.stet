@@ -147,7 +147,11 @@ pub fn accepted_literals(schema: Schema, literals: [Literal]) -> List<Literal> {
         allowed.has(literal) == any done in branches[..at] { allows(done, literal.value()) }
       }
 
-      allowed.extend(accepted_literals(branch, literals))
+      if branch is :one_of(others) {
+        allowed.extend(others)
+      } else {
+        allowed.extend(accepted_literals(branch, literals))
+      }
     }
 
     prove every literal in literals { allowed.has(literal) == allows(schema, literal.value()) }
@@ -155,6 +159,23 @@ pub fn accepted_literals(schema: Schema, literals: [Literal]) -> List<Literal> {
   }
 
   literals.filter(literal => schema.accepts(literal.value()))
+}
+
+// Returns the values if each alternative allows just one, as where a document gives each a title.
+pub fn single_values(branches: [Schema]) -> List<Literal>? {
+  claim if result is some(literals) {
+    every value: Value {
+      allows(:one_of(literals), value) == any branch in branches { allows(branch, value) }
+    }
+  }
+
+  var literals = List<Literal>()
+  for branch in branches {
+    :one_of([literal]) = branch else return none
+    literals.push(literal)
+  }
+
+  literals
 }
 
 const no_value: Schema = :nothing
