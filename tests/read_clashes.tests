@@ -35,7 +35,7 @@ test "a clash quotes a definition's bound, and the number inside an exclusive on
 }
 
 // The sources are named by their positions.
-fn clash_of(documents: [Str]) -> Text {
+pub fn clash_of(documents: [Str]) -> Text {
   sources = List.filled_by(documents.size, at => Source {
     name: "{at}",
     schema: read_schema(documents[at]),
