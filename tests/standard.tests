@@ -66,7 +66,7 @@ fn is_same(given: Node, value: Value) -> Bool {
 }
 
 // The definitions are named 0 and 1, and each may refer to those before it.
-fn some_document(edit rng: Rng) -> Text {
+pub fn some_document(edit rng: Rng) -> Text {
   definitions = List.filled_by(2, at => "\"{at}\":{some_subschema(edit rng, 1, false, at)}")
   keywords = some_keywords(edit rng, 2, false, 2) + ["\"$defs\":\{{definitions.join(",")}}"]
   "\{{keywords.join(",")}}"
