@@ -6,6 +6,7 @@ pub module
 
 must only panic explicitly
 
+import ./src/all_of
 import ./src/clashes
 import ./src/constraints
 import ./src/examples
@@ -28,6 +29,7 @@ pub type Schema = schemas.Schema
 pub type Field = schemas.Field
 pub type ListSchema = schemas.ListSchema
 pub type RecordSchema = schemas.RecordSchema
+pub type AllOf = all_of.AllOf
 pub type Lengths = lengths.Lengths
 pub type Wholes = wholes.Wholes
 pub type Step = steps.Step

@@ -56,6 +56,7 @@ fn Gathered.add(edit self, branch: Schema) {
     :nothing => {}
     :one_of(literals) => @literals.extend(literals)
     :any_of(nested) => for inner in nested { @add(inner) }
+    :all_of(all) => @add(all.merged)
     :anything | :whole(_) | :text(_) | :list(_) | :record(_) => @add_shape(branch)
   }
 }

@@ -14,7 +14,7 @@ import ./meet { are_contradictory }
 import ./proofs/layout { is_laid_out, starts_alike }
 import ./quoting { are_quoted_from, schema_along }
 import ./rebuild { schemas_of }
-import ./schemas { Field, RecordSchema, Schema, allows, schema_at }
+import ./schemas { Field, RecordSchema, Schema, allows, record_in, schema_at }
 import ./values { Value }
 import ./wording
 
@@ -83,7 +83,7 @@ Contradiction is Shown {
 type Piece { origin: Origin, schema: Schema, named: Names }
 
 fn Piece.new(take origin: Origin, take schema: Schema) -> Piece {
-  names: List<Text> = if schema is :record(record) { record.fields.keys() } else { [] }
+  names: List<Text> = if record_in(schema) is some(record) { record.fields.keys() } else { [] }
   Piece { origin, schema, named: Frozen.of(names) }
 }
 
@@ -189,7 +189,7 @@ fn field_pieces(
   claim every value: Value {
     if every piece in result { allows(piece.schema, value) } {
       every piece in pieces {
-        if piece.schema is :record(record) { allows(schema_at(record, name), value) }
+        if record_in(piece.schema) is some(record) { allows(schema_at(record, name), value) }
       }
     }
   }
@@ -203,7 +203,7 @@ fn required_fields(pieces: [Piece]) -> Map<Text, Constraint> {
 
   var needs = Map<Text, Constraint>()
   for piece in pieces {
-    :record(record) = piece.schema else continue
+    record = record_in(piece.schema) else continue
     for name, field in record.fields {
       if field is :required(_) and not needs.has(name) {
         needs[name] = piece.origin.inside(:field(name)).constraint(:required)
@@ -216,7 +216,7 @@ fn required_fields(pieces: [Piece]) -> Map<Text, Constraint> {
 
 // Returns none if the piece isn't a record's schema.
 fn Piece.field_schema(self, name: Text) -> Schema? {
-  :record(record) = @schema else return none
+  record = try record_in(@schema)
   schema_at(record, name)
 }
 
@@ -226,7 +226,7 @@ fn Piece.field(self, name: Text) -> Piece? {
     if @is_from(sources) and result is some(inner) { inner.is_from(sources) }
   }
 
-  :record(record) = @schema else return none
+  record = try record_in(@schema)
   schema = schema_at(record, name)
   if schema is :anything { return none }
 

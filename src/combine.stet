@@ -1,14 +1,15 @@
 // Combines the rules that one document has for one value. It follows meet.stet, but can run out of
 // room, and doesn't compare each pair in a long list of alternatives.
 
+import ./all_of { keeping_rules }
 import ./alternatives { union }
 import ./lengths
 import ./meet { has_alternatives, meet }
 import ./refusals { Refusal }
 import ./room { Room }
 import ./schemas {
-  Field, RecordSchema, Schema, accepted_literals, all_allow, allows, allows_at, field_allows,
-  record_allows, requires, schema_at, single_values,
+  Field, ListSchema, RecordSchema, Schema, accepted_literals, all_allow, allows, allows_at,
+  field_allows, record_allows, requires, schema_at, single_values,
 }
 import ./simplify { pruned_field, pruned_list, pruned_literals }
 import ./tags { tags_clash }
@@ -17,8 +18,11 @@ import ./values { Value }
 // Dropping covered alternatives keeps a repeated choice from multiplying, but compares each pair.
 const most_alternatives_to_compare = 1000
 
+// Whether rules are kept where a clash may have to quote them, or only what they come to.
+pub type Detail = kept | merged
+
 // Returns a schema that accepts what all of these do.
-pub fn all_of(inputs: [Schema], edit room: Room) -> Schema fails Refusal {
+pub fn all_of(inputs: [Schema], detail: Detail, edit room: Room) -> Schema fails Refusal {
   claim if succeeds {
     every value: Value { allows(result, value) == all_allow(inputs, value) }
   }
@@ -31,16 +35,16 @@ pub fn all_of(inputs: [Schema], edit room: Room) -> Schema fails Refusal {
     middle = inputs.size / 2
 
     // allow(deep-input): the inputs halve with each call.
-    first = all_of(inputs[..middle], edit room)
-    second = all_of(inputs[middle..], edit room)
-    common = both(first, second, edit room)
+    first = all_of(inputs[..middle], detail, edit room)
+    second = all_of(inputs[middle..], detail, edit room)
+    common = both(first, second, detail, edit room)
     room.keep_only(common, before)
     return common
   }
 
   var merged: Schema = :anything
   for input in inputs {
-    merged = both(merged, input, edit room)
+    merged = both(merged, input, detail, edit room)
     room.keep_only(merged, before)
   }
 
@@ -48,7 +52,7 @@ pub fn all_of(inputs: [Schema], edit room: Room) -> Schema fails Refusal {
 }
 
 // What only one side asks for is left as it is.
-fn both(a: Schema, b: Schema, edit room: Room) -> Schema fails Refusal {
+fn both(a: Schema, b: Schema, detail: Detail, edit room: Room) -> Schema fails Refusal {
   claim if succeeds {
     every value: Value {
       allows(result, value) == (allows(a, value) and allows(b, value))
@@ -60,6 +64,16 @@ fn both(a: Schema, b: Schema, edit room: Room) -> Schema fails Refusal {
       room.spend_on(only)
       return copy only
     }
+    (:record(x), :record(y)) => {
+      if detail is :merged and tags_clash(x, y) { return :nothing }
+      :record(both_records(x, y, detail, edit room) else return :nothing)
+    }
+    (:list(x), :list(y)) if detail is :kept => :list(ListSchema {
+      items: both(x.items, y.items, detail, edit room),
+      lengths: lengths.tighter(x.lengths, y.lengths),
+    })
+    // allow(may-not-terminate): it only asks to combine records or lists, which go one level in.
+    _ if detail is :kept => return keeping_rules([copy a, copy b], edit room)
     (:one_of(literals), other) | (other, :one_of(literals)) =>
       pruned_literals(accepted_literals(other, literals))
     (:any_of(branches), :any_of(_)) if single_values(branches) is some(literals) =>
@@ -73,10 +87,8 @@ fn both(a: Schema, b: Schema, edit room: Room) -> Schema fails Refusal {
     }
     (:list(x), :list(y)) => {
       range = lengths.overlap(x.lengths, y.lengths) else return :nothing
-      pruned_list(both(x.items, y.items, edit room), range)
+      pruned_list(both(x.items, y.items, detail, edit room), range)
     }
-    (:record(x), :record(y)) if tags_clash(x, y) => return :nothing
-    (:record(x), :record(y)) => :record(both_records(x, y, edit room) else return :nothing)
     else => meet(a, b)
   }
 
@@ -98,7 +110,7 @@ fn add_pairs(edit found: List<Schema>, a: Schema, b: Schema, edit room: Room) fa
     (_, :any_of(branches)) => for branch in branches { add_pairs(edit found, a, branch, edit room) }
     else => {
       before = room
-      common = both(a, b, edit room)
+      common = both(a, b, :merged, edit room)
       if common is :nothing { return room.keep_only(common, before) }
       room.spend_on_alternative()
       found.push(common)
@@ -110,8 +122,9 @@ spec fn any_allows(branches: [Schema], value: Value) -> Bool {
   any branch in branches { allows(branch, value) }
 }
 
-// Returns none if a required field is impossible.
-fn both_records(a: RecordSchema, b: RecordSchema, edit room: Room) -> RecordSchema? fails Refusal {
+// Returns none if a required field is impossible, unless it's kept so that merging can name it.
+fn both_records(a: RecordSchema, b: RecordSchema, detail: Detail, edit room: Room) -> RecordSchema?
+    fails Refusal {
   claim if succeeds {
     every members: Map<Text, Value> {
       (result is some(common) and record_allows(common, members))
@@ -129,11 +142,16 @@ fn both_records(a: RecordSchema, b: RecordSchema, edit room: Room) -> RecordSche
       }
     }
 
-    schema = both(schema_at(a, name), schema_at(b, name), edit room)
-    fields[name] = try pruned_field(schema, is_required: requires(a, name) or requires(b, name))
+    schema = both(schema_at(a, name), schema_at(b, name), detail, edit room)
+    is_required = requires(a, name) or requires(b, name)
+    fields[name] = if is_required and detail is :kept {
+      :required(schema)
+    } else {
+      try pruned_field(schema, is_required)
+    }
   }
 
-  common = RecordSchema { fields, others: both(a.others, b.others, edit room) }
+  common = RecordSchema { fields, others: both(a.others, b.others, detail, edit room) }
   prove every name: Text {
     every member: Value? {
       allows_at(common, name, member) == (allows_at(a, name, member) and allows_at(b, name, member))

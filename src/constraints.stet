@@ -1,11 +1,15 @@
 // Takes schemas apart into single constraints.
 
+import ./all_of { AllOf }
 import ./meaning {
   alternatives_ask_less, meets_all, meets_alternative, obeys, parts_ask_less, requires_field,
 }
 import ./proofs/layout { is_laid_out, joined_parts }
 import ./quoting { is_written_in, schema_along, schema_inside, states }
-import ./schemas { Field, ListSchema, RecordSchema, Schema, allows, field_allows, record_allows }
+import ./schemas {
+  Field, ListSchema, RecordSchema, Schema, allows, all_allow, field_allows, record_allows,
+  record_in,
+}
 import ./steps { Step }
 import ./values { Literal, Value }
 import ./wording
@@ -23,6 +27,7 @@ pub type PathPart =
   | other_fields(Names)  // Each field apart from these.
   | items
   | alternative(Alternative)
+  | part(Size)  // One of the `parts` of an `:all_of`. It's about the same value.
 
 // The fields that a record names. Many paths can go through one wide record, so they share these.
 pub type Names = Frozen<List<Text>>
@@ -102,6 +107,7 @@ pub fn constraints_of(schema: Schema, origin: Origin) -> List<Constraint> {
     :list(list) => constraints_of_items(list.items, origin)
     :record(record) => constraints_of_record(record, origin)
     :any_of(branches) => constraints_of_branches(branches, origin)
+    :all_of(all) => constraints_of_rules(all, origin)
     :anything | :nothing | :one_of(_) | :whole(_) | :text(_) => return own
   }
 
@@ -244,6 +250,17 @@ fn constraints_of_branches(branches: List<Schema>, origin: Origin) -> List<Const
   found
 }
 
+fn constraints_of_rules(all: AllOf, origin: Origin) -> List<Constraint> {
+  var found = List<Constraint>()
+  if all.record is some(record) { found = constraints_of_record(record, origin) }
+  for index, part in all.parts {
+    more = constraints_of(part, origin.inside(:part(index)))
+    found.append(more)
+  }
+
+  found
+}
+
 // Returns the schema's rules, without those of the schemas inside it.
 pub fn own_rules(schema: Schema) -> List<Rule> {
   claim every rule in result { states(schema, rule) }
@@ -253,6 +270,7 @@ pub fn own_rules(schema: Schema) -> List<Rule> {
         :list(list) => value is :list(items) and list.lengths.includes(items.size)
         :record(_) => value is :record(_)
         :any_of(branches) => branches.size > 0
+        :all_of(all) => all.record is none or value is :record(_)
         else => allows(schema, value)
       }
     }
@@ -283,6 +301,7 @@ pub fn own_rules(schema: Schema) -> List<Rule> {
     }
     :record(_) => rules.push(:kind(:record))
     :any_of(branches) => if branches.is_empty() { rules.push(:forbidden) }
+    :all_of(all) => if all.record is not none { rules.push(:kind(:record)) }
   }
 
   rules

@@ -20,6 +20,8 @@ pub fn covers(wide: Schema, narrow: Schema) -> Bool {
   match (wide, narrow) {
     (:anything, _) | (_, :nothing) => true
     // allow(may-not-terminate): each call goes one level into a schema, and no higher in the other.
+    (:all_of(all), _) => covers(all.merged, narrow)
+    (_, :all_of(all)) => covers(wide, all.merged)
     (_, :any_of(branches)) => match single_values(branches) {
       some(literals) => accepted_literals(wide, literals).size == literals.size
       none => branches.all(branch => covers(wide, branch))
@@ -115,6 +117,7 @@ fn size_of(schema: Schema) -> Int {
       }
     }
     :any_of(branches) => for branch in branches { size = size.saturating_add(size_of(branch)) }
+    :all_of(all) => size = size_of(all.merged)
   }
 
   size

@@ -19,6 +19,7 @@ pub fn example_of(schema: Schema) -> Value {
     :list(list) => :list(List.filled(list.lengths.min, example_of(list.items)))
     :record(record) => :record(required_members(record))
     :any_of([first, ..]) => example_of(first)
+    :all_of(all) => example_of(all.merged)
   }
 }
 

@@ -187,7 +187,7 @@ fn pair_among(parts: [Subschema], types: [Type], includers: [Includer], given: R
   }
 
   var room = given  // Nothing that's built here is kept.
-  alternatives = translate.schemas_among(parts, types, edit room)
+  alternatives = translate.schemas_among(parts, types, :merged, edit room)
 
   // Most unions need no help from the rules around them.
   if overlapping_pair(alternatives) is none { return none }
@@ -199,7 +199,7 @@ fn pair_among(parts: [Subschema], types: [Type], includers: [Includer], given: R
       if is_admitted(value, types, includers) { all_allow(rules, value) }
     }
 
-    rules.append(translate.rules_of(includer.other_keywords(), types, edit room))
+    rules.append(translate.rules_of(includer.other_keywords(), types, :merged, edit room))
   }
 
   var narrowed = List<Schema>()
@@ -214,7 +214,7 @@ fn pair_among(parts: [Subschema], types: [Type], includers: [Includer], given: R
     }
 
     rules[0] = alternative
-    narrowed.push(combine.all_of(rules, edit room))
+    narrowed.push(combine.all_of(rules, :merged, edit room))
   }
 
   overlapping_pair(narrowed)

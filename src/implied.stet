@@ -17,7 +17,7 @@ pub fn implied_kind(level: PathPart) -> Kind? {
   match level {
     :field(_) | :other_fields(_) => :record
     :items => :list
-    :alternative(_) => none
+    :alternative(_) | :part(_) => none
   }
 }
 
@@ -28,7 +28,10 @@ fn disputed_level(ours: Constraint, theirs: Constraint, depth: Size) -> Size? {
   var their_at: Int = depth
   for at in depth..ours.path.size {
     kind = implied_kind(ours.path[at]) else continue
-    while their_at < theirs.path.size and theirs.path[their_at] is :alternative(_) { their_at += 1 }
+    while their_at < theirs.path.size and implied_kind(theirs.path[their_at]) is none {
+      their_at += 1
+    }
+
     their_level = theirs.path.get(their_at) else {
       return if wants_other_than(theirs.rule, kind) { at } else { none }
     }
@@ -42,10 +45,13 @@ fn disputed_level(ours: Constraint, theirs: Constraint, depth: Size) -> Size? {
 }
 
 // True if the two are in different fields or alternatives of one source, and so needn't agree.
+// Its different parts do have to.
 fn are_apart(a: Constraint, b: Constraint, depth: Size) -> Bool {
   if a.source_index != b.source_index { return false }
   for at in depth..min(a.path.size, b.path.size) {
-    if a.path[at] != b.path[at] { return true }
+    if a.path[at] != b.path[at] {
+      return a.path[at] is not :part(_) and b.path[at] is not :part(_)
+    }
   }
 
   false

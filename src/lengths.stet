@@ -21,15 +21,19 @@ pub fn overlap(a: Lengths, b: Lengths) -> Lengths? {
 
   claim if result is some(both) { both.includes(both.min) }
 
-  both = Lengths {
+  both = tighter(a, b)
+  if both.has(both.min) { both } else { none }
+}
+
+// Returns the tighter bound on each side, even if they leave no length between them.
+pub fn tighter(a: Lengths, b: Lengths) -> Lengths {
+  Lengths {
     min: max(a.min, b.min),
     max: match (a.max, b.max) {
       (some(x), some(y)) => min(x, y)
       (x, y) => x else y
     },
   }
-
-  if both.has(both.min) { both } else { none }
 }
 
 // Returns true only if `wide` has every length that `narrow` does.

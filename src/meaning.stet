@@ -62,6 +62,7 @@ pub spec fn meets(all: [Constraint], constraint: Constraint, depth: Int, value: 
     }
     :items => value is :list(items)
       and every item in items { meets(all, constraint, depth + 1, item) }
+    :part(_) => meets(all, constraint, depth + 1, value)
     :alternative(choice) => any index in 0..choice.count {
       every other in all {
         if go_together(constraint, other, depth) and is_in_alternative(other, depth, index) {

@@ -70,6 +70,7 @@ fn alternatives_last(inputs: [Schema]) -> List<Schema> {
 pub fn has_alternatives(schema: Schema) -> Bool {
   match schema {
     :any_of(_) => true
+    :all_of(all) => has_alternatives(all.merged)
     :list(list) => has_alternatives(list.items)
     :record(record) => has_alternatives(record.others) or record.fields.any((_, field) => {
       field is :required(inner) | :optional(inner) and has_alternatives(inner)
@@ -96,6 +97,8 @@ pub fn meet(a: Schema, b: Schema) -> Schema {
     (:anything, _) => copy b
     (_, :anything) => copy a
     // allow(may-not-terminate): each call goes one level into a or b, and no higher in the other.
+    (:all_of(all), _) => meet(all.merged, b)
+    (_, :all_of(all)) => meet(a, all.merged)
     (:any_of(branches), _) => union(branches.map(branch => meet(branch, b)))
     (_, :any_of(branches)) => union(branches.map(branch => meet(a, branch)))
     (:one_of(literals), _) => pruned_literals(accepted_literals(b, literals))

@@ -143,7 +143,7 @@ fn required_names(schema: Schema) -> List<Text> {
 
       []
     }
-    :anything | :nothing | :one_of(_) | :whole(_) | :text(_) | :list(_) => []
+    :anything | :nothing | :one_of(_) | :whole(_) | :text(_) | :list(_) | :all_of(_) => []
   }
 }
 
@@ -171,12 +171,12 @@ fn tags_of(schema: Schema, name: Text) -> List<Literal>? {
       for branch in branches { tags.append(try tags_of(branch, name)) }
       tags
     }
-    :anything | :whole(_) | :text(_) | :list(_) => none
+    :anything | :whole(_) | :text(_) | :list(_) | :all_of(_) => none
   }
 }
 
 // Returns true if some value satisfies both. They needn't have been simplified.
-fn overlaps(a: Schema, b: Schema) -> Bool {
+pub fn overlaps(a: Schema, b: Schema) -> Bool {
   claim result or are_apart(a, b)
 
   match (a, b) {
@@ -184,6 +184,7 @@ fn overlaps(a: Schema, b: Schema) -> Bool {
     (:one_of(literals), other) | (other, :one_of(literals)) =>
       not accepted_literals(other, literals).is_empty()
     // allow(may-not-terminate): each call goes one level into a schema, and no higher in the other.
+    (:all_of(all), other) | (other, :all_of(all)) => overlaps(all.merged, other)
     (:any_of(branches), other) | (other, :any_of(branches)) =>
       branches.any(branch => overlaps(branch, other))
     (:whole(x), :whole(y)) => wholes.overlap(x, y) is not :listed([])
@@ -214,7 +215,7 @@ fn fields_overlap(a: RecordSchema, b: RecordSchema, name: Text) -> Bool {
 }
 
 // Simplifying would tell too, but it compares each pair of alternatives.
-fn has_value(schema: Schema) -> Bool {
+pub fn has_value(schema: Schema) -> Bool {
   claim result or every value: Value { not allows(schema, value) }
 
   match schema {
@@ -226,5 +227,6 @@ fn has_value(schema: Schema) -> Bool {
     :record(record) =>
       not record.fields.any((_, field) => { field is :required(inner) and not has_value(inner) })
     :any_of(branches) => branches.any(branch => has_value(branch))
+    :all_of(all) => has_value(all.merged)
   }
 }

@@ -2,7 +2,7 @@
 
 import ./clashes { Source }
 import ./constraints { Constraint, PathPart, Rule }
-import ./schemas { Schema }
+import ./schemas { Schema, record_in }
 
 pub spec fn are_quoted_from(sources: [Source], constraints: [Constraint]) -> Bool {
   every constraint in constraints { is_quoted_from(sources, constraint) }
@@ -19,7 +19,8 @@ pub spec fn is_written_in(top: Schema, constraint: Constraint) -> Bool {
   path = constraint.path
   if constraint.rule is :required {
     path.last() is some(:field(name))
-      and schema_along(top, path[..path.size - 1]) is some(:record(record))
+      and schema_along(top, path[..path.size - 1]) is some(around)
+      and record_in(around) is some(record)
       and record.fields.get(name) is some(:required(_))
   } else {
     schema_along(top, path) is some(schema) and states(schema, constraint.rule)
@@ -34,14 +35,16 @@ pub spec fn schema_along(top: Schema, path: [PathPart]) -> Schema? {
 
 pub spec fn schema_inside(schema: Schema, level: PathPart) -> Schema? {
   match (schema, level) {
-    (:record(record), :field(name)) => match try record.fields.get(name) {
+    (_, :field(name)) => match try (try record_in(schema)).fields.get(name) {
       :required(inner) | :optional(inner) => inner
       :forbidden => Schema.nothing
     }
-    (:record(record), :other_fields(named)) if named == record.fields.keys() => record.others
+    (_, :other_fields(named))
+      if record_in(schema) is some(record) and named == record.fields.keys() => record.others
     (:list(list), :items) => list.items
     (:any_of(branches), :alternative(alternative)) if alternative.count == branches.size =>
       branches[alternative.index]
+    (:all_of(all), :part(index)) if index < all.parts.size => all.parts[index]
     else => none
   }
 }
@@ -52,7 +55,8 @@ pub spec fn states(schema: Schema, rule: Rule) -> Bool {
     (:nothing, :forbidden) => true
     (:any_of(branches), :forbidden) => branches.is_empty()
     (:whole(_), :kind(:whole)) | (:text(_), :kind(:text)) => true
-    (:list(_), :kind(:list)) | (:record(_), :kind(:record)) => true
+    (:list(_), :kind(:list)) => true
+    (_, :kind(:record)) => record_in(schema) is not none
     (:one_of(written), :one_of(quoted)) => written == quoted
     (:whole(range), :at_least(min)) => range.min == min
     (:whole(range), :at_most(max)) => range.max == max

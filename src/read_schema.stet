@@ -55,7 +55,12 @@ fn schema_of(top: Subschema, has_one_of: Bool, take findings: Findings, edit roo
 
   if has_one_of { exclusive.add_overlaps(top, edit findings, room) }
   findings.refuse_if_any()
-  translate.schema_of(top, edit room)
+
+  // Rules that are kept only serve to explain a clash, so they're never a reason to refuse.
+  var trial = copy room
+  translate.schema_of(top, :kept, edit trial) catch _ {
+    translate.schema_of(top, :merged, edit room)
+  }
 }
 
 // Returns the top's definitions by their pointers.

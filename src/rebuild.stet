@@ -15,10 +15,9 @@ import ./schemas {
 import ./values { Value }
 import ./wholes { Wholes }
 
-// Returns a schema for each source, which accepts the values that meet its share of the
-// constraints. A source's have to be together, in the order that `constraints_of` gave them. If
-// they're all inside one field, `depth` levels down, pass that to get the schemas of just that
-// field.
+// Returns schemas that together accept the values that meet the constraints. A source's have to be
+// together, in the order that `constraints_of` gave them. If they're all inside one field, `depth`
+// levels down, pass that to get the schemas of just that field.
 pub fn schemas_of(constraints: [Constraint], depth: Size = 0) -> List<Schema> {
   spec is_ready = is_laid_out(constraints) and starts_alike(constraints, depth)
 
@@ -36,16 +35,29 @@ pub fn schemas_of(constraints: [Constraint], depth: Size = 0) -> List<Schema> {
     }
   }
 
-  shares.map(share => rebuild(share, depth))
+  shares.flat_map(share => parts_of(share, depth))
 }
 
-// The constraints are from one source, and their paths agree up to `depth`.
 fn rebuild(constraints: [Constraint], depth: Size) -> Schema {
+  claim if is_laid_out(constraints) and all_go_together(constraints, depth) {
+    every value: Value {
+      allows(result, value) == meets_all(constraints, depth, value)
+    }
+  }
+
+  // The caller simplifies the whole schema, which is too slow to repeat at each level.
+  var parts = parts_of(constraints, depth)
+  if parts.size == 1 { parts.remove(0) } else { intersection(parts) }
+}
+
+// The constraints are from one source, and their paths agree up to `depth`. A choice is left apart
+// from the rules beside it, so that its alternatives can be tried one at a time.
+fn parts_of(constraints: [Constraint], depth: Size) -> List<Schema> {
   spec is_ready = is_laid_out(constraints) and all_go_together(constraints, depth)
 
   claim if is_ready {
     every value: Value {
-      allows(result, value) == meets_all(constraints, depth, value)
+      all_allow(result, value) == meets_all(constraints, depth, value)
     }
   }
 
@@ -69,7 +81,7 @@ fn rebuild(constraints: [Constraint], depth: Size) -> Schema {
   draft.finish()
 }
 
-// What's known so far of one place in a schema. `parts` has its own rules and those for its items.
+// What's known so far of one place in a schema. `parts` has all but its fields and alternatives.
 type Draft {
   parts: List<Schema> = [],
   fields: Map<Text, Field> = Map(),
@@ -114,6 +126,7 @@ fn Draft.add(edit self, group: [Constraint], depth: Size, all: ProofOnly<List<Co
     }
     :other_fields(named) => @others = Others { named, schema: inner }
     :items => @parts.push(:list(ListSchema { items: inner, lengths: Lengths {} }))
+    :part(_) => @parts.push(inner)
     :alternative(alternative) => {
       @branches.grow_to(alternative.count, :anything)
       @branches[alternative.index] = inner
@@ -121,22 +134,24 @@ fn Draft.add(edit self, group: [Constraint], depth: Size, all: ProofOnly<List<Co
   }
 }
 
-fn Draft.finish(take self) -> Schema {
+fn Draft.finish(take self) -> List<Schema> {
   claim if fit_together(old @fields, old @others) {
-    every value: Value { allows(result, value) == (old self).allows(value) }
+    every value: Value { all_allow(result, value) == (old self).allows(value) }
   }
 
   Draft { parts, fields, others, branches } = take self
-  var all_parts = parts
 
-  // An alternative with no constraints left accepts anything, so the others don't matter.
-  if not branches.is_empty() and not branches.has(:anything) { all_parts.push(:any_of(branches)) }
+  // The fields come first, since they may settle a choice among the parts.
+  var all_parts = List<Schema>()
   if not fields.is_empty() or others is not none {
     all_parts.push(:record(record_of(fields, others)))
   }
 
-  // The caller simplifies the whole schema, which is too slow to repeat at each level.
-  if all_parts.size == 1 { all_parts.remove(0) } else { intersection(all_parts) }
+  all_parts.append(parts)
+
+  // An alternative with no constraints left accepts anything, so the others don't matter.
+  if not branches.is_empty() and not branches.has(:anything) { all_parts.push(:any_of(branches)) }
+  all_parts
 }
 
 fn record_of(take fields: Map<Text, Field>, take others: Others?) -> RecordSchema {

@@ -2,7 +2,7 @@
 // copies, and so does every problem's pointer. The sizes here are estimates.
 
 import ./refusals { Place, Refusal }
-import ./schemas { Schema }
+import ./schemas { RecordSchema, Schema }
 
 pub const default_extra_bytes = 1 << 30
 
@@ -38,12 +38,15 @@ pub fn Room.spend_on_top(edit self, schema: Schema) fails Refusal {
       @spend(literal_bytes + if literal is :text(text) { text.size } else { 0 })
     }
     :list(_) => @spend(schema_bytes)
-    :record(record) => {
-      @spend(record_bytes)
-      for name, _ in record.fields { @spend(field_bytes + name.size) }
-    }
+    :record(record) => @spend_on_names(record)
     :any_of(branches) => @spend(schema_bytes * branches.size)
+    :all_of(all) => @spend(record_bytes + schema_bytes * all.parts.size)
   }
+}
+
+fn Room.spend_on_names(edit self, record: RecordSchema) fails Refusal {
+  @spend(record_bytes)
+  for name, _ in record.fields { @spend(field_bytes + name.size) }
 }
 
 pub fn Room.spend_on_alternative(edit self) fails Refusal { @spend(schema_bytes) }
@@ -53,13 +56,23 @@ pub fn Room.spend_on(edit self, schema: Schema) fails Refusal {
   match schema {
     :anything | :nothing | :one_of(_) | :whole(_) | :text(_) => {}
     :list(list) => @spend_on(list.items)
-    :record(record) => {
-      @spend_on(record.others)
-      for _, field in record.fields {
-        if field is :required(inner) | :optional(inner) { @spend_on(inner) }
+    :record(record) => @spend_on_fields(record)
+    :any_of(branches) => for branch in branches { @spend_on(branch) }
+    :all_of(all) => {
+      @spend_on(all.merged)
+      for part in all.parts { @spend_on(part) }
+      if all.record is some(record) {
+        @spend_on_names(record)
+        @spend_on_fields(record)
       }
     }
-    :any_of(branches) => for branch in branches { @spend_on(branch) }
+  }
+}
+
+fn Room.spend_on_fields(edit self, record: RecordSchema) fails Refusal {
+  @spend_on(record.others)
+  for _, field in record.fields {
+    if field is :required(inner) | :optional(inner) { @spend_on(inner) }
   }
 }
 

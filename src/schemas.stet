@@ -1,5 +1,6 @@
 // Schemas, and which values each one accepts.
 
+import ./all_of { AllOf }
 import ./lengths { Lengths }
 import ./values { Literal, Value }
 import ./wholes { Wholes }
@@ -14,6 +15,7 @@ pub type Schema =
   | list(ListSchema)
   | record(RecordSchema)
   | any_of(List<Schema>)
+  | all_of(Frozen<AllOf>)  // Only reading a document makes one, and merging leaves none.
 
 Schema is Shown {
   fn text(self) -> Text { wording.describe_schema(self) }
@@ -37,6 +39,7 @@ pub spec fn allows(schema: Schema, value: Value) -> Bool {
     :list(list) => value is :list(items) and list_allows(list, items)
     :record(record) => value is :record(members) and record_allows(record, members)
     :any_of(branches) => any branch in branches { allows(branch, value) }
+    :all_of(all) => allows(all.merged, value)
   }
 }
 
@@ -72,6 +75,7 @@ pub spec fn is_pruned(schema: Schema) -> Bool {
       and every _, field in record.fields { is_field_pruned(field) }
     :any_of(branches) => branches.size >= 2
       and every branch in branches { is_pruned(branch) and branch is not :nothing }
+    :all_of(_) => false
   }
 }
 
@@ -103,6 +107,7 @@ pub fn Schema.accepts(self, value: Value) -> Bool {
     :list(list) => value is :list(items) and list.accepts(items)
     :record(record) => value is :record(members) and record.accepts(members)
     :any_of(branches) => branches.any(branch => branch.accepts(value))
+    :all_of(all) => all.merged.accepts(value)
   }
 }
 
@@ -187,6 +192,15 @@ pub fn schema_at(record: RecordSchema, name: Str) -> read Schema {
     some(:required(schema) | :optional(schema)) => schema
     some(:forbidden) => no_value
     none => record.others
+  }
+}
+
+// Returns the schema's rules for a record's fields, apart from any that are in alternatives.
+pub fn record_in(schema: Schema) -> read RecordSchema? {
+  match schema {
+    :record(record) => record
+    :all_of(all) => if all.record is some(record) { record } else { none }
+    else => none
   }
 }
 

@@ -22,6 +22,7 @@ pub fn simplify(schema: Schema) -> Schema {
     :list(list) => pruned_list(simplify(list.items), list.lengths)
     :record(record) => simplify_record(record)
     :any_of(branches) => union(branches.map(branch => simplify(branch)))
+    :all_of(all) => simplify(all.merged)
   }
 }
 

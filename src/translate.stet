@@ -3,7 +3,8 @@
 //
 // It takes `oneOf` as `anyOf`. exclusive.stet finds where that would be wrong.
 
-import ./combine
+import ./all_of { keeping_rules }
+import ./combine { Detail }
 import ./documents {
   Counts, Keywords, NumberKeywords, Subschema, Type, keywords_validate, member_validates,
   members_validate, type_of, typed_keywords_validate, validates,
@@ -19,18 +20,19 @@ import ./values { Value }
 import ./wholes { Wholes }
 
 // Fails only if it runs out of room.
-pub fn schema_of(subschema: Subschema, edit room: Room) -> Schema fails Refusal {
+pub fn schema_of(subschema: Subschema, detail: Detail, edit room: Room) -> Schema fails Refusal {
   claim if succeeds {
     every value: Value {
       allows(result, value) == validates(subschema, value, :at_least_one)
     }
   }
 
-  schema_among(subschema, Type.all, edit room)
+  schema_among(subschema, Type.all, detail, edit room)
 }
 
 // The result is only right for values of these types, which are all that the includer lets by.
-fn schema_among(subschema: Subschema, types: [Type], edit room: Room) -> Schema fails Refusal {
+fn schema_among(subschema: Subschema, types: [Type], detail: Detail, edit room: Room) -> Schema
+    fails Refusal {
   claim if succeeds {
     every value: Value {
       if types.has(type_of(value)) {
@@ -45,17 +47,25 @@ fn schema_among(subschema: Subschema, types: [Type], edit room: Room) -> Schema 
   }
 
   before = room
-  var rules = rules_of(keywords, types, edit room)
+  var rules = rules_of(keywords, types, detail, edit room)
   if rules.size == 1 { return rules.remove(0) }
 
-  merged = combine.all_of(rules, edit room)
+  merged = match detail {
+    :kept => keeping_rules(rules, edit room)
+    :merged => combine.all_of(rules, :merged, edit room)
+  }
+
   room.keep_only(merged, before)
   merged
 }
 
 // Returns schemas that all apply. Those that can settle a choice come ahead of the choices.
-pub fn rules_of(keywords: Keywords, outer_types: [Type], edit room: Room) -> List<Schema>
-    fails Refusal {
+pub fn rules_of(
+  keywords: Keywords,
+  outer_types: [Type],
+  detail: Detail,
+  edit room: Room,
+) -> List<Schema> fails Refusal {
   claim if succeeds {
     every value: Value {
       if outer_types.has(type_of(value)) {
@@ -69,23 +79,27 @@ pub fn rules_of(keywords: Keywords, outer_types: [Type], edit room: Room) -> Lis
   if keywords.constant is some(literal) { rules.push(paid_for(:one_of([literal]), edit room)) }
   if keywords.enum is some(literals) { rules.push(paid_for(:one_of(literals), edit room)) }
   if keywords.types is not none or has_typed_keywords(keywords) {
-    rules.push(typed_schema(keywords, types, edit room))
+    rules.push(typed_schema(keywords, types, detail, edit room))
   }
 
-  rules.append(schemas_among(keywords.all_of, types, edit room))
+  rules.append(schemas_among(keywords.all_of, types, detail, edit room))
   if keywords.any_of is some(parts) {
-    rules.push(choice_of(schemas_among(parts, types, edit room), edit room))
+    rules.push(choice_of(schemas_among(parts, types, detail, edit room), edit room))
   }
 
   if keywords.one_of is some(choice) {
-    rules.push(choice_of(schemas_among(choice.alternatives, types, edit room), edit room))
+    rules.push(choice_of(schemas_among(choice.alternatives, types, detail, edit room), edit room))
   }
 
   rules
 }
 
-pub fn schemas_among(parts: [Subschema], types: [Type], edit room: Room) -> List<Schema>
-    fails Refusal {
+pub fn schemas_among(
+  parts: [Subschema],
+  types: [Type],
+  detail: Detail,
+  edit room: Room,
+) -> List<Schema> fails Refusal {
   claim if succeeds {
     result.size == parts.size and every at, part in parts {
       every value: Value {
@@ -96,11 +110,12 @@ pub fn schemas_among(parts: [Subschema], types: [Type], edit room: Room) -> List
     }
   }
 
-  parts.map(part => schema_among(part, types, edit room))
+  parts.map(part => schema_among(part, types, detail, edit room))
 }
 
 // Returns a choice among the types, each with the keywords that are about it.
-fn typed_schema(keywords: Keywords, types: [Type], edit room: Room) -> Schema fails Refusal {
+fn typed_schema(keywords: Keywords, types: [Type], detail: Detail, edit room: Room) -> Schema
+    fails Refusal {
   claim if succeeds {
     every value: Value {
       allows(result, value)
@@ -108,7 +123,8 @@ fn typed_schema(keywords: Keywords, types: [Type], edit room: Room) -> Schema fa
     }
   }
 
-  branches = types.map(each => paid_for(schema_of_type(keywords, each, edit room), edit room))
+  branches =
+    types.map(each => paid_for(schema_of_type(keywords, each, detail, edit room), edit room))
   choice_of(branches, edit room)
 }
 
@@ -138,7 +154,8 @@ fn choice_of(take branches: List<Schema>, edit room: Room) -> Schema fails Refus
   if branches.size == 1 { branches.remove(0) } else { paid_for(:any_of(branches), edit room) }
 }
 
-fn schema_of_type(keywords: Keywords, kind: Type, edit room: Room) -> Schema fails Refusal {
+fn schema_of_type(keywords: Keywords, kind: Type, detail: Detail, edit room: Room) -> Schema
+    fails Refusal {
   claim if succeeds {
     every value: Value {
       allows(result, value)
@@ -153,9 +170,9 @@ fn schema_of_type(keywords: Keywords, kind: Type, edit room: Room) -> Schema fai
     :string => :text(lengths_of(keywords.characters) else return :nothing)
     :array => {
       lengths = lengths_of(keywords.item_counts) else return :nothing
-      :list(ListSchema { items: schema_of(keywords.items, edit room), lengths })
+      :list(ListSchema { items: schema_of(keywords.items, detail, edit room), lengths })
     }
-    :object => :record(record_of(keywords, edit room))
+    :object => :record(record_of(keywords, detail, edit room))
   }
 }
 
@@ -182,14 +199,14 @@ fn lengths_of(counts: Counts) -> Lengths? {
   Lengths { min: try Size.of(counts.min), max }
 }
 
-fn record_of(keywords: Keywords, edit room: Room) -> RecordSchema fails Refusal {
+fn record_of(keywords: Keywords, detail: Detail, edit room: Room) -> RecordSchema fails Refusal {
   claim if succeeds {
     every members: Map<Text, Value> {
       record_allows(result, members) == members_validate(keywords, members, :at_least_one)
     }
   }
 
-  others = schema_of(keywords.additional_properties, edit room)
+  others = schema_of(keywords.additional_properties, detail, edit room)
   var fields = Map<Text, Field>()
   for name, property in keywords.properties {
     invariant every done, field in fields {
@@ -199,7 +216,7 @@ fn record_of(keywords: Keywords, edit room: Room) -> RecordSchema fails Refusal 
     invariant every given, _ in keywords.properties { _rest.has(given) or fields.has(given) }
 
     fields[name] =
-      field_of(schema_of(property, edit room), is_required: keywords.required.has(name))
+      field_of(schema_of(property, detail, edit room), is_required: keywords.required.has(name))
   }
 
   // Requiring a name doesn't stop it from being an additional property.

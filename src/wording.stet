@@ -22,6 +22,7 @@ pub fn describe_schema(schema: Schema) -> Text {
     :record(record) => describe_record(record)
     :any_of([]) => "nothing"
     :any_of(branches) => block("any of", branches.map(branch => describe_schema(branch)))
+    :all_of(all) => describe_schema(all.merged)
   }
 }
 
@@ -52,6 +53,7 @@ fn describe_field(field: Field) -> Text {
 
 pub fn describe_clash(clash: Clash) -> Text {
   var lines = List<Text>(), stated = Set<(Size, List<PathPart>)>()
+  choices = Choices.of(clash.constraints)
   for constraint in clash.constraints {
     // Each source says just once that a place has to be a record or a list.
     var kinds = ""
@@ -64,14 +66,49 @@ pub fn describe_clash(clash: Clash) -> Text {
       }
     }
 
-    lines.push(describe_constraint(constraint, preface: kinds))
+    lines.push(describe_in_clash(constraint, choices, preface: kinds))
   }
 
   place = describe_path(clash.path.map(name => PathPart.field(name)))
   "{place} is impossible:\n{indented(lines)}"
 }
 
-pub fn describe_constraint(constraint: Constraint, preface: Str = "") -> Text {
+// A document can offer several choices for one value. This has the paths to those that a clash
+// quotes, by their source and the words for their place.
+type Choices { paths: Map<(Size, Text), List<List<PathPart>>> = Map() }
+
+fn Choices.of(constraints: [Constraint]) -> Choices {
+  var choices = Choices {}
+  for constraint in constraints {
+    for at, level in constraint.path {
+      path = constraint.path[..at]
+      if level is :alternative(_) and path.any(each => each is :part(_)) {
+        choices.paths.get_or_insert(place_of(constraint, path), []).push_unique(copy path)
+      }
+    }
+  }
+
+  choices
+}
+
+fn place_of(constraint: Constraint, path: [PathPart]) -> (Size, Text) {
+  (constraint.source_index, describe_path(path) + describe_alternatives(path, _ => ""))
+}
+
+// Numbers the choice at this level of the constraint's path, if it could be taken for another.
+fn Choices.label(self, constraint: Constraint, at: Size) -> Text {
+  if @paths.is_empty() { return "" }
+  path = constraint.path.first_items(at)
+  rivals = @paths.get(place_of(constraint, path)) else return ""
+  index = rivals.find_where(rival => rival == path) else return ""
+  if rivals.size > 1 { " of choice {index + 1}" } else { "" }
+}
+
+pub fn describe_constraint(constraint: Constraint) -> Text {
+  describe_in_clash(constraint, Choices {}, preface: "")
+}
+
+fn describe_in_clash(constraint: Constraint, choices: Choices, preface: Str) -> Text {
   verb = match constraint.rule {
     :required | :forbidden => "is"
     :min_characters(_) | :max_characters(_) | :min_items(_) | :max_items(_) => "must have"
@@ -81,7 +118,7 @@ pub fn describe_constraint(constraint: Constraint, preface: Str = "") -> Text {
   source = describe_label(constraint.source)
   subject = describe_path(constraint.path)
   var text = "{source}: {preface}{subject} {verb} {describe_rule(constraint.rule)}"
-  text.add(describe_alternatives(constraint.path))
+  text.add(describe_alternatives(constraint.path, at => choices.label(constraint, at)))
   if constraint.path.any(level => level is :other_fields(_)) {
     text.add(" (* is any field that {source} doesn't name)")
   }
@@ -90,12 +127,13 @@ pub fn describe_constraint(constraint: Constraint, preface: Str = "") -> Text {
 }
 
 // Says which alternatives a path goes through, as the end of a sentence.
-fn describe_alternatives(path: [PathPart]) -> Text {
+fn describe_alternatives(path: [PathPart], label: fn(Size) -> Text) -> Text {
   var text = ""
   for at, level in path {
     if level is :alternative(alternative) {
       place = describe_path(path[..at])
-      text.add(", in alternative {alternative.index + 1} of {alternative.count} for {place}")
+      position = "{alternative.index + 1} of {alternative.count}{label(at)}"
+      text.add(", in alternative {position} for {place}")
     }
   }
 
@@ -104,7 +142,7 @@ fn describe_alternatives(path: [PathPart]) -> Text {
 
 pub fn describe_unwritable(unwritable: Unwritable) -> Text {
   rule = "{describe_path(unwritable.path)} must be {describe_spacing(unwritable.spacing)}"
-  "JSON Schema can't say that {rule}{describe_alternatives(unwritable.path)}"
+  "JSON Schema can't say that {rule}{describe_alternatives(unwritable.path, _ => "")}"
 }
 
 pub fn describe_problem(problem: Problem) -> Text {
@@ -168,7 +206,7 @@ fn describe_path(path: [PathPart]) -> Text {
       :field(name) => text.add("{dot}{describe_name(name)}")
       :other_fields(_) => text.add("{dot}*")
       :items => text.add("[]")
-      :alternative(_) => {}
+      :alternative(_) | :part(_) => {}
     }
   }
 

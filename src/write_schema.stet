@@ -31,6 +31,7 @@ pub spec fn is_writable(schema: Schema) -> Bool {
       if field is :required(inner) | :optional(inner) { is_writable(inner) }
     }
     :any_of(branches) => every branch in branches { is_writable(branch) }
+    :all_of(all) => is_writable(all.merged)
   }
 }
 
@@ -66,6 +67,7 @@ fn subschema_of(schema: Schema) -> Subschema fails Unwritable {
     }
     :record(record) => keywords_of_record(record)
     :any_of(branches) => Keywords { any_of: subschemas_of(branches) }
+    :all_of(all) => return subschema_of(all.merged)
   }
 
   :object(Frozen.of(keywords))

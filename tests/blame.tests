@@ -115,6 +115,7 @@ fn meaning_of_level(own: [Constraint], reading: Reading, depth: Size, level: Pat
     :other_fields(named) =>
       (record(named.map(name => (name[..], Field.optional(:anything))), inner), list(:anything))
     :items => (list(inner), record([]))
+    :part(_) => return inner
     :alternative(alternative) => return :any_of(List.filled_by(alternative.count, index => {
       if index == alternative.index { return inner }
       meaning_inside(own, reading, depth, :alternative(Alternative { ..alternative, index }))
@@ -152,6 +153,8 @@ table meaning_of_rule(rule: Rule) -> Schema {
 pub fn is_written(schema: Schema, path: [PathPart], rule: Rule) -> Bool {
   level = path.first() else return has_rule(schema, rule)
   match (schema, level) {
+    (:all_of(all), :part(index)) => is_written(all.parts[index], path[1..], rule)
+    (:all_of(all), _) => all.record is some(fields) and is_written(:record(fields), path, rule)
     (:record(fields), :field(name)) => match fields.fields.get(name) {
       some(:required(_)) if path.size == 1 and rule is :required => true
       some(:required(inner) | :optional(inner)) => is_written(inner, path[1..], rule)
@@ -170,6 +173,7 @@ pub fn is_written(schema: Schema, path: [PathPart], rule: Rule) -> Bool {
 fn has_rule(schema: Schema, rule: Rule) -> Bool {
   match (schema, rule) {
     (:nothing, :forbidden) => true
+    (:all_of(all), :kind(:record)) => all.record is not none
     (:any_of(branches), :forbidden) => branches.is_empty()
     (:whole(_), :kind(:whole)) | (:text(_), :kind(:text)) => true
     (:list(_), :kind(:list)) | (:record(_), :kind(:record)) => true

@@ -6,6 +6,7 @@ import ./blame { check_clashes }
 import ./clashes { clashes_of }
 import ./read_clashes { clash_of }
 import ./records { some_record }
+import ./shared_fields { many }
 import ./standard { some_document }
 import ./writing { written }
 
@@ -61,4 +62,82 @@ test "a clash says that nothing is allowed only where a document does" {
       expect not clash.constraints.any(each => each.rule is :forbidden | :max_items(0))
     }
   }
+}
+
+test "allowed values and types that conflict are quoted" {
+  expect clash_of([`{"type":"integer","const":"a"}`]) == """
+    the value is impossible:
+      0: the value must be "a"
+      0: the value must be a whole number
+    """
+  expect clash_of([`{"const":3,"oneOf":[{"const":1,"title":"One"},{"const":2,"title":"Two"}]}`])
+    == """
+      the value is impossible:
+        0: the value must be 3
+        0: the value must be one of 1, 2
+      """
+}
+
+test "so are the rules for a list's length and its items" {
+  expect clash_of([`{"type":"array","minItems":2,"allOf":[{"maxItems":1}]}`]) == """
+    the value is impossible:
+      0: the value must have at least 2 items
+      0: the value must have at most 1 item
+    """
+  document = `{"type":"array","items":{"type":"null"},"allOf":[{"items":{"type":"string"}}]}`
+  expect clash_of([document, `{"type":"array","minItems":1}`]) == """
+    the value is impossible:
+      0: [] must be null
+      0: [] must be text
+      1: the value must have at least 1 item
+    """
+}
+
+test "one rule says that it needs a record, if another in its document wants something else" {
+  document =
+    `{"type":"object","required":["a"],"anyOf":[{"type":"null"},` + `{"properties":{"a":false}}]}`
+  expect clash_of([document]) == """
+    the value is impossible:
+      0: the value must be a record, and a is required
+      0: the value must be null, in alternative 1 of 2 for the value
+      0: a is forbidden, in alternative 2 of 2 for the value
+    """
+}
+
+test "two choices for one value are told apart" {
+  document = `{"type":"integer","anyOf":[{"maximum":1},{"minimum":9}],`
+    + `"oneOf":[{"const":3},{"minimum":4,"maximum":5}]}`
+  expect clash_of([document]) == """
+    the value is impossible:
+      0: the value must be at most 1, in alternative 1 of 2 of choice 1 for the value
+      0: the value must be at least 9, in alternative 2 of 2 of choice 1 for the value
+      0: the value must be 3, in alternative 1 of 2 of choice 2 for the value
+      0: the value must be at least 4, in alternative 2 of 2 of choice 2 for the value
+      0: the value must be at most 5, in alternative 2 of 2 of choice 2 for the value
+    """
+}
+
+test "a conflict with the one variant that a document picks names no alternative" {
+  variant = `{"properties":{"kind":{"const":#},"port":{"type":"integer","minimum":1024}}}`
+  document = `{"type":"object","required":["kind"],`
+    + `"properties":{"kind":{"const":7},"port":{"const":80}},"oneOf":[`
+    + many(100, variant)
+    + "]}"
+  expect clash_of([document, `{"type":"object","required":["port"]}`]) == """
+    port is impossible:
+      1: port is required
+      0: port must be 80
+      0: port must be at least 1024
+    """
+}
+
+test "a document is still read if there's no room to keep its rules" {
+  document = `{"type":"object","$defs":{"a":{"enum":[`
+    + many(1000, "#")
+    + `]}},"properties":{`
+    + many(200, `"f#":{"const":-1,"$ref":"@"}`).replace("@", "#/$defs/a")
+    + "}}"
+  cramped = read_schema(document, max_extra_bytes: 0)
+  expect cramped is :record(fields) and fields.fields["f0"] is :forbidden
+  expect intersection([cramped]) == intersection([read_schema(document)])
 }

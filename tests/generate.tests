@@ -151,6 +151,7 @@ fn scaled(schema: Schema, scale: Scale) -> Schema {
       scaled(inner.others, scale),
     )
     :any_of(branches) => :any_of(branches.map(branch => scaled(branch, scale)))
+    :all_of(_) => panic("only reading makes one")
   }
 }
 

@@ -9,13 +9,18 @@ const names: List<Text> = ["a", "b", "c"]
 pub fn some_record(edit rng: Rng, depth: Int = 2) -> Text {
   var properties = List<Text>()
   for name in names {
-    if rng.below(2) == 0 { properties.push("\"{name}\":{some_field(edit rng, name, depth)}") }
+    if rng.below(2) == 0 {
+      properties.push("\"{name}\":{some_field(edit rng, name, depth)}")
+    }
   }
 
   required = json.encode(names.filter(_ => rng.below(3) == 0))
-  var keywords = "\"type\":\"object\",\"required\":{required},"
-    + "\"properties\":\{{properties.join(",")}}"
-  if rng.below(8) == 0 { keywords.add(",\"additionalProperties\":{some_number(edit rng)}") }
+  var keywords =
+    "\"type\":\"object\",\"required\":{required}," + "\"properties\":\{{properties.join(",")}}"
+  if rng.below(8) == 0 {
+    keywords.add(",\"additionalProperties\":{some_number(edit rng)}")
+  }
+
   if depth > 0 and rng.below(3) == 0 {
     keywords.add(",\"allOf\":[{some_record(edit rng, depth - 1)}]")
   }

@@ -10,7 +10,7 @@ spec fn Piece.is_from(self, sources: [Source]) -> Bool {
   sources.get(@origin.source_index) is some(source)
     and source.name == @origin.source
     and identical(schema_along(source.schema, @origin.path), some(@schema))
-    and if @schema is :record(record) { @named.value == record.fields.keys() }
+    and if record_in(@schema) is some(record) { @named.value == record.fields.keys() }
 }
 
 // True if each piece is what a source of its own says about the field that the names lead to.
@@ -38,7 +38,7 @@ spec fn are_suspects(all: [Constraint], names: [Text], sources: [Source]) -> Boo
 // True if one of the pieces requires the field, and `need` says so.
 spec fn is_need_of(pieces: [Piece], name: Text, need: Constraint) -> Bool {
   need.rule is :required and any piece in pieces {
-    piece.schema is :record(record)
+    record_in(piece.schema) is some(record)
       and record.fields.get(name) is some(:required(_))
       and need.source == piece.origin.source
       and need.source_index == piece.origin.source_index

@@ -47,7 +47,7 @@ spec fn Draft.accounts_for(self, constraint: Constraint, all: [Constraint], dept
   require depth >= 0
 
   match constraint.path.get(depth) {
-    none | some(:items) => every value: Value {
+    none | some(:items | :part(_)) => every value: Value {
       if all_allow(@parts, value) { meets(all, constraint, depth, value) }
     }
     some(:field(name)) => @fields.has(name)
