@@ -1,0 +1,87 @@
+// A required field that stands beside a union clashes as it would without the union.
+
+import intersect { Source, merge, read_schema }
+import ./shared_fields { many }
+import ./writing { written }
+
+// Returns the merged document, or the contradiction.
+fn merged(platform: Str, policy: Str) -> Text {
+  sources = [
+    Source { name: "platform", schema: read_schema(platform) },
+    Source { name: "policy", schema: read_schema(policy) },
+  ]
+
+  written(merge(sources) catch contradiction { return "{contradiction}" })
+}
+
+const kinds = `{"type":"object","required":["memory","cpu","kind"],"properties":{`
+  + `"memory":{"type":"integer","minimum":128},"cpu":{"type":"integer","minimum":2}},`
+  + `"oneOf":[{"properties":{"kind":{"const":"a"}}},{"properties":{"kind":{"const":"b"}}}]}`
+
+const limits = `{"type":"object","properties":{"memory":{"type":"integer","maximum":64},`
+  + `"cpu":{"type":"integer","maximum":1}}}`
+
+const memory_clash = """
+  memory is impossible:
+    platform: memory is required
+    platform: memory must be at least 128
+    policy: memory must be at most 64
+  """
+
+test "each impossible field beside a union gets its own clash" {
+  cpu_clash = """
+    cpu is impossible:
+      platform: cpu is required
+      platform: cpu must be at least 2
+      policy: cpu must be at most 1
+    """
+  expect merged(kinds.replace("oneOf", each("oneOf", "anyOf")), limits)
+    == "{memory_clash}\n{cpu_clash}"
+}
+
+test "so does one that's further in, and comes by a reference" {
+  platform = `{"type":"object","required":["job"],"properties":{"job":{"type":"object","allOf":[`
+    + `{"$ref":"#/$defs/base"},{"anyOf":[{"required":["image"]},{"required":["script"]}]}]}},`
+    + `"$defs":{"base":{"type":"object","properties":{"memory":{"type":"integer","minimum":128}}}}}`
+  policy = `{"type":"object","properties":{"job":{"type":"object","required":["memory"],`
+    + `"properties":{"memory":{"type":"integer","maximum":64}}}}}`
+  expect merged(platform, policy) == """
+    job.memory is impossible:
+      platform: job is required
+      policy: job.memory is required
+      platform: job.memory must be at least 128
+      policy: job.memory must be at most 64
+    """
+}
+
+test "unions that multiply don't hold up a clash that they play no part in" {
+  set_time_limit(10s)
+  switch = `{"oneOf":[{"properties":{"s#":{"const":true}},"required":["o#"]},`
+    + `{"properties":{"s#":{"const":false}}}]}`
+  platform = `{"type":"object","required":["memory",`
+    + many(10, `"s#"`)
+    + `],"properties":{"memory":{"type":"integer","minimum":128}},"allOf":[`
+    + many(10, switch)
+    + "]}"
+  expect merged(platform, limits) == memory_clash
+}
+
+test "nor does a long union beside many fields" {
+  set_time_limit(10s)
+  platform = `{"type":"object","required":["kind","memory"],"properties":{`
+    + `"memory":{"type":"integer","minimum":128},`
+    + many(50, `"f#":{"type":["string","null"]}`)
+    + `},"oneOf":[`
+    + many(300, `{"properties":{"kind":{"const":"k#"}}}`)
+    + "]}"
+  expect merged(platform, limits) == memory_clash
+}
+
+test "a union and the fields beside it merge into one schema" {
+  policy = `{"type":"object","properties":{"memory":{"type":"integer","maximum":256},`
+    + `"kind":{"enum":["b","c"]}}}`
+  expect merged(kinds, policy)
+    == `{"type":"object","properties":{"memory":{"type":"integer","minimum":128,"maximum":256},`
+      + `"cpu":{"type":"integer","minimum":2},"kind":{"const":"b"}},`
+      + `"required":["memory","cpu","kind"]}`
+}
