@@ -1,6 +1,10 @@
 // A required field that stands beside a union clashes as it would without the union.
 
 import intersect { Source, merge, read_schema }
+import random
+import ./blame { check_clashes }
+import ./clashes { clashes_of }
+import ./records { some_record, with_unions }
 import ./shared_fields { many }
 import ./writing { written }
 
@@ -84,4 +88,28 @@ test "a union and the fields beside it merge into one schema" {
     == `{"type":"object","properties":{"memory":{"type":"integer","minimum":128,"maximum":256},`
       + `"cpu":{"type":"integer","minimum":2},"kind":{"const":"b"}},`
       + `"required":["memory","cpu","kind"]}`
+}
+
+test "adding unions to documents hides no field's clash, and puts no alternative in it" {
+  var rng = random.new(each(0..1500))
+  documents = List.filled_by(1 + rng.below(3), _ => some_record(edit rng))
+  schemas = documents.map(document => read_schema(with_unions(edit rng, document)))
+  check_clashes(schemas)
+
+  found = clashes_of(schemas)
+  for expected in clashes_of(documents.map(document => read_schema(document))) {
+    expect found.any(clash => clash.path == expected.path and not "{clash}".contains("alternative"))
+  }
+}
+
+test "a field's own union isn't blamed if the rules outside it are enough" {
+  field = `{"type":"object","required":["memory"],"properties":{"memory":#}}`
+  choice = `"anyOf":[{"type":"integer","minimum":256},{"const":"auto"}]`
+  schemas = [
+    each("\{{choice}}", `{"type":["integer","string"],` + choice + "}"),
+    `{"type":"integer","minimum":128}`,
+    `{"type":"integer","maximum":64}`,
+  ].map(schema => read_schema(field.replace("#", schema)))
+  expect clashes_of(schemas).map(clash => clash.constraints.map(each => each.rule))
+    == [[:required, :at_least(128), :at_most(64)]]
 }

@@ -39,3 +39,27 @@ fn some_number(edit rng: Rng) -> Text {
   keyword = rng.choice(["minimum", "maximum", "const"]) else panic("not empty")
   "\{\"type\":\"integer\",\"{keyword}\":{rng.below(4)}}"
 }
+
+// Returns the document with a union beside the rules of some of its records, lists and numbers. The
+// unions may clash with anything.
+pub fn with_unions(edit rng: Rng, document: Str) -> Text {
+  pieces = document.split_text(`"type":`).list()
+  var text = copy pieces[0]
+  for piece in pieces[1..] {
+    if rng.below(3) == 0 { text.add(some_union(edit rng, piece)) }
+    text.add(`"type":` + piece)
+  }
+
+  text
+}
+
+// `rest` begins with the type that the union stands beside.
+fn some_union(edit rng: Rng, rest: Str) -> Text {
+  alternatives = List.filled_by(2 + rng.below(2), _ => {
+    if rest.starts_with(`"object"`) { return some_record(edit rng, 0) }
+    if rest.starts_with(`"integer"`) { return some_number(edit rng) }
+    "\{\"maxItems\":{rng.below(3)}}"
+  })
+
+  "\"anyOf\":[{alternatives.join(",")}],"
+}
