@@ -3,26 +3,39 @@
 
 import ./combine
 import ./covering { covers }
+import ./meet { has_alternatives, intersection }
 import ./overlap { has_value, overlaps }
 import ./refusals { Refusal }
 import ./room { Room }
-import ./schemas { Field, RecordSchema, Schema, all_allow, allows, field_allows, record_allows }
+import ./schemas {
+  Field, RecordSchema, Schema, all_allow, allows, field_allows, record_allows, record_in,
+}
 import ./simplify { pruned_field, pruned_list }
 import ./tags { listed_values }
 import ./values { Value }
 
-// Rules that all apply. Those about a record's fields that are outside every alternative are
-// gathered in `record`, so that a clash can follow its required fields.
+// Rules that all apply, and what they come to. Those about a record's fields that are outside every
+// alternative are gathered in `record`, so that a clash can follow its required fields. If there's
+// neither a record nor a part, `merged` is a choice that stands alone, and is quoted as part 0.
 pub type AllOf {
   pub readonly record: RecordSchema?,
   pub readonly parts: List<Schema>,
   pub readonly merged: Schema,
 }
-  claim every value: Value {
+  claim (@record is none and @parts.is_empty()) or every value: Value {
     allows(@merged, value) == rules_allow(@record, @parts, value)
   }
 
 AllOf is Equal
+
+pub fn AllOf.stands_alone(self) -> Bool { @record is none and @parts.is_empty() }
+
+// Marks a choice as a document's. A clash does without those if it can, which it doesn't for one
+// that's built in code.
+pub fn marked(take schema: Schema) -> Schema {
+  if schema is not :any_of(_) { return schema }
+  :all_of(Frozen.of(AllOf { record: none, parts: [], merged: schema }))
+}
 
 pub spec fn rules_allow(record: RecordSchema?, parts: [Schema], value: Value) -> Bool {
   (if record is some(fields) { value is :record(members) and record_allows(fields, members) })
@@ -35,14 +48,26 @@ pub fn keeping_rules(inputs: [Schema], edit room: Room) -> Schema fails Refusal 
     every value: Value { allows(result, value) == all_allow(inputs, value) }
   }
 
+  // allow(may-not-terminate): `combine` goes one level into records or lists before it calls this.
   if are_alike(inputs) { return combine.all_of(inputs, :kept, edit room) }
 
-  before = room
-  merged = combine.all_of(inputs.map(input => merged_form(input)), :merged, edit room)
-  if not has_impossible_part(merged) { return merged }
+  // More rules would add nothing to a conflict, unless they're about fields.
+  if inputs is [:all_of(_), later]
+      and record_in(later) is none
+      and clash_outside_choices(inputs[..1]) {
+    return copy inputs[0]
+  }
 
-  var rules = flattened(inputs)
-  if has_value(merged) { rules = settled(rules, merged) }
+  before = room
+  merged = combine.all_of(inputs.map(input => viewed(input, :merged)), :merged, edit room)
+  is_conflicted = may_hide_a_conflict(merged, inputs)
+  if not is_conflicted and not has_alternatives(merged) { return merged }
+
+  var rules = settled(flattened(inputs), merged)
+  if not is_conflicted and is_shorter(merged, rules) {
+    rules.retain(rule => rule is not :any_of(_))
+    rules.push(merged)
+  }
 
   kept = gathered(rules, merged, edit room)
   room.keep_only(kept, before)
@@ -54,6 +79,22 @@ fn are_alike(inputs: [Schema]) -> Bool {
   inputs.count(input => input is not :anything) <= 1
     or inputs.all(input => input is :anything | :record(_))
     or inputs.all(input => input is :anything | :list(_))
+}
+
+// True if `merged` allows no value at some place, since that may be all that's left of a conflict.
+// But where no rule limits the values of other fields, a closed record was written that way.
+fn may_hide_a_conflict(merged: Schema, inputs: [Schema]) -> Bool {
+  limits_others = inputs.any(input => any_inside(input, each => {
+    record_in(each) is some(record) and record.others is not :anything | :nothing
+  }))
+
+  merged is :nothing or any_inside(merged, each => match each {
+    :list(list) => list.items is :nothing
+    :record(record) => (limits_others and record.others is :nothing)
+      or record.fields.any((_, field) => field is :forbidden)
+    :any_of(branches) => branches.has(:nothing)
+    else => false
+  })
 }
 
 // The rules have to come to `merged`.
@@ -81,6 +122,7 @@ fn flattened(inputs: [Schema]) -> List<Schema> {
   for input in inputs {
     match input {
       :anything => {}
+      :all_of(all) if all.stands_alone() => rules.append(flattened([all.merged]))
       :all_of(all) => {
         if all.record is some(record) { rules.push(:record(record)) }
         rules.append(flattened(all.parts))
@@ -106,39 +148,113 @@ fn settled(rules: [Schema], merged: Schema) -> List<Schema> {
 
 fn narrowed(rule: Schema, outside: [Schema], merged: Schema) -> Schema {
   :any_of(branches) = rule else return rule
+
+  // Each alternative may be part of a conflict. But if only one is the record that's needed, its
+  // required fields can have clashes of their own.
+  if not has_value(merged) {
+    records = branches.filter(branch => record_count(branch) > 0)
+    return if records is [only] and outside.any(other => other is :record(_)) { only } else { rule }
+  }
+
   left = branches.filter(branch => outside.all(other => overlaps(other, branch)))
   left.first_where(branch => left.size == 1 or covers(branch, merged)) else :any_of(left)
 }
 
-// Returns what the schema's rules come to, at every depth.
-fn merged_form(schema: Schema) -> Schema {
-  claim every value: Value { allows(result, value) == allows(schema, value) }
+// True unless the choices only multiply records, each of which then has a copy of the other rules.
+// Where choices rule out each other's alternatives, it takes fewer words to quote what's left.
+fn is_shorter(merged: Schema, rules: [Schema]) -> Bool {
+  var product = 1
+  for rule in rules {
+    if rule is :any_of(_) { product = product.saturating_mul(record_count(rule)) }
+  }
+
+  rules.any(rule => rule is :any_of(_)) and record_count(merged) < max(product, 2)
+}
+
+// Returns how many of the schema's alternatives accept records.
+fn record_count(schema: Schema) -> Int {
+  claim result >= 0
+  claim if result == 0 {
+    every members: Map<Text, Value> { not allows(schema, :record(members)) }
+  }
 
   match schema {
-    :anything | :nothing | :one_of(_) | :whole(_) | :text(_) => schema
-    :list(list) => pruned_list(merged_form(list.items), list.lengths)
-    :record(record) => merged_record(record)
-    :any_of(branches) => :any_of(branches.map(branch => merged_form(branch)))
-    :all_of(all) => all.merged
+    :anything | :record(_) => 1
+    :nothing | :one_of(_) | :whole(_) | :text(_) | :list(_) => 0
+    :any_of(branches) => {
+      var count = 0
+      for branch in branches { count = count.saturating_add(record_count(branch)) }
+      count
+    }
+    :all_of(all) => record_count(all.merged)
   }
 }
 
-fn merged_record(record: RecordSchema) -> Schema {
+// Returns true only if no value satisfies all the inputs. It looks at the rules outside their
+// choices, which can save multiplying those.
+pub fn clash_outside_choices(inputs: [Schema]) -> Bool {
+  claim if result {
+    every value: Value { not all_allow(inputs, value) }
+  }
+
+  // allow(may-not-terminate): the views have no `:all_of`, so their intersection stops here.
+  inputs.any(input => any_inside(input, each => each is :all_of(all) and not all.stands_alone()))
+    and intersection(inputs.map(input => viewed(input, :outside_choices))) is :nothing
+}
+
+// What a schema's rules come to, or what those outside every alternative do.
+type View = merged | outside_choices
+
+// The result has no `:all_of` at any depth.
+fn viewed(schema: Schema, view: View) -> Schema {
   claim every value: Value {
-    allows(result, value) == (value is :record(members) and record_allows(record, members))
+    if allows(schema, value) {
+      allows(result, value)
+    } else if view is :merged {
+      not allows(result, value)
+    }
+  }
+
+  match (schema, view) {
+    (:anything | :nothing | :one_of(_) | :whole(_) | :text(_), _) => schema
+    (:list(list), _) => pruned_list(viewed(list.items, view), list.lengths)
+    (:record(record), _) => viewed_record(record, view)
+    (:any_of(branches), :merged) => :any_of(branches.map(branch => viewed(branch, view)))
+    (:any_of(_), :outside_choices) => :anything
+    (:all_of(all), :merged) => viewed(all.merged, view)
+    (:all_of(all), :outside_choices) => {
+      var rules = all.parts.map(part => viewed(part, view))
+      if all.record is some(record) { rules.push(viewed_record(record, view)) }
+      intersection(rules)
+    }
+  }
+}
+
+fn viewed_record(record: RecordSchema, view: View) -> Schema {
+  claim every value: Value {
+    if allows(:record(record), value) {
+      allows(result, value)
+    } else if view is :merged {
+      not allows(result, value)
+    }
   }
 
   var fields = Map<Text, Field>()
   for name, field in record.fields {
-    invariant every done, merged in fields {
-      record.fields.get(done) is some(given)
-        and every member: Value? { field_allows(merged, member) == field_allows(given, member) }
+    invariant every done, seen in fields {
+      record.fields.get(done) is some(given) and every member: Value? {
+        if field_allows(given, member) {
+          field_allows(seen, member)
+        } else if view is :merged {
+          not field_allows(seen, member)
+        }
+      }
     }
 
     invariant every given, _ in record.fields { _rest.has(given) or fields.has(given) }
 
     schema: Schema = if field is :required(inner) | :optional(inner) {
-      merged_form(inner)
+      viewed(inner, view)
     } else {
       :nothing
     }
@@ -146,20 +262,24 @@ fn merged_record(record: RecordSchema) -> Schema {
     fields[name] = pruned_field(schema, is_required: field is :required(_)) else return :nothing
   }
 
-  :record(RecordSchema { fields, others: merged_form(record.others) })
+  :record(RecordSchema { fields, others: viewed(record.others, view) })
 }
 
-// True if the schema allows no value at some place, which may be all that's left of a conflict.
-fn has_impossible_part(schema: Schema) -> Bool {
-  match schema {
-    :anything | :one_of(_) | :whole(_) | :text(_) => false
-    :nothing => true
-    :list(list) => has_impossible_part(list.items)
-    :record(record) => has_impossible_part(record.others) or record.fields.any((_, field) => {
-      field is :forbidden
-        or (field is :required(inner) | :optional(inner) and has_impossible_part(inner))
-    })
-    :any_of(branches) => branches.any(branch => has_impossible_part(branch))
-    :all_of(all) => has_impossible_part(all.merged)
+// True if the test holds of the schema, or of any rule inside it.
+fn any_inside(schema: Schema, test: fn(Schema) -> Bool) -> Bool {
+  test(schema) or match schema {
+    :anything | :nothing | :one_of(_) | :whole(_) | :text(_) => false
+    :list(list) => any_inside(list.items, test)
+    :record(record) => any_in_record(record, test)
+    :any_of(branches) => branches.any(branch => any_inside(branch, test))
+    :all_of(all) if all.stands_alone() => any_inside(all.merged, test)
+    :all_of(all) => all.parts.any(part => any_inside(part, test))
+      or (all.record is some(record) and any_in_record(record, test))
   }
+}
+
+fn any_in_record(record: RecordSchema, test: fn(Schema) -> Bool) -> Bool {
+  any_inside(record.others, test) or record.fields.any((_, field) => {
+    field is :required(inner) | :optional(inner) and any_inside(inner, test)
+  })
 }

@@ -137,14 +137,23 @@ fn clashes_at(edit trail: Trail, pieces: [Piece], sources: ProofOnly<List<Source
     _ = trail.needs.pop()
   }
 
-  if not found.is_empty() { return found }
+  // Clashes further in stand for a field's own, unless they all turn on a document's alternatives.
+  is_explained = found.any(
+    clash => trail.names.is_empty()
+      or not clash.constraints.any(each => is_in_documents_choice(each))
+  )
+  if is_explained { return found }
 
   var suspects = constraints_of_all(pieces, proof_only(trail.names), sources)
+  is_outside_choices = drop_choices(edit suspects, depth: trail.names.size)
+  if not is_outside_choices and not found.is_empty() { return found }
+
   drop_unneeded(edit suspects, 0, suspects.size, depth: trail.names.size)
   proof if is_ready { trail_clashes(trail.needs, suspects, trail.names, 0) }
   prove (trail.needs + suspects)[..trail.needs.size] == trail.needs
     and (trail.needs + suspects)[trail.needs.size..] == suspects
-  [Clash { path: trail.names, constraints: trail.needs + suspects }]
+  found.push(Clash { path: trail.names, constraints: trail.needs + suspects })
+  found
 }
 
 // `names` leads to the place that the pieces are about.
@@ -232,6 +241,29 @@ fn Piece.field(self, name: Text) -> Piece? {
 
   level: PathPart = if record.fields.has(name) { :field(name) } else { :other_fields(@named) }
   Piece(@origin.inside(level), schema)
+}
+
+// Removes the suspects that are in a document's alternatives, if the rest clash without them.
+// Returns true if it did.
+fn drop_choices(edit suspects: List<Constraint>, depth: Size) -> Bool {
+  spec is_ready = is_laid_out(old suspects) and starts_alike(old suspects, depth)
+
+  claim every each in suspects { (old suspects).has(each) }
+  claim if is_ready { is_laid_out(suspects) }
+  claim if is_ready and cannot_be_met(old suspects, depth) { cannot_be_met(suspects, depth) }
+
+  outside = suspects.filter(each => not is_in_documents_choice(each))
+  if outside.size == suspects.size or not are_contradictory(schemas_of(outside, depth)) {
+    return false
+  }
+
+  suspects = outside
+  true
+}
+
+fn is_in_documents_choice(constraint: Constraint) -> Bool {
+  at = constraint.path.find_where(level => level is :part(_)) else return false
+  constraint.path[at..].any(level => level is :alternative(_))
 }
 
 // Removes the suspects from `start` to `end` that the contradiction doesn't need. It tries them all

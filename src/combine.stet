@@ -72,7 +72,6 @@ fn both(a: Schema, b: Schema, detail: Detail, edit room: Room) -> Schema fails R
       items: both(x.items, y.items, detail, edit room),
       lengths: lengths.tighter(x.lengths, y.lengths),
     })
-    // allow(may-not-terminate): it only asks to combine records or lists, which go one level in.
     _ if detail is :kept => return keeping_rules([copy a, copy b], edit room)
     (:one_of(literals), other) | (other, :one_of(literals)) =>
       pruned_literals(accepted_literals(other, literals))

@@ -251,6 +251,8 @@ fn constraints_of_branches(branches: List<Schema>, origin: Origin) -> List<Const
 }
 
 fn constraints_of_rules(all: AllOf, origin: Origin) -> List<Constraint> {
+  if all.stands_alone() { return constraints_of(all.merged, origin.inside(:part(0))) }
+
   var found = List<Constraint>()
   if all.record is some(record) { found = constraints_of_record(record, origin) }
   for index, part in all.parts {

@@ -1,5 +1,6 @@
 // The intersection itself. The meet of two schemas accepts what both of them accept.
 
+import ./all_of { clash_outside_choices }
 import ./alternatives { union }
 import ./lengths
 import ./schemas {
@@ -19,6 +20,8 @@ pub fn intersection(inputs: [Schema]) -> Schema {
 
   claim is_pruned(result)
 
+  if clash_outside_choices(inputs) { return :nothing }
+
   var merged: Schema = :anything
   for input in inputs { merged = meet(merged, simplify(input)) }
   merged
@@ -35,12 +38,14 @@ pub fn are_contradictory(inputs: [Schema]) -> Bool {
     any common: Schema { is_common_to(common, inputs) }
   }
 
+  if clash_outside_choices(inputs) { return true }
+
   at = inputs.find_max_by(input => branch_count(input)) else {
     prove is_common_to(:anything, inputs)
     return false
   }
 
-  :any_of(branches) = inputs[at] else return intersection(inputs) is :nothing
+  :any_of(branches) = merged_top(inputs[at]) else return intersection(inputs) is :nothing
 
   // The input that's set aside below may be all that stops the alternatives of the rest from
   // multiplying. That's only harmless while few of them have any.
@@ -55,7 +60,11 @@ pub fn are_contradictory(inputs: [Schema]) -> Bool {
 }
 
 fn branch_count(schema: Schema) -> Size {
-  if schema is :any_of(branches) { branches.size } else { 0 }
+  if merged_top(schema) is :any_of(branches) { branches.size } else { 0 }
+}
+
+fn merged_top(schema: Schema) -> read Schema {
+  if schema is :all_of(all) { all.merged } else { schema }
 }
 
 // An input with no alternatives can only narrow those of the others, so it's best merged first. The

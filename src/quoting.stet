@@ -45,6 +45,7 @@ pub spec fn schema_inside(schema: Schema, level: PathPart) -> Schema? {
     (:any_of(branches), :alternative(alternative)) if alternative.count == branches.size =>
       branches[alternative.index]
     (:all_of(all), :part(index)) if index < all.parts.size => all.parts[index]
+    (:all_of(all), :part(0)) if all.stands_alone() => all.merged
     else => none
   }
 }

@@ -3,7 +3,7 @@
 //
 // It takes `oneOf` as `anyOf`. exclusive.stet finds where that would be wrong.
 
-import ./all_of { keeping_rules }
+import ./all_of { keeping_rules, marked }
 import ./combine { Detail }
 import ./documents {
   Counts, Keywords, NumberKeywords, Subschema, Type, keywords_validate, member_validates,
@@ -28,6 +28,18 @@ pub fn schema_of(subschema: Subschema, detail: Detail, edit room: Room) -> Schem
   }
 
   schema_among(subschema, Type.all, detail, edit room)
+}
+
+// The schema for a field or an item.
+fn inner_schema_of(subschema: Subschema, detail: Detail, edit room: Room) -> Schema fails Refusal {
+  claim if succeeds {
+    every value: Value {
+      allows(result, value) == validates(subschema, value, :at_least_one)
+    }
+  }
+
+  schema = schema_of(subschema, detail, edit room)
+  if detail is :kept { marked(schema) } else { schema }
 }
 
 // The result is only right for values of these types, which are all that the includer lets by.
@@ -170,7 +182,7 @@ fn schema_of_type(keywords: Keywords, kind: Type, detail: Detail, edit room: Roo
     :string => :text(lengths_of(keywords.characters) else return :nothing)
     :array => {
       lengths = lengths_of(keywords.item_counts) else return :nothing
-      :list(ListSchema { items: schema_of(keywords.items, detail, edit room), lengths })
+      :list(ListSchema { items: inner_schema_of(keywords.items, detail, edit room), lengths })
     }
     :object => :record(record_of(keywords, detail, edit room))
   }
@@ -206,7 +218,7 @@ fn record_of(keywords: Keywords, detail: Detail, edit room: Room) -> RecordSchem
     }
   }
 
-  others = schema_of(keywords.additional_properties, detail, edit room)
+  others = inner_schema_of(keywords.additional_properties, detail, edit room)
   var fields = Map<Text, Field>()
   for name, property in keywords.properties {
     invariant every done, field in fields {
@@ -215,8 +227,10 @@ fn record_of(keywords: Keywords, detail: Detail, edit room: Room) -> RecordSchem
 
     invariant every given, _ in keywords.properties { _rest.has(given) or fields.has(given) }
 
-    fields[name] =
-      field_of(schema_of(property, detail, edit room), is_required: keywords.required.has(name))
+    fields[name] = field_of(
+      inner_schema_of(property, detail, edit room),
+      is_required: keywords.required.has(name),
+    )
   }
 
   // Requiring a name doesn't stop it from being an additional property.

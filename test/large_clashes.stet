@@ -89,7 +89,7 @@ fn check_unions_that_play_no_part() {
 fn check_settled_unions() {
   no_kind = object(`"properties":{"kind":{"type":"string"}}`)
   for keywords in ["", `,"additionalProperties":false`] {
-    for (kinds, lines) in [("7", 4), ("7,8", 7)] {
+    for (kinds, lines) in [("7", 4), ("7,8", 5)] {
       picks = `{"properties":{"kind":{"enum":[` + kinds + "]}}}"
       ours = object(all_of("{variants(1000, keywords)},{picks}"))
       check("1,000 variants, of which it picks {kinds}", [ours, no_kind], lines)
@@ -100,6 +100,23 @@ fn check_settled_unions() {
   Place.items.check(
     "100 settled choices",
     object("{at_least},{all_of("{settles},{choices(100)}")}"),
+  )
+
+  // Each switch that's on needs the next one to be, so only 22 of their settings are left.
+  links = List.filled_by(20, at => {
+    link = `{"anyOf":[{"properties":{"s#":{"const":false}}},{"properties":{"s@":{"const":true}}}]}`
+    link.replace("#", "{at}").replace("@", "{at + 1}")
+  })
+
+  switches = many(21, `"s#":{"type":"boolean"}`)
+  Place.items.check(
+    "20 linked choices in a closed record",
+    object(
+      `"additionalProperties":false,"required":[`
+        + "{many(21, `"s#"`)}],\"properties\":\{{switches}},{all_of(links.join(","))}"
+    ),
+    object(`"properties":{"s0":{"const":true},"s20":{"const":false}}`),
+    more_lines: 22,
   )
 
   repeated = List.filled(5, variants(200)).join(",")

@@ -98,8 +98,28 @@ test "adding unions to documents hides no field's clash, and puts no alternative
 
   found = clashes_of(schemas)
   for expected in clashes_of(documents.map(document => read_schema(document))) {
-    expect found.any(clash => clash.path == expected.path and not "{clash}".contains("alternative"))
+    // A record that also has to be something else may first be reported at one of its fields, if
+    // a union that's left with one alternative makes that field impossible.
+    wants_two_kinds = expected.constraints.any(each => each.rule is :kind(:record))
+    expect found.any(clash => {
+      path = if wants_two_kinds {
+        clash.path.first_items(expected.path.size)
+      } else {
+        clash.path[..]
+      }
+
+      path == expected.path and not "{clash}".contains("alternative")
+    })
   }
+}
+
+test "a field's clash isn't hidden by one further in that turns on a union" {
+  platform = `{"type":"object","required":["job"],"properties":{"job":{"type":"object",`
+    + `"required":["n"],"properties":{"n":{"type":"integer","const":5,`
+    + `"anyOf":[{"maximum":1},{"minimum":9}]}}}}}`
+  policy = `{"type":"object","properties":{"job":{"type":"string"}}}`
+  expect clashes_of([read_schema(platform), read_schema(policy)]).map(clash => clash.path)
+    == [["job", "n"], ["job"]]
 }
 
 test "a field's own union isn't blamed if the rules outside it are enough" {

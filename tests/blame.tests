@@ -153,6 +153,7 @@ table meaning_of_rule(rule: Rule) -> Schema {
 pub fn is_written(schema: Schema, path: [PathPart], rule: Rule) -> Bool {
   level = path.first() else return has_rule(schema, rule)
   match (schema, level) {
+    (:all_of(all), :part(0)) if all.parts.is_empty() => is_written(all.merged, path[1..], rule)
     (:all_of(all), :part(index)) => is_written(all.parts[index], path[1..], rule)
     (:all_of(all), _) => all.record is some(fields) and is_written(:record(fields), path, rule)
     (:record(fields), :field(name)) => match fields.fields.get(name) {

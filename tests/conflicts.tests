@@ -22,6 +22,12 @@ test "a document that contradicts its base is explained like two sources" {
     """
 }
 
+test "so is one whose base may also be null" {
+  document = `{"type":"object","properties":{"port":{"const":80}},"allOf":[{`
+    + `"type":["object","null"],"required":["port"],"properties":{"port":{"const":443}}}]}`
+  expect clash_of([document]).starts_with("port is impossible:")
+}
+
 test "an optional field whose rules conflict is forbidden, and they're quoted if it's required" {
   document = `{"type":"object","properties":{`
     + `"n":{"type":"integer","allOf":[{"maximum":3},{"minimum":5}]}}}`
@@ -94,13 +100,15 @@ test "so are the rules for a list's length and its items" {
 }
 
 test "one rule says that it needs a record, if another in its document wants something else" {
-  document =
-    `{"type":"object","required":["a"],"anyOf":[{"type":"null"},` + `{"properties":{"a":false}}]}`
+  document = `{"type":"object","required":["a"],"anyOf":[{"type":"null"},`
+    + `{"properties":{"a":false}},{"properties":{"b":false},"required":["b"]}]}`
   expect clash_of([document]) == """
     the value is impossible:
       0: the value must be a record, and a is required
-      0: the value must be null, in alternative 1 of 2 for the value
-      0: a is forbidden, in alternative 2 of 2 for the value
+      0: the value must be null, in alternative 1 of 3 for the value
+      0: a is forbidden, in alternative 2 of 3 for the value
+      0: b is required, in alternative 3 of 3 for the value
+      0: b is forbidden, in alternative 3 of 3 for the value
     """
 }
 

@@ -19,12 +19,15 @@ fn choice(index: Int) -> Text {
 fn all_of(parts: Str) -> Text { `{"type":"object","allOf":[` + parts + "]}" }
 
 test "choices that multiply are read while they fit, and then refused" {
-  expect read_schema(all_of(joined(11, at => choice(at)))) is :any_of(found) and found.size == 2048
+  expect read_schema(all_of(joined(11, at => choice(at)))) is :all_of(all)
+    and all.merged is :any_of(found)
+    and found.size == 2048
   expect outcome(all_of(joined(40, at => choice(at)))) == out_of_room
 }
 
 test "choices that are repeated, or settled by an earlier rule, don't multiply" {
-  expect read_schema(all_of(joined(100, _ => choice(0)))) is :any_of([_, _])
+  expect read_schema(all_of(joined(100, _ => choice(0)))) is :all_of(all)
+    and all.merged is :any_of([_, _])
 
   settled = `{"required":[` + joined(100, at => "\"a{at}\"") + "]}"
   expect read_schema(all_of("{settled},{joined(100, at => choice(at))}")) is :record(_)
