@@ -33,6 +33,8 @@ pub fn AllOf.stands_alone(self) -> Bool { @record is none and @parts.is_empty() 
 // Marks a choice as a document's. A clash does without those if it can, which it doesn't for one
 // that's built in code.
 pub fn marked(take schema: Schema) -> Schema {
+  claim every value: Value { allows(result, value) == allows(old schema, value) }
+
   if schema is not :any_of(_) { return schema }
   :all_of(Frozen.of(AllOf { record: none, parts: [], merged: schema }))
 }
@@ -69,7 +71,8 @@ pub fn keeping_rules(inputs: [Schema], edit room: Room) -> Schema fails Refusal 
     rules.push(merged)
   }
 
-  kept = gathered(rules, merged, edit room)
+  (record, parts) = gathered(rules, edit room)
+  kept: Schema = :all_of(Frozen.of(AllOf { record, parts, merged }))
   room.keep_only(kept, before)
   kept
 }
@@ -97,21 +100,21 @@ fn may_hide_a_conflict(merged: Schema, inputs: [Schema]) -> Bool {
   })
 }
 
-// The rules have to come to `merged`.
-fn gathered(rules: [Schema], merged: Schema, edit room: Room) -> Schema fails Refusal {
-  var parts = List<Schema>()
-  record = combine.all_of(rules.filter(rule => rule is :record(_)), :kept, edit room)
-  list = combine.all_of(rules.filter(rule => rule is :list(_)), :kept, edit room)
-  if list is not :anything { parts.push(list) }
-  for rule in rules {
-    if rule is not :record(_) | :list(_) { parts.push(rule) }
+// Combines the rules that are records, and those that are lists.
+fn gathered(rules: [Schema], edit room: Room) -> (RecordSchema?, List<Schema>) fails Refusal {
+  claim if succeeds {
+    every value: Value {
+      rules_allow(result.0, result.1, value) == all_allow(rules, value)
+    }
   }
 
-  :all_of(Frozen.of(AllOf {
-    record: if record is :record(fields) { fields } else { none },
-    parts,
-    merged,
-  }))
+  records = combine.all_of(rules.filter(rule => rule is :record(_)), :kept, edit room)
+  lists = combine.all_of(rules.filter(rule => rule is :list(_)), :kept, edit room)
+  var parts = rules.filter(rule => rule is not :record(_) | :list(_))
+  if lists is not :anything { parts.insert(0, lists) }
+  if records is :record(record) { return (record, parts) }
+  if records is not :anything { panic("records whose rules are kept combine into a record") }
+  (none, parts)
 }
 
 // Returns the rules one by one. Values that have titles count as one list, and not as a choice.
@@ -138,6 +141,8 @@ fn flattened(inputs: [Schema]) -> List<Schema> {
 // Settles each choice as far as the other rules do. A union may have many alternatives that the
 // document itself rules out, and a clash would have to go through them all.
 fn settled(rules: [Schema], merged: Schema) -> List<Schema> {
+  claim if come_to(rules, merged) { come_to(result, merged) }
+
   outside = rules.filter(rule => rule is not :any_of(_))
   left = rules.map(rule => narrowed(rule, outside, merged))
   if left.count(rule => rule is :any_of(_)) == rules.size - outside.size { return flattened(left) }
@@ -146,7 +151,22 @@ fn settled(rules: [Schema], merged: Schema) -> List<Schema> {
   settled(flattened(left), merged)
 }
 
+spec fn come_to(rules: [Schema], merged: Schema) -> Bool {
+  every value: Value { all_allow(rules, value) == allows(merged, value) }
+}
+
+// Returns a rule that accepts no more than this one, but still all that `merged` does.
 fn narrowed(rule: Schema, outside: [Schema], merged: Schema) -> Schema {
+  claim every value: Value {
+    if allows(result, value) { allows(rule, value) }
+  }
+
+  claim every value: Value {
+    if allows(merged, value) and allows(rule, value) and all_allow(outside, value) {
+      allows(result, value)
+    }
+  }
+
   :any_of(branches) = rule else return rule
 
   // Each alternative may be part of a conflict. But if only one is the record that's needed, its
@@ -173,11 +193,6 @@ fn is_shorter(merged: Schema, rules: [Schema]) -> Bool {
 
 // Returns how many of the schema's alternatives accept records.
 fn record_count(schema: Schema) -> Int {
-  claim result >= 0
-  claim if result == 0 {
-    every members: Map<Text, Value> { not allows(schema, :record(members)) }
-  }
-
   match schema {
     :anything | :record(_) => 1
     :nothing | :one_of(_) | :whole(_) | :text(_) | :list(_) => 0

@@ -1,6 +1,6 @@
 // Takes schemas apart into single constraints.
 
-import ./all_of { AllOf }
+import ./all_of { AllOf, rules_allow }
 import ./meaning {
   alternatives_ask_less, meets_all, meets_alternative, obeys, parts_ask_less, requires_field,
 }
@@ -81,6 +81,15 @@ pub spec fn Origin.is_quoted_by(self, schema: Schema, constraints: [Constraint])
   }
 }
 
+// The same, for any schema that has this record's rules.
+spec fn Origin.is_record_quoted_by(self, record: RecordSchema, constraints: [Constraint]) -> Bool {
+  every schema: Schema {
+    if record_in(schema) is some(given) and identical(given, record) {
+      @is_quoted_by(schema, constraints)
+    }
+  }
+}
+
 // True if the constraints are all at this place, or further in.
 pub spec fn Origin.encloses(self, constraints: [Constraint]) -> Bool {
   every each in constraints {
@@ -135,16 +144,17 @@ fn constraints_of_items(items: Schema, origin: Origin) -> List<Constraint> {
 fn constraints_of_record(record: RecordSchema, origin: Origin) -> List<Constraint> {
   spec depth = origin.path.size
 
-  claim origin.is_quoted_by(:record(record), result)
+  claim origin.is_record_quoted_by(record, result)
   claim is_laid_out(result)
-  claim origin.encloses(result) and every each in result { each.path.size > depth }
+  claim origin.encloses(result)
+    and every each in result { each.path.get(depth) is some(:field(_) | :other_fields(_)) }
   claim every members: Map<Text, Value> {
     if meets_all(result, depth, :record(members)) { record_allows(record, members) }
   }
 
   var found = List<Constraint>()
   for name, field in record.fields {
-    invariant origin.is_quoted_by(:record(record), found)
+    invariant origin.is_record_quoted_by(record, found)
     invariant origin.encloses(found) and is_laid_out(found)
     invariant every each in found {
       each.path.get(depth) is some(:field(done)) and record.fields.has(done) and not _rest.has(done)
@@ -186,7 +196,7 @@ fn constraints_of_field(name: Text, field: Field, around: Origin) -> List<Constr
 
   claim every record: RecordSchema {
     if identical(record.fields.get(name), some(field)) {
-      around.is_quoted_by(:record(record), result)
+      around.is_record_quoted_by(record, result)
     }
   }
 
@@ -250,13 +260,38 @@ fn constraints_of_branches(branches: List<Schema>, origin: Origin) -> List<Const
   found
 }
 
-fn constraints_of_rules(all: AllOf, origin: Origin) -> List<Constraint> {
+fn constraints_of_rules(all: Frozen<AllOf>, origin: Origin) -> List<Constraint> {
+  spec depth = origin.path.size
+
+  claim origin.is_quoted_by(:all_of(all), result)
+  claim is_laid_out(result)
+  claim origin.encloses(result) and every each in result { each.path.size > depth }
+  claim every value: Value {
+    if (all.record is none or value is :record(_)) and meets_all(result, depth, value) {
+      allows(all.merged, value)
+    }
+  }
+
   if all.stands_alone() { return constraints_of(all.merged, origin.inside(:part(0))) }
 
   var found = List<Constraint>()
   if all.record is some(record) { found = constraints_of_record(record, origin) }
   for index, part in all.parts {
+    invariant origin.is_quoted_by(:all_of(all), found)
+    invariant origin.encloses(found) and is_laid_out(found)
+    invariant every each in found {
+      each.path.get(depth) is some(level) and if level is :part(done) { done < index }
+    }
+
+    invariant every value: Value {
+      if (all.record is none or value is :record(_)) and meets_all(found, depth, value) {
+        rules_allow(all.record, all.parts[..index], value)
+      }
+    }
+
     more = constraints_of(part, origin.inside(:part(index)))
+    proof parts_ask_less(found, more, depth)
+    proof joined_parts(found, more, depth)
     found.append(more)
   }
 
