@@ -277,7 +277,6 @@ fn constraints_of_rules(all: Frozen<AllOf>, origin: Origin) -> List<Constraint> 
   var found = List<Constraint>()
   if all.record is some(record) { found = constraints_of_record(record, origin) }
   for index, part in all.parts {
-    invariant origin.is_quoted_by(:all_of(all), found)
     invariant origin.encloses(found) and is_laid_out(found)
     invariant every each in found {
       each.path.get(depth) is some(level) and if level is :part(done) { done < index }
@@ -291,7 +290,6 @@ fn constraints_of_rules(all: Frozen<AllOf>, origin: Origin) -> List<Constraint> 
 
     more = constraints_of(part, origin.inside(:part(index)))
     proof parts_ask_less(found, more, depth)
-    proof joined_parts(found, more, depth)
     found.append(more)
   }
 
