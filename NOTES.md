@@ -1,7 +1,7 @@
 # Notes
 
 ## Open questions
-- **Is it right to refuse a `oneOf` whose alternatives overlap?** The ticket doesn't say. The standard rejects a value that matches two alternatives, so reading them as `anyOf` would break rule 7. Taking the overlap out can leave what no schema here says or writes, such as the even numbers that aren't multiples of 3. So it's refused, even where it could be said, as with one alternative that requires `a` and one that requires `b`.
+- **May a union that's left with one alternative count as that alternative's rules?** It does, so that a document which picks one variant gets clashes at that variant's fields. That bends rule 11 in one case. If a required field can't be a record at all, and the variant makes a required field inside it impossible, only the inner clash is given, and the outer one shows once that's mended.
 
 ## Rules that must always hold
 1. The merged schema accepts a value exactly when every one of my schemas does.
@@ -14,6 +14,8 @@
 8. A written document accepts just the values that its schema does, and within the limits it reads back as a schema that does too.
 9. Rules 1 to 6 hold for schemas that were read, and whatever was read, or merged from what was read, can be written.
 10. No text makes reading a document or a value panic.
+11. A union beside a required field never hides that field's clash.
+12. Keeping a document's rules for a clash never gets it refused, changes what it accepts, or makes it noticeably slower to read and merge.
 
 ## Other rules
 - Numbers are whole, and have 64 bits with a sign. A fraction has to be given in a smaller unit, such as cents or millicores.
@@ -26,11 +28,11 @@
 - A side of a range that no source bounds stays open.
 - A list whose items are impossible becomes the empty list, unless it needs an item.
 - A field that any source names stays named in the merged record, even if its rule is the same as the one for other fields.
-- A clash has no constraint to spare, but may not be the shortest one. Where there's a choice, the earlier source is blamed.
+- A clash has no constraint to spare, but may not be the shortest one. Where there's a choice, the earlier source is blamed. But first, a clash does without the alternatives of documents if it can, unless a document is nothing but one choice.
 - A printed clash says that a place must be a record or a list once for each source that implies it, and only if another of its constraints may want something else there.
 - Sources that have the same name are told apart by `source_index`, but not in printed words.
 - In printed words, a source's name is quoted if it's empty, has `: ` in it or needs an escape. Line breaks, control characters and marks of direction in any name or allowed text are written as escapes.
-- A place in the value gets one clash at a time, so mending it may reveal another. The same goes for fields inside a list or an alternative, which share one clash.
+- A place in the value gets one clash at a time, so mending it may reveal another. The same goes for fields inside a list or an alternative, which share one clash. A field that's impossible outside all alternatives gets a clash after those of its own fields, if theirs all name a document's alternative.
 
 ### JSON
 - The top schema is 1 deep. `true`, `false`, a schema that has a `$ref` and the definition that it leads to each count as one schema, and as one level.
@@ -45,11 +47,15 @@
 - Half of a surrogate pair, such as `"\ud800"`, is refused in a rule or a value, since no text here can hold it. If the JSON has such a half anywhere, U+FFFD is refused in those places too, as the parser doesn't tell them apart.
 - Where an inclusive and an exclusive bound are on the same side, a clash quotes the tighter one.
 - A bound that leaves no value of its type, such as an `exclusiveMinimum` of 2^63 - 1 or a `minLength` over 2^56, is read as forbidding that type. A `maxLength` or `maxItems` over 2^56 leaves that side open.
+- A clash numbers a union's alternatives without those that the rules beside it leave no value for, unless the document's rules for that value conflict. It quotes unions as what they come to together if they rule out each other's alternatives, or offer fewer than two records.
+- Values that have titles are quoted as one list of allowed values, if another rule of the document is about the same value.
+- In a clash, `*` is any field that isn't named by the alternative that it's in, or by the rules outside the alternatives if it's in none.
 - A record that's read has its `properties` in order, and then its other required names.
 - Writing doesn't simplify, so a step that no keyword can say fails even where no value could reach it. The first such step is named.
 - A written document's indentation stops growing after 32 levels of JSON.
 
 ### oneOf
+- A `oneOf` whose alternatives overlap is refused even where a schema here could say what it means, as with one alternative that requires `a` and one that requires `b`.
 - Whether alternatives overlap is judged among the values that the rules around them allow: the keywords beside the `oneOf`, and all those of the schemas that include it for the same value. What a record or a list further out says of that value elsewhere doesn't count, just as its `type` wouldn't.
 - An overlap is refused even if no value could reach that field or item, or an outer `anyOf` would accept the value anyway.
 - An overlap is one problem, at the `oneOf`. It names the first alternative that overlaps an earlier one, and the first such earlier one. A definition has to be free of overlaps at every reference.

@@ -76,6 +76,7 @@ A `Value` is null, a boolean, a 64-bit whole number, a text, a list or a record.
 | `list(items, min_length, max_length)` | Lists whose items all satisfy `items` |
 | `record(fields, others)` | Records. Each named field is `:required(schema)`, `:optional(schema)` or `:forbidden`, and naming one twice panics. The rest have to satisfy `others`, which is `:anything` unless you give it, so `others: :nothing` closes the record |
 | `:any_of([a, b])` | What at least one alternative accepts |
+| `:all_of(all)` | What `all.merged` does. Only `read_schema` makes one, to keep a document's rules [for a clash](#clashes), and merging leaves none |
 
 ## JSON Schema
 ```stet
@@ -143,7 +144,18 @@ To mend that, require the tag, or write `anyOf` if a value may match several. `d
 ### Clashes
 Schemas that were read merge and clash like any others. A document that accepts nothing is still read, so that merging can explain it.
 
-A clash quotes bounds and steps as the document wrote them, and an exclusive bound as the next whole number inside it. Only where `enum`, `const`, `anyOf`, `oneOf`, `allOf` or `$ref` combines several rules may it quote what they come to together. So `"allOf":[{"minimum":2000},{"multipleOf":3}]` is quoted as "at least 2001", and combined rules that leave no value as "forbidden". So is a bound that no value here can reach, such as a `minLength` over 2^56. A `type` with several names is quoted as that many alternatives.
+A clash quotes bounds and steps as the document wrote them, and an exclusive bound as the next whole number inside it. Where `enum`, `const`, `anyOf`, `oneOf`, `allOf` or `$ref` combines rules that can hold together, it may quote what they come to, so `"allOf":[{"minimum":2000},{"multipleOf":3}]` is "at least 2001". A bound that no value here can reach, such as a `minLength` over 2^56, is "forbidden". A `type` with several names is quoted as that many alternatives.
+
+Rules that conflict within one document are explained like those of two sources. Here a document asks for port 80, and its `$ref` for at least 1024:
+```text
+port is impossible:
+  team: port is required
+  team: port must be 80
+  team: port must be at least 1024
+```
+A required field that's impossible by the rules outside all alternatives gets its own clash, which names no alternative, whatever unions stand beside it. NOTES.md has the one exception. If a clash quotes two unions for one value, it tells them apart as "choice 1" and "choice 2".
+
+For this, a schema that's read may hold an `:all_of`, with those rules beside what they come to. A constraint's `path` reaches them by `:part(index)`, which printed words leave out. Keeping them counts toward `max_extra_bytes`. If they don't fit, the document is read without them, and its clashes only quote what its rules come to.
 
 ### Writing
 `write_schema` uses only the keywords above, with no references and no keyword at its default. It writes alternatives with `anyOf`, and never uses `oneOf` or `discriminator`. Fields keep their order, and a forbidden one is `false`. No keyword says "1 more than a multiple of 2", so such a step fails with an `Unwritable`, which has its `path` and `spacing`. Whatever was read, or merged from what was read, can be written.
@@ -170,6 +182,7 @@ Building schemas and examples:
 
 JSON Schema:
 - A schema that's read accepts just the values that its document's keywords do, so a `oneOf` asks for exactly one of its alternatives. Taking those keywords from the text is only tested, including following references and noticing that there's a `oneOf`.
+- Where an `:all_of` keeps rules, together they accept just what its `merged` does.
 - A written document's keywords accept just the values that its schema does. Printing them as text is only tested.
 - Writing fails exactly when some step's offset isn't a multiple of that step.
 
@@ -180,11 +193,12 @@ Where the proofs stop:
 - They're about a contradiction's data, and not its printed words. In that data, a rule on a field also asks for a record, as described under [Calls](#calls).
 - Where "some value" is promised, it may be too long to fit in memory.
 
-The claims are in intersect.stet, proved.stet, src/read_schema.stet and src/write_schema.stet. They rest on definitions of what a schema accepts (`allows` in src/schemas.stet), what keywords accept (`validates` in src/documents.stet) and what a constraint says (src/meaning.stet and src/quoting.stet).
+The claims are in intersect.stet, proved.stet, src/all_of.stet, src/read_schema.stet and src/write_schema.stet. They rest on definitions of what a schema accepts (`allows` in src/schemas.stet), what keywords accept (`validates` in src/documents.stet) and what a constraint says (src/meaning.stet and src/quoting.stet).
 
 ## What's only tested
 The tests use examples, and up to 6,000 random sets of schemas. Half of those have numbers anywhere in 64 bits, and up to nine levels.
 - Which clashes are reported: one for each impossible required field, under its whole path, and with the earlier source blamed where there's a choice.
+- That a document's conflicts are quoted, and that a union hides no field's clash. Thousands of random documents are compared with their parts as separate sources, and with themselves before unions were added.
 - The printed words. Random clashes are read back from their words and compared with their data. The words are also checked to clash for a reader who doesn't know that a rule on a field asks for a record. Generated names and texts are checked not to add a line or control a terminal. Apart from that, a schema's own words are only tested on examples.
 - The order of merged fields, alternatives and allowed values, and that a side with no bound stays open.
 - That an alternative which another one plainly covers is dropped. It may stay if covering it takes several of the other's inner alternatives or allowed values, as with a field of 1 to 2 beside one that allows 1, 2 and 3. Dropping one is proved to change nothing.
@@ -205,5 +219,7 @@ Two records of 20,000 fields, or two lists of 200,000 allowed values, merge or a
 A document of 1,000,000 schemas is read, written and read back in about six seconds, with under 2 GB. Reading limits memory but not time. Two long lists of alternatives that apply to one value are tried pair by pair, and many parts of an `allOf` that offer choices take time by the square of their number. If documents come from strangers, limit the CPU time for reading and merging them, and the memory for merging.
 
 A `oneOf` of 1,000,000 schemas is read in about two seconds, if its alternatives are allowed values, or records that a required `const` or `enum` field tells apart. Other alternatives are compared pair by pair, so 5,000 ranges take half a second and 40,000 about 40 seconds. A schema is gone through again for each `oneOf` around it, so 1,000,000 schemas inside 99 of them take about 30 seconds.
+
+A union of 1,000 tagged records is read and merged in about a second, wherever the tag stands among their fields, and even if they share a field with 2,000 allowed values, with titles or without (test/large_unions.stet). Unions add little to the time for a clash that they play no part in (test/large_clashes.stet), though reading still multiplies those that apply to one value.
 
 Schemas that are built in code are trusted. They have no limit on size or depth, and nesting that is deep enough to overflow the stack panics. `example` builds a text or a list as long as its minimum, so `text(min_length: 1 << 40)` uses up the memory. That goes for a `minLength` that was read too. If you build schemas from strangers' data, limit their depth, the CPU time and the memory, and check that no record names a field twice.
