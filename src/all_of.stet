@@ -177,7 +177,20 @@ fn narrowed(rule: Schema, outside: [Schema], merged: Schema) -> Schema {
   }
 
   left = branches.filter(branch => outside.all(other => overlaps(other, branch)))
-  left.first_where(branch => left.size == 1 or covers(branch, merged)) else :any_of(left)
+  if left is [only] { return only }
+
+  // The sample saves going through all of `merged` for each alternative.
+  sample = sample_of(merged)
+  left.first_where(branch => covers(branch, sample) and covers(branch, merged)) else :any_of(left)
+}
+
+// Returns the schema's first alternative or allowed value.
+fn sample_of(schema: Schema) -> Schema {
+  match schema {
+    :any_of([first, ..]) => sample_of(first)
+    :one_of([first, ..]) => :one_of([first])
+    else => schema
+  }
 }
 
 // True unless the choices only multiply records, each of which then has a copy of the other rules.

@@ -110,7 +110,7 @@ pub fn explain(sources: [Source]) -> Contradiction {
 }
 
 // Returns a clash for each required field that's impossible, so that they can all be mended at
-// once, or else one clash for this place itself.
+// once, or else one clash for this place itself. A field can get both, as below.
 fn clashes_at(edit trail: Trail, pieces: [Piece], sources: ProofOnly<List<Source>>) -> List<Clash> {
   spec is_ready = are_at(pieces, (old trail).names, sources)
     and accept_nothing(pieces)
@@ -138,11 +138,7 @@ fn clashes_at(edit trail: Trail, pieces: [Piece], sources: ProofOnly<List<Source
   }
 
   // Clashes further in stand for a field's own, unless they all turn on a document's alternatives.
-  is_explained = found.any(
-    clash => trail.names.is_empty()
-      or not clash.constraints.any(each => is_in_documents_choice(each))
-  )
-  if is_explained { return found }
+  if found.any(clash => trail.names.is_empty() or not turns_on_a_choice(clash)) { return found }
 
   var suspects = constraints_of_all(pieces, proof_only(trail.names), sources)
   is_outside_choices = drop_choices(edit suspects, depth: trail.names.size)
@@ -259,6 +255,12 @@ fn drop_choices(edit suspects: List<Constraint>, depth: Size) -> Bool {
 
   suspects = outside
   true
+}
+
+// The constraints that require the fields on its path are in no choice, and may be many.
+fn turns_on_a_choice(clash: Clash) -> Bool {
+  inner_count = max(clash.constraints.size - clash.path.size, 0)
+  clash.constraints.last_items(inner_count).any(each => is_in_documents_choice(each))
 }
 
 fn is_in_documents_choice(constraint: Constraint) -> Bool {

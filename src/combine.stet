@@ -75,6 +75,7 @@ fn both(a: Schema, b: Schema, detail: Detail, edit room: Room) -> Schema fails R
     _ if detail is :kept => return keeping_rules([copy a, copy b], edit room)
     (:one_of(literals), other) | (other, :one_of(literals)) =>
       pruned_literals(accepted_literals(other, literals))
+    // Values that have titles are one list, and needn't be tried pair by pair.
     (:any_of(branches), :any_of(_)) if single_values(branches) is some(literals) =>
       pruned_literals(accepted_literals(b, literals))
     (:any_of(_), _) | (_, :any_of(_)) => {

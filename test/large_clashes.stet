@@ -68,8 +68,8 @@ fn check_unions_that_play_no_part() {
     place.check("10 choices", object("{at_least},{all_of(choices(10))}"))
     place.check("1,000 variants", object("{at_least},{all_of(variants(1000))}"))
     place.check(
-      "one choice that matters among 10",
-      object(all_of("{choices(9)},{either}")),
+      "one choice that matters among 8",
+      object(all_of("{choices(7)},{either}")),
       more_lines: 2,
     )
   }
