@@ -67,7 +67,13 @@ pub fn keeping_rules(inputs: [Schema], edit room: Room) -> Schema fails Refusal 
 
   var rules = settled(flattened(inputs), merged)
   if not is_conflicted and is_shorter(merged, rules) {
-    rules.retain(rule => rule is not :any_of(_))
+    // A schema further out may settle a choice such as a record or null. So that stays, if `merged`
+    // mixes the record's fields into alternatives.
+    has_variants = record_count(merged) > 1
+    rules.retain(rule => {
+      rule is not :any_of(_) or (record_count(rule) == 1 and (has_variants or keeps_a_record(rule)))
+    })
+
     rules.push(merged)
   }
 
@@ -75,6 +81,10 @@ pub fn keeping_rules(inputs: [Schema], edit room: Room) -> Schema fails Refusal 
   kept: Schema = :all_of(Frozen.of(AllOf { record, parts, merged }))
   room.keep_only(kept, before)
   kept
+}
+
+fn keeps_a_record(schema: Schema) -> Bool {
+  any_inside(schema, each => each is :all_of(all) and all.record is not none)
 }
 
 // True if they can be combined field by field or item by item, or there's nothing to combine.

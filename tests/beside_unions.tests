@@ -133,3 +133,21 @@ test "a field's own union isn't blamed if the rules outside it are enough" {
   expect clashes_of(schemas).map(clash => clash.constraints.map(each => each.rule))
     == [[:required, :at_least(128), :at_most(64)]]
 }
+
+test "nor is one in a base that may be null, where the document says that it's a record" {
+  choice = `{"anyOf":[{"required":["image"]},{"required":["script"]}]}`
+  platform = `{"type":"object","allOf":[{"type":["object","null"],"required":["memory"],`
+    + `"properties":{"memory":{"type":"integer","minimum":128}},"allOf":[`
+    + List.filled(each(1, 2), choice).join(",")
+    + "]}]}"
+  expect merged(platform, limits) == memory_clash
+}
+
+test "nor one that's further inside such a base" {
+  platform = `{"type":"object","allOf":[{"type":["object","null"],"properties":{"job":`
+    + kinds
+    + `},"allOf":[{"required":["job"]}]}]}`
+  policy = `{"type":"object","properties":{"job":` + limits + "}}"
+  expect clashes_of([read_schema(platform), read_schema(policy)]).map(clash => clash.path)
+    == [["job", "memory"], ["job", "cpu"]]
+}
