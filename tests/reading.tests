@@ -1,43 +1,97 @@
 // Reads the printed explanations of random contradictions back, as a user would have to.
 
-import intersect { Alternative, Constraint, Literal, PathPart, Rule, Spacing }
-import ./blame { meaning }
+import intersect {
+  Alternative, Clash, Constraint, Literal, PathPart, Rule, Schema, Spacing, read_schema,
+}
+import random
+import ./blame { is_written, meaning }
 import ./clashes { clashes_of }
 import ./generate { schemas_for }
+import ./records { some_record, with_unions }
+import ./standard { some_document }
 
-test "a clash's words give back its place and each of its constraints" {
-  for clash in clashes_of(schemas_for(each(0..6000))) {
-    printed = "{clash}"
-    lines = printed.lines()
-    expect lines[0].strip_suffix(" is impossible:") is some(place)
-      and read_place(place) == clash.path.map(name => PathPart.field(name))
-    expect lines[1..].map(line => read_line(line).constraint)
-      == clash.constraints.map(each => as_read(each))
-  }
+test "taken as they're printed, a clash's lines are true of their sources, and do clash" {
+  check_words(schemas_for(each(0..6000)))
 }
 
-test "the words clash even if a rule on a field isn't taken to ask for a record" {
-  for clash in clashes_of(schemas_for(each(0..6000))) {
-    printed = "{clash}"
-    var told = copy clash.constraints
-    for at, line in printed.lines()[1..] {
+test "that goes for schemas that were read too" {
+  seed = each(0..4000)
+  var rng = random.new(seed / 2)
+  documents = List.filled_by(1 + rng.below(3), _ => {
+    if seed % 2 == 0 { return some_document(edit rng) }
+    plain = some_record(edit rng)
+    with_unions(edit rng, plain)
+  })
+
+  check_words(documents.map(document => read_schema(document)))
+}
+
+// The words have to clash even if a rule on a field isn't taken to ask for a record.
+fn check_words(sources: [Schema]) {
+  for clash in clashes_of(sources) {
+    var told = List<Constraint>()
+    for at, line in read_clash(clash) {
       constraint = clash.constraints[at]
-      for (place, rule) in read_line(line).preface {
-        // The words are about the place as it is in the constraint's own alternatives.
-        levels = List
-          .filled_by(constraint.path.size, level => level)
-          .filter(level => constraint.path[level] is not :alternative(_))
-        path = copy constraint.path[..levels[place.size]]
-        expect as_read(Constraint { ..constraint, path }).path
-            .filter(level => level is not :alternative(_))
-          == place
-        expect rule == :kind(if constraint.path[path.size] is :items { :list } else { :record })
-        told.push(Constraint { ..constraint, path, rule })
-      }
+      source = sources[constraint.source_index]
+      expect is_written(source, constraint.path, constraint.rule)
+
+      // That has shown these to be the names beside the rule in its source.
+      beside = constraint.path.filter_map(level => {
+        if level is :other_fields(named) { copy named.value } else { none }
+      })
+
+      told.append(line.statements(left_out: match line.star {
+        :not_named_beside => beside
+        :not_named_by_source => List.filled_by(beside.size, star => {
+          Set.of(names_at(source, line.place_of_star(star))).keys()
+        })
+      }))
     }
 
     expect meaning(told, :loosely) == :nothing
   }
+}
+
+// Returns the fields that the schema names at this place, in any of its parts or alternatives.
+fn names_at(schema: Schema, place: [PathPart]) -> List<Text> {
+  match (schema, place.first()) {
+    (:any_of(branches), _) => branches.flat_map(branch => names_at(branch, place))
+    (:all_of(all), _) => {
+      var rules = all.parts + [all.merged]
+      if all.record is some(record) { rules.push(:record(record)) }
+      rules.flat_map(rule => names_at(rule, place))
+    }
+    (:record(record), none) => record.fields.keys()
+    (:record(record), some(:field(name)))
+      if record.fields.get(name) is some(:required(inner) | :optional(inner)) =>
+        names_at(inner, place[1..])
+    (:record(record), some(:other_fields(_))) => names_at(record.others, place[1..])
+    (:list(list), some(:items)) => names_at(list.items, place[1..])
+    else => []
+  }
+}
+
+fn Line.place_of_star(self, star: Size) -> List<PathPart> {
+  place = @constraint.path.filter(level => goes_inside(level))
+  stars = List.filled_by(place.size, at => at).filter(at => place[at] is :other_fields(_))
+  copy place[..stars[star]]
+}
+
+// Also checks that the words give back the clash's place and each of its constraints.
+pub fn read_clash(clash: Clash) -> List<Line> {
+  printed = "{clash}"
+  expect printed.lines()[0].strip_suffix(" is impossible:") is some(place)
+    and read_place(place) == clash.path.map(name => PathPart.field(name))
+
+  lines = printed.lines()[1..].map(line => read_line(line))
+  expect lines.map(line => without_parts(line.constraint))
+    == clash.constraints.map(each => without_parts(as_read(each)))
+  lines
+}
+
+// The words number the choices that they quote, and not a document's parts.
+fn without_parts(constraint: Constraint) -> Constraint {
+  Constraint { ..constraint, path: constraint.path.filter(level => level is not :part(_)) }
 }
 
 // The words don't list the names that `*` leaves out, and give a step's smallest offset.
@@ -58,31 +112,70 @@ fn as_read(constraint: Constraint) -> Constraint {
 }
 
 // `preface` is what the line first says about the places around its constraint.
-data Line { preface: List<(List<PathPart>, Rule)>, constraint: Constraint }
+pub data Line { preface: List<(List<PathPart>, Rule)>, constraint: Constraint, star: Star }
+
+// Which fields a line's note says that `*` stands for.
+pub type Star = not_named_beside | not_named_by_source
+
+// Returns all that the line says. `left_out` has the names that each `*` doesn't stand for.
+pub fn Line.statements(self, take left_out: List<List<Text>>) -> List<Constraint> {
+  var path = copy @constraint.path
+  for edit level in path {
+    if level is :other_fields(_) { level = :other_fields(Frozen.of(left_out.remove(0))) }
+  }
+
+  var said: List<Constraint> = [Constraint { ..@constraint, path }]
+  levels = List.filled_by(path.size, at => at).filter(at => goes_inside(path[at]))
+  for (place, rule) in @preface {
+    // The words are about the place as it is in the constraint's own alternatives.
+    end = levels[place.size]
+    expect @constraint.path[..end].filter(level => goes_inside(level)) == place
+    expect rule == :kind(if path[end] is :items { :list } else { :record })
+    said.push(Constraint { ..@constraint, path: copy path[..end], rule })
+  }
+
+  said
+}
+
+fn goes_inside(level: PathPart) -> Bool { level is not :alternative(_) | :part(_) }
 
 fn read_line(line: Str) -> Line {
   (source, rest) = halves(line.trim_prefix("  "), ": ")
-  star_note = " (* is any field that {source} doesn't name)"
-  expect rest.contains("*") == rest.ends_with(star_note)
+  (statement, note) = rest.cut_text(" (* is any field that ")
+  expect statement.contains("*") == (note is not none)
+  star: Star = match note {
+    none | some("isn't named beside this rule)") => :not_named_beside
+    some(other) if other == "{source} doesn't name)" => :not_named_by_source
+    some(other) => panic("unknown words: {other}")
+  }
 
-  clauses = rest.trim_suffix(star_note).split_text(", in alternative ").list()
+  clauses = statement.split_text(", in alternative ").list()
   sentences = clauses[0].split_text(", and ").map(sentence => read_subject(sentence))
   (place, words) = sentences[sentences.size - 1]
-  var path = read_place(place)
-  for outer_count, clause in clauses[1..] {
+  subject = read_place(place)
+  var path = copy subject
+  for clause in clauses[1..] {
     (numbers, where_words) = halves(clause, " for ")
-    (position, count) = halves(numbers, " of ")
     around = read_place(where_words)
-    expect read_place(place).first_items(around.size) == around
+    expect subject.first_items(around.size) == around
 
-    alternative = Alternative { index: number(position) - 1, count: number(count) }
-    path.insert(around.size + outer_count, :alternative(alternative))
+    inside = path.split_off(path.size - (subject.size - around.size))
+    path += read_alternative(numbers) + inside
   }
 
   Line {
     preface: sentences[..sentences.size - 1].map(each => (read_place(each.0), read_rule(each.1))),
     constraint: Constraint { source, source_index: number(source), path, rule: read_rule(words) },
+    star,
   }
+}
+
+// Reads "1 of 2", or "1 of 2 of choice 3". A choice that has a number becomes a part of its own.
+fn read_alternative(words: Str) -> List<PathPart> {
+  (numbers, choice) = words.cut_text(" of choice ")
+  (position, count) = halves(numbers, " of ")
+  level = PathPart.alternative(Alternative { index: number(position) - 1, count: number(count) })
+  if choice is some(label) { [:part(number(label)), level] } else { [level] }
 }
 
 // Returns the place that a sentence begins with, and the words after it.

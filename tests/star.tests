@@ -1,6 +1,12 @@
 // What a clash says that `*` stands for.
 
-import intersect { Contradiction, Schema, Source, merge, one_of_texts, read_schema, record, whole }
+import intersect {
+  Contradiction, Schema, Source, Value, merge, one_of_texts, read_schema, record, whole,
+}
+import random { Rng }
+import ./blame { meaning }
+import ./clashes { clashes_of }
+import ./reading { read_clash }
 
 fn contradiction_of(named: [(Str, Schema)]) -> Contradiction {
   sources = named.map(((name, schema)) => Source { name, schema })
@@ -81,4 +87,59 @@ test "a field that a closed base forbids is called by its name, with no note" {
       team: extra is required
       team: extra is forbidden
     """
+}
+
+// Reading gathers a document's fields, so this finds what's beside a rule from the text instead.
+test "a clash is true for someone who looks up each * in the document" {
+  var rng = random.new(each(0..2000)), beside = Map<Text, List<Text>>()
+  document = some_closed_records(edit rng, edit beside, depth: 2)
+  team = read_schema(document)
+  for name in names {
+    policy = record([(name, :required(whole()))])
+    for clash in clashes_of([team, policy]) {
+      told = read_clash(clash).flat_map(line => {
+        line.statements(left_out: match (line.constraint.rule, line.star) {
+          (:one_of([:text(mark)]), :not_named_beside) => [beside[mark]]
+          (_, :not_named_by_source) => [names.filter(other => document.contains("\"{other}\":"))]
+          else => []
+        })
+      })
+
+      expect meaning(told, :loosely) == :nothing
+
+      told_of_team = meaning(told.filter(each => each.source_index == 0))
+      expect whole_records().all(value => told_of_team.accepts(value) or not team.accepts(value))
+    }
+  }
+}
+
+const names: List<Text> = ["a", "b", "c"]
+
+// Returns a record with bases and variants. In place of `false`, each one that's closed has its own
+// text as a mark, so that a line shows which rule it quotes. `beside` gets the names by each mark.
+fn some_closed_records(edit rng: Rng, edit beside: Map<Text, List<Text>>, depth: Int) -> Text {
+  named = names.filter(_ => rng.below(2) == 0)
+  properties = named.map(name => "\"{name}\":true").join(",")
+  var keywords = "\"type\":\"object\",\"properties\":\{{properties}}"
+  if rng.below(2) == 0 {
+    mark = "mark{beside.size}"
+    beside[mark] = named
+    keywords.add(",\"additionalProperties\":\{\"const\":\"{mark}\"}")
+  }
+
+  for keyword in ["anyOf", "allOf"] {
+    if depth == 0 or rng.below(2) == 0 { continue }
+    parts =
+      List.filled_by(1 + rng.below(3), _ => some_closed_records(edit rng, edit beside, depth - 1))
+    keywords.add(",\"{keyword}\":[{parts.join(",")}]")
+  }
+
+  "\{{keywords}}"
+}
+
+// Returns a record of whole numbers for each set of the names.
+fn whole_records() -> List<Value> {
+  var sets: List<List<Text>> = [[]]
+  for name in names { sets += sets.map(set => set + [name]) }
+  sets.map(set => Value.record(Map.of(set, name => (name, Value.whole(0)))))
 }
