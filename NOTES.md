@@ -8,7 +8,7 @@
 2. I'm told of a contradiction exactly when no value could satisfy all of my schemas.
 3. Nothing impossible is left in the merged schema. An impossible alternative is gone, an impossible optional field is forbidden, and an impossible required field makes its whole record impossible.
 4. Whole-number steps and bounds are combined exactly, however large they are.
-5. The constraints that I'm shown really clash, and each is in the schema that it's blamed on, at the place that's named.
+5. The constraints that I'm shown really clash, and each is in the schema that it's blamed on, at the place that's named. Taken just as they're printed, the lines clash too, and each is true of its source.
 6. I'm never shown a constraint that plays no part in the clash.
 7. Among this package's values, a document that's read accepts just what JSON Schema 2020-12 says. No rule of mine is dropped or guessed at.
 8. A written document accepts just the values that its schema does, and within the limits it reads back as a schema that does too.
@@ -49,7 +49,7 @@
 - A bound that leaves no value of its type, such as an `exclusiveMinimum` of 2^63 - 1 or a `minLength` over 2^56, is read as forbidding that type. A `maxLength` or `maxItems` over 2^56 leaves that side open.
 - A clash numbers a union's alternatives without those that the rules beside it leave no value for, unless the document's rules for that value conflict. It quotes unions as what they come to together if they rule out each other's alternatives, or offer fewer than two records.
 - Values that have titles are quoted as one list of allowed values, if another rule of the document is about the same value.
-- In a clash, `*` is any field that isn't named by the alternative that it's in, or by the rules outside the alternatives if it's in none.
+- A printed constraint that has a `*` ends, once, with "(* is any field that isn't named beside this rule)", in a clash or by itself. Where it quotes what several of a document's rules come to, a name beside any of them counts.
 - A record that's read has its `properties` in order, and then its other required names.
 - Writing doesn't simplify, so a step that no keyword can say fails even where no value could reach it. The first such step is named.
 - A written document's indentation stops growing after 32 levels of JSON.

@@ -62,6 +62,8 @@ A `Contradiction` has `clashes`: one for each impossible required field, or else
 
 A constraint also says what kind of value it's about. A rule on a field says that the value around it is a record, even if the field is optional, and a rule on items that it's a list. A bound or a step says that it's a number, and a length that it's a text or a list. So `:kind(:record)` is left out of a clash that already has a rule on one of that record's fields. If another constraint wants something else there, such as null, the printed clash spells it out: `policy: the value must be a record, and memory must be at most 5`.
 
+A rule on a record's other fields is printed with a `*`, as in `team: * is forbidden (* is any field that isn't named beside this rule)`. That can be a field which the source names somewhere else, such as in another alternative.
+
 Schemas and contradictions are plain data that you can match on (src/schemas.stet and src/constraints.stet), and they print as above.
 
 ## Schemas
@@ -199,7 +201,7 @@ The claims are in intersect.stet, proved.stet, src/all_of.stet, src/read_schema.
 The tests use examples, and up to 6,000 random sets of schemas. Half of those have numbers anywhere in 64 bits, and up to nine levels.
 - Which clashes are reported: one for each impossible required field, under its whole path, and with the earlier source blamed where there's a choice.
 - That a document's conflicts are quoted, and that a union hides no field's clash. Thousands of random documents are compared with their parts as separate sources, and with themselves before unions were added.
-- The printed words. Random clashes are read back from their words and compared with their data. The words are also checked to clash for a reader who doesn't know that a rule on a field asks for a record. Generated names and texts are checked not to add a line or control a terminal. Apart from that, a schema's own words are only tested on examples.
+- The printed words. Random clashes, of schemas that were built in code or read, are read back from their words and compared with their data. The words are also checked to clash for a reader who takes `*` as its note says, and doesn't know that a rule on a field asks for a record. Generated names and texts are checked not to add a line or control a terminal. Apart from that, a schema's own words are only tested on examples.
 - The order of merged fields, alternatives and allowed values, and that a side with no bound stays open.
 - That an alternative which another one plainly covers is dropped. It may stay if covering it takes several of the other's inner alternatives or allowed values, as with a field of 1 to 2 beside one that allows 1, 2 and 3. Dropping one is proved to change nothing.
 - That a document's text means what the standard says, as it's read and as it's written. Thousands of random documents and schemas are compared with a plain validator (tests/standard.tests), which also checks that what's read or merged can be written and reads back.

@@ -120,7 +120,7 @@ fn describe_in_clash(constraint: Constraint, choices: Choices, preface: Str) -> 
   var text = "{source}: {preface}{subject} {verb} {describe_rule(constraint.rule)}"
   text.add(describe_alternatives(constraint.path, at => choices.label(constraint, at)))
   if constraint.path.any(level => level is :other_fields(_)) {
-    text.add(" (* is any field that {source} doesn't name)")
+    text.add(" (* is any field that isn't named beside this rule)")
   }
 
   text

@@ -50,7 +50,7 @@ test "a contradiction names each constraint's source and place" {
       theirs: tags[] must be one of "a", "\\n"
     x is impossible:
       theirs: x is required
-      ours: * is forbidden (* is any field that ours doesn't name)
+      ours: * is forbidden (* is any field that isn't named beside this rule)
     """
 }
 
@@ -78,7 +78,7 @@ test "a heading has the whole path, and each alternative is named with its place
       ours: disk."a b".sizes must have at least 1 item, in alternative 2 of 2 for disk."a b".sizes
       ours: disk."a b".sizes[] must be null, in alternative 2 of 2 for disk."a b".sizes, in alternative 1 of 2 for disk."a b".sizes[]
       ours: disk."a b".sizes[] must have at most 2 characters, in alternative 2 of 2 for disk."a b".sizes, in alternative 2 of 2 for disk."a b".sizes[]
-      theirs: *.*.sizes must be a list, and *.*.sizes[] must have at least 3 characters (* is any field that theirs doesn't name)
+      theirs: *.*.sizes must be a list, and *.*.sizes[] must have at least 3 characters (* is any field that isn't named beside this rule)
     """
 }
 
