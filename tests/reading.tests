@@ -32,52 +32,21 @@ fn check_words(sources: [Schema]) {
     var told = List<Constraint>()
     for at, line in read_clash(clash) {
       constraint = clash.constraints[at]
-      source = sources[constraint.source_index]
-      expect is_written(source, constraint.path, constraint.rule)
+      expect is_written(sources[constraint.source_index], constraint.path, constraint.rule)
 
-      // That has shown these to be the names beside the rule in its source.
+      // `is_written` has checked that the source names just these beside the rule.
       beside = constraint.path.filter_map(level => {
         if level is :other_fields(named) { copy named.value } else { none }
       })
 
-      told.append(line.statements(left_out: match line.star {
-        :not_named_beside => beside
-        :not_named_by_source => List.filled_by(beside.size, star => {
-          Set.of(names_at(source, line.place_of_star(star))).keys()
-        })
-      }))
+      told.append(line.statements(left_out: beside))
     }
 
     expect meaning(told, :loosely) == :nothing
   }
 }
 
-// Returns the fields that the schema names at this place, in any of its parts or alternatives.
-fn names_at(schema: Schema, place: [PathPart]) -> List<Text> {
-  match (schema, place.first()) {
-    (:any_of(branches), _) => branches.flat_map(branch => names_at(branch, place))
-    (:all_of(all), _) => {
-      var rules = all.parts + [all.merged]
-      if all.record is some(record) { rules.push(:record(record)) }
-      rules.flat_map(rule => names_at(rule, place))
-    }
-    (:record(record), none) => record.fields.keys()
-    (:record(record), some(:field(name)))
-      if record.fields.get(name) is some(:required(inner) | :optional(inner)) =>
-        names_at(inner, place[1..])
-    (:record(record), some(:other_fields(_))) => names_at(record.others, place[1..])
-    (:list(list), some(:items)) => names_at(list.items, place[1..])
-    else => []
-  }
-}
-
-fn Line.place_of_star(self, star: Size) -> List<PathPart> {
-  place = @constraint.path.filter(level => goes_inside(level))
-  stars = List.filled_by(place.size, at => at).filter(at => place[at] is :other_fields(_))
-  copy place[..stars[star]]
-}
-
-// Also checks that the words give back the clash's place and each of its constraints.
+// Returns the printed lines, and checks that they give back the clash's place and constraints.
 pub fn read_clash(clash: Clash) -> List<Line> {
   printed = "{clash}"
   expect printed.lines()[0].strip_suffix(" is impossible:") is some(place)
@@ -112,10 +81,7 @@ fn as_read(constraint: Constraint) -> Constraint {
 }
 
 // `preface` is what the line first says about the places around its constraint.
-pub data Line { preface: List<(List<PathPart>, Rule)>, constraint: Constraint, star: Star }
-
-// Which fields a line's note says that `*` stands for.
-pub type Star = not_named_beside | not_named_by_source
+pub data Line { preface: List<(List<PathPart>, Rule)>, constraint: Constraint }
 
 // Returns all that the line says. `left_out` has the names that each `*` doesn't stand for.
 pub fn Line.statements(self, take left_out: List<List<Text>>) -> List<Constraint> {
@@ -141,13 +107,9 @@ fn goes_inside(level: PathPart) -> Bool { level is not :alternative(_) | :part(_
 
 fn read_line(line: Str) -> Line {
   (source, rest) = halves(line.trim_prefix("  "), ": ")
-  (statement, note) = rest.cut_text(" (* is any field that ")
-  expect statement.contains("*") == (note is not none)
-  star: Star = match note {
-    none | some("isn't named beside this rule)") => :not_named_beside
-    some(other) if other == "{source} doesn't name)" => :not_named_by_source
-    some(other) => panic("unknown words: {other}")
-  }
+  star_note = " (* is any field that isn't named beside this rule)"
+  statement = rest.trim_suffix(star_note)
+  expect statement.contains("*") == rest.ends_with(star_note)
 
   clauses = statement.split_text(", in alternative ").list()
   sentences = clauses[0].split_text(", and ").map(sentence => read_subject(sentence))
@@ -166,7 +128,6 @@ fn read_line(line: Str) -> Line {
   Line {
     preface: sentences[..sentences.size - 1].map(each => (read_place(each.0), read_rule(each.1))),
     constraint: Constraint { source, source_index: number(source), path, rule: read_rule(words) },
-    star,
   }
 }
 

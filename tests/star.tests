@@ -98,11 +98,9 @@ test "a clash is true for someone who looks up each * in the document" {
     policy = record([(name, :required(whole()))])
     for clash in clashes_of([team, policy]) {
       told = read_clash(clash).flat_map(line => {
-        line.statements(left_out: match (line.constraint.rule, line.star) {
-          (:one_of([:text(mark)]), :not_named_beside) => [beside[mark]]
-          (_, :not_named_by_source) => [names.filter(other => document.contains("\"{other}\":"))]
-          else => []
-        })
+        line.statements(
+          left_out: if line.constraint.rule is :one_of([:text(mark)]) { [beside[mark]] } else { [] }
+        )
       })
 
       expect meaning(told, :loosely) == :nothing
