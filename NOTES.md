@@ -1,7 +1,7 @@
 # Notes
 
 ## Open questions
-- **May a union that's left with one alternative count as that alternative's rules?** It does, so that a document which picks one variant gets clashes at that variant's fields. That bends rule 11 in one case. If a required field can't be a record at all, and the variant makes a required field inside it impossible, only the inner clash is given, and the outer one shows once that's mended.
+None.
 
 ## Rules that must always hold
 1. The merged schema accepts a value exactly when every one of my schemas does.
@@ -14,7 +14,7 @@
 8. A written document accepts just the values that its schema does, and within the limits it reads back as a schema that does too.
 9. Rules 1 to 6 hold for schemas that were read, and whatever was read, or merged from what was read, can be written.
 10. No text makes reading a document or a value panic.
-11. A union beside a required field never hides that field's clash.
+11. A union beside a required field never hides that field's clash, with one exception. A union that's left with one alternative counts as that alternative's rules. So if a required field can't be a record at all, and that alternative makes a required field inside it impossible, I'm only given the inner clash, and the outer one shows once that's mended.
 12. Keeping a document's rules for a clash never gets it refused, changes what it accepts, or makes it noticeably slower to read and merge.
 
 ## Other rules

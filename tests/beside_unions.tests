@@ -122,6 +122,18 @@ test "a field's clash isn't hidden by one further in that turns on a union" {
     == [["job", "n"], ["job"]]
 }
 
+test "a union that's left with one alternative counts as that alternative's rules" {
+  platform = `{"type":"object","required":["job"],"properties":{"job":{"type":"object",`
+    + `"anyOf":[{"required":["n"],"properties":{"n":false}},{"type":"null"}]}}}`
+  policy = `{"type":"object","properties":{"job":{"type":"string"}}}`
+  expect merged(platform, policy) == """
+    job.n is impossible:
+      platform: job is required
+      platform: job.n is required
+      platform: job.n is forbidden
+    """
+}
+
 test "a field's own union isn't blamed if the rules outside it are enough" {
   field = `{"type":"object","required":["memory"],"properties":{"memory":#}}`
   choice = `"anyOf":[{"type":"integer","minimum":256},{"const":"auto"}]`
