@@ -23,7 +23,7 @@ None.
 - An explanation never gives up, however long it takes.
 - Schemas that are built in code are trusted.
 - Merging no sources gives `:anything`.
-- The merged schema is simplified, but isn't canonical. Fields, alternatives and allowed values follow the order of the sources, except that the alternatives which are allowed values come last, as one. Alternatives that only overlap or touch, such as 1 to 5 and 6 to 9, stay apart.
+- The merged schema is simplified, but isn't canonical. Fields and alternatives follow the order of the sources, except that the alternatives which are allowed values come last, as one. Allowed values follow the order of the sources too, but a source with several alternatives can reorder another's: `{"enum":["auto",1,2,4]}` merged with `{"type":["integer","string"]}` gives 1, 2, 4, "auto". Alternatives that only overlap or touch, such as 1 to 5 and 6 to 9, stay apart.
 - A range with one number left becomes that allowed value. So do two numbers whose step is too large for an Int.
 - A side of a range that no source bounds stays open.
 - A list whose items are impossible becomes the empty list, unless it needs an item.
@@ -35,6 +35,8 @@ None.
 - A place in the value gets one clash at a time, so mending it may reveal another. The same goes for fields inside a list or an alternative, which share one clash. A field that's impossible outside all alternatives gets a clash after those of its own fields, if theirs all name a document's alternative.
 
 ### JSON
+- A document of an older draft is read as 2020-12, whatever its `$schema` says.
+- Ignored keywords, such as `format` and `default`, are missing from what's written.
 - The top schema is 1 deep. `true`, `false`, a schema that has a `$ref` and the definition that it leads to each count as one schema, and as one level.
 - A document within the limits may be refused for the memory that it needs.
 - A value's levels are its nested lists and records, so 200 lists around a number are read.
@@ -48,7 +50,7 @@ None.
 - Where an inclusive and an exclusive bound are on the same side, a clash quotes the tighter one.
 - A bound that leaves no value of its type, such as an `exclusiveMinimum` of 2^63 - 1 or a `minLength` over 2^56, is read as forbidding that type. A `maxLength` or `maxItems` over 2^56 leaves that side open.
 - A clash numbers a union's alternatives without those that the rules beside it leave no value for, unless the document's rules for that value conflict. It quotes unions as what they come to together if they rule out each other's alternatives, or offer fewer than two records.
-- Values that have titles are quoted as one list of allowed values, if another rule of the document is about the same value.
+- Values that have titles take a line each in a clash, so thousands of them take many seconds. If another rule of the document is about the same value, they're quoted as one list of allowed values.
 - A printed constraint that has a `*` ends, once, with "(* is any field that isn't named beside this rule)", in a clash or by itself. Where it quotes what several of a document's rules come to, a name beside any of them counts.
 - A record that's read has its `properties` in order, and then its other required names.
 - Writing doesn't simplify, so a step that no keyword can say fails even where no value could reach it. The first such step is named.
