@@ -104,6 +104,16 @@ test "a definition has to be free of overlaps at every reference" {
     == ["/$defs/0/oneOf"]
 }
 
+test "a definition that overlaps in different pairs at two references is one problem" {
+  document = `{"type":"object","properties":{`
+    + `"low":{"type":"integer","maximum":5,"$ref":"#/$defs/n"},`
+    + `"high":{"type":"integer","minimum":6,"$ref":"#/$defs/n"}},`
+    + `"$defs":{"n":{"oneOf":[{"maximum":3},{"minimum":3,"maximum":8},{"minimum":8}]}}}`
+  expect "{refusal_of(document)}"
+    == "/$defs/n/oneOf: needs alternatives that exclude one another, "
+      + "but one value can match both oneOf/0 and oneOf/1"
+}
+
 test "bounds, steps and allowed values can rule an overlap out" {
   choice = `{"type":"integer","oneOf":[{"multipleOf":2},{"multipleOf":3}],`
   document = choice + each(`"minimum":1,"maximum":5}`, `"enum":[2,3,5]}`)

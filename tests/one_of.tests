@@ -1,6 +1,7 @@
 // A `oneOf` whose alternatives exclude one another is read like an `anyOf`.
 
-import intersect { Source, merge, read_schema }
+import intersect { Alternative, Source, merge, read_schema }
+import ./clashes { clashes_of }
 import ./read_schema as read_tests { accepts }
 import ./references { reference_to, with_definitions }
 import ./refusals { refused_at }
@@ -51,6 +52,21 @@ test "a clash quotes each alternative" {
       platform: the value must be "auto", in alternative 2 of 2 for the value
       team: the value must be at most 0
     """
+}
+
+test "values with titles take a line each, and are part 0 of their field" {
+  platform = `{"type":"object","required":["zone"],"properties":{"zone":{"oneOf":[`
+    + `{"const":"eu","title":"Europe"},{"const":"us","title":"America"}]}}}`
+  team = `{"type":"object","properties":{"zone":{"const":"asia"}}}`
+  expect merged(platform, team) == """
+    zone is impossible:
+      platform: zone is required
+      platform: zone must be "eu", in alternative 1 of 2 for zone
+      platform: zone must be "us", in alternative 2 of 2 for zone
+      team: zone must be "asia"
+    """
+  expect clashes_of([read_schema(platform), read_schema(team)])[0].constraints[1].path
+    == [:field("zone"), :part(0), :alternative(Alternative { index: 0, count: 2 })]
 }
 
 test "alternatives are written with anyOf" {

@@ -1,6 +1,8 @@
 // `==` ignores the order of a record's fields, so these tests read the names out.
 
-import intersect { Field, Schema, intersection, list, null, one_of_wholes, record, text, whole }
+import intersect {
+  Field, Schema, intersection, list, null, one_of_wholes, read_schema, record, text, whole,
+}
 import ./generate { schemas_for }
 
 fn optional(names: [Str]) -> Schema { record(names.map(name => (name, Field.optional(:anything)))) }
@@ -42,6 +44,11 @@ test "alternatives follow the first source's order, and then the next one's" {
 test "allowed values from several alternatives keep their order, and come last" {
   schema: Schema = :any_of([one_of_wholes([9, 2]), text(), one_of_wholes([5, 9])])
   expect intersection([schema]) == :any_of([text(), one_of_wholes([9, 2, 5])])
+}
+
+test "a source with several alternatives can reorder another's allowed values" {
+  inputs = [read_schema(`{"enum":["auto",1,2,4]}`), read_schema(`{"type":["integer","string"]}`)]
+  expect intersection(inputs) == :one_of([:whole(1), :whole(2), :whole(4), :text("auto")])
 }
 
 test "alternatives that only touch stay apart" {

@@ -1,6 +1,7 @@
 // Schemas that were read merge and clash like any others.
 
 import intersect { Source, merge, read_schema }
+import ./one_of { merged }
 
 pub fn platform_and_policy() -> List<Source> {
   platform = `{"type":"object","required":["memory"],"properties":{`
@@ -80,5 +81,20 @@ test "rules that a document combines are quoted as what they come to" {
     the value is impossible:
       0: the value must be at least 2001
       1: the value must be at most 5
+    """
+}
+
+test "each source says for itself that a place must be a record" {
+  platform = `{"anyOf":[{"type":"object","required":["n"],`
+    + `"properties":{"n":{"type":"integer","minimum":10}}},{"type":"null"}]}`
+  team = `{"anyOf":[{"type":"object","properties":{"n":{"type":"integer","maximum":5}}},`
+    + `{"type":"string"}]}`
+  expect merged(platform, team) == """
+    the value is impossible:
+      platform: the value must be a record, and n is required, in alternative 1 of 2 for the value
+      platform: n must be at least 10, in alternative 1 of 2 for the value
+      platform: the value must be null, in alternative 2 of 2 for the value
+      team: the value must be a record, and n must be at most 5, in alternative 1 of 2 for the value
+      team: the value must be text, in alternative 2 of 2 for the value
     """
 }

@@ -106,3 +106,13 @@ test "annotations are ignored, whatever they hold" {
   held = each(`0.5`, `"\ud800"`, `{"pattern":[1e99]}`, "[".repeat(1000) + "]".repeat(1000))
   expect read_schema(`{"type":"null","` + keyword + `":` + held + "}") == null()
 }
+
+test "a choice for a field or an item stands alone, with no record and no parts" {
+  document = `{"type":"array","items":{"type":["null","string"]}}`
+  expect read_schema(document) is :list(outer)
+    and outer.items is :all_of(all)
+    and all.stands_alone()
+    and all.record is none
+    and all.parts.is_empty()
+    and all.merged == :any_of([null(), text()])
+}

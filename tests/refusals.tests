@@ -26,6 +26,20 @@ test "bad JSON and a repeated name are refused, even in what's ignored" {
   expect refused_at(`{"default":[{"a":1,"a":2}]}`) == ["/default/0/a"]
 }
 
+const unread_keywords: List<Text> = [
+  "not", "if", "then", "else", "pattern", "patternProperties", "propertyNames", "prefixItems",
+  "contains", "minContains", "maxContains", "uniqueItems", "minProperties", "maxProperties",
+  "dependentRequired", "dependentSchemas", "unevaluatedItems", "unevaluatedProperties",
+  "contentEncoding", "contentMediaType", "contentSchema", "$anchor", "$dynamicAnchor",
+  "$dynamicRef", "$vocabulary", "xml",
+]
+
+test "a keyword that can't be read is refused, and never ignored" {
+  name = each(unread_keywords)
+  expect "{refusal_of(`{"type":"object","` + name + `":true}`)}"
+    == "/{name}: isn't a keyword that can be read"
+}
+
 test "a malformed keyword is refused" {
   (keyword, pointer) = each(
     (`"minimum":"9007199254740993000"`, "/minimum"),

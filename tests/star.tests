@@ -89,6 +89,21 @@ test "a field that a closed base forbids is called by its name, with no note" {
     """
 }
 
+test "a * that quotes what two rules come to leaves out a name that's beside either" {
+  team = `{"type":"object","allOf":[`
+    + `{"additionalProperties":{"type":["string","integer"],"minimum":5}},`
+    + `{"properties":{"a":true},"additionalProperties":{"type":"integer"}}]}`
+  policy = `{"type":"object","required":["b"],"properties":{"b":{"const":1}}}`
+  contradiction = between(team, policy)
+  expect "{contradiction}" == """
+    b is impossible:
+      policy: b is required
+      team: * must be at least 5 (* is any field that isn't named beside this rule)
+      policy: b must be 1
+    """
+  expect contradiction.clashes[0].constraints[1].path == [:other_fields(Frozen.of(["a"]))]
+}
+
 // Reading gathers a document's fields, so this finds what's beside a rule from the text instead.
 test "a clash is true for someone who looks up each * in the document" {
   var rng = random.new(each(0..2000)), beside = Map<Text, List<Text>>()

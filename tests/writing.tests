@@ -42,6 +42,13 @@ test "no keyword is written at its default" {
   expect written(record([])) == `{"type":"object"}`
 }
 
+test "an older draft is read as 2020-12, and the keywords that were ignored aren't written" {
+  document = `{"$schema":"http://json-schema.org/draft-07/schema#","$ref":"#/definitions/n",`
+    + `"type":"integer","maximum":3,"format":"int32","default":1,`
+    + `"definitions":{"n":{"type":"integer","minimum":1}}}`
+  expect written(read_schema(document)) == `{"type":"integer","minimum":1,"maximum":3}`
+}
+
 test "a bound of 0 or 1 isn't mistaken for a default" {
   expect written(whole(0, 1)) == `{"type":"integer","minimum":0,"maximum":1}`
   expect written(text(1, 0)) == `{"type":"string","minLength":1,"maxLength":0}`
