@@ -1,18 +1,16 @@
 // Keeps a document's rules for one value beside what they come to, wherever that alone would hide a
-// rule that a clash has to quote. Only explaining looks at the rules.
+// rule that a clash has to quote.
 
 import ./combine
 import ./covering { covers }
-import ./meet { has_alternatives, intersection }
+import ./meet { has_alternatives }
 import ./overlap { has_value, overlaps }
 import ./refusals { Refusal }
 import ./room { Room }
-import ./schemas {
-  Field, RecordSchema, Schema, all_allow, allows, field_allows, record_allows, record_in,
-}
-import ./simplify { pruned_field, pruned_list }
+import ./schemas { RecordSchema, Schema, all_allow, allows, record_allows, record_in }
 import ./tags { listed_values }
 import ./values { Value }
+import ./views { clash_outside_choices, without_kept_rules }
 
 // Rules that all apply, and what they come to. Those about a record's fields that are outside every
 // alternative are gathered in `record`, so that a clash can follow its required fields. If there's
@@ -61,7 +59,7 @@ pub fn keeping_rules(inputs: [Schema], edit room: Room) -> Schema fails Refusal 
   }
 
   before = room
-  merged = combine.all_of(inputs.map(input => viewed(input, :merged)), :merged, edit room)
+  merged = combine.all_of(inputs.map(input => without_kept_rules(input)), :merged, edit room)
   is_conflicted = may_hide_a_conflict(merged, inputs)
   if not is_conflicted and not has_alternatives(merged) { return merged }
 
@@ -228,79 +226,9 @@ fn record_count(schema: Schema) -> Int {
   }
 }
 
-// Returns true only if no value satisfies all the inputs. It looks at the rules outside their
-// choices, which can save multiplying those.
-pub fn clash_outside_choices(inputs: [Schema]) -> Bool {
-  claim if result {
-    every value: Value { not all_allow(inputs, value) }
-  }
-
-  // allow(may-not-terminate): the views have no `:all_of`, so their intersection stops here.
-  inputs.any(input => any_inside(input, each => each is :all_of(all) and not all.stands_alone()))
-    and intersection(inputs.map(input => viewed(input, :outside_choices))) is :nothing
-}
-
-// What a schema's rules come to, or what those outside every alternative do.
-type View = merged | outside_choices
-
-// The result has no `:all_of` at any depth.
-fn viewed(schema: Schema, view: View) -> Schema {
-  claim every value: Value {
-    if allows(schema, value) {
-      allows(result, value)
-    } else if view is :merged {
-      not allows(result, value)
-    }
-  }
-
-  match (schema, view) {
-    (:anything | :nothing | :one_of(_) | :whole(_) | :text(_), _) => schema
-    (:list(list), _) => pruned_list(viewed(list.items, view), list.lengths)
-    (:record(record), _) => viewed_record(record, view)
-    (:any_of(branches), :merged) => :any_of(branches.map(branch => viewed(branch, view)))
-    (:any_of(_), :outside_choices) => :anything
-    (:all_of(all), :merged) => viewed(all.merged, view)
-    (:all_of(all), :outside_choices) => {
-      var rules = all.parts.map(part => viewed(part, view))
-      if all.record is some(record) { rules.push(viewed_record(record, view)) }
-      intersection(rules)
-    }
-  }
-}
-
-fn viewed_record(record: RecordSchema, view: View) -> Schema {
-  claim every value: Value {
-    if allows(:record(record), value) {
-      allows(result, value)
-    } else if view is :merged {
-      not allows(result, value)
-    }
-  }
-
-  var fields = Map<Text, Field>()
-  for name, field in record.fields {
-    invariant every done, seen in fields {
-      record.fields.get(done) is some(given) and every member: Value? {
-        if field_allows(given, member) {
-          field_allows(seen, member)
-        } else if view is :merged {
-          not field_allows(seen, member)
-        }
-      }
-    }
-
-    invariant every given, _ in record.fields { _rest.has(given) or fields.has(given) }
-
-    schema: Schema = if field is :required(inner) | :optional(inner) {
-      viewed(inner, view)
-    } else {
-      :nothing
-    }
-
-    fields[name] = pruned_field(schema, is_required: field is :required(_)) else return :nothing
-  }
-
-  :record(RecordSchema { fields, others: viewed(record.others, view) })
+// True if the schema keeps any rules, at any depth. Marking a choice keeps none.
+pub fn keeps_rules(schema: Schema) -> Bool {
+  any_inside(schema, each => each is :all_of(all) and not all.stands_alone())
 }
 
 // True if the test holds of the schema, or of any rule inside it.

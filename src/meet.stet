@@ -1,6 +1,5 @@
 // The intersection itself. The meet of two schemas accepts what both of them accept.
 
-import ./all_of { clash_outside_choices }
 import ./alternatives { union }
 import ./lengths
 import ./schemas {
@@ -11,6 +10,7 @@ import ./search { finds_common_value }
 import ./simplify { pruned_field, pruned_list, pruned_literals, pruned_wholes, simplify }
 import ./tags { tags_clash }
 import ./values { Value }
+import ./views { clash_outside_choices }
 import ./wholes
 
 pub fn intersection(inputs: [Schema]) -> Schema {
