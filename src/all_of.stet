@@ -7,14 +7,13 @@ import ./meet { has_alternatives }
 import ./overlap { has_value, overlaps }
 import ./refusals { Refusal }
 import ./room { Room }
-import ./schemas { RecordSchema, Schema, all_allow, allows, record_allows, record_in }
+import ./schemas { RecordSchema, Schema, all_allow, allows, any_inside, record_allows, record_in }
 import ./tags { listed_values }
 import ./values { Value }
 import ./views { clash_outside_choices, without_kept_rules }
 
 // Rules that all apply, and what they come to. Those about a record's fields that are outside every
-// alternative are gathered in `record`, so that a clash can follow its required fields. If there's
-// neither a record nor a part, `merged` is a choice that stands alone, and is quoted as part 0.
+// alternative are gathered in `record`, so that a clash can follow its required fields.
 pub type AllOf {
   pub readonly record: RecordSchema?,
   pub readonly parts: List<Schema>,
@@ -26,7 +25,28 @@ pub type AllOf {
 
 AllOf is Equal
 
+// True if there's neither a record nor a part. `merged` is then a choice, and is quoted as part 0.
 pub fn AllOf.stands_alone(self) -> Bool { @record is none and @parts.is_empty() }
+
+// What a path's `:part(index)` leads to. A choice that stands alone is its own only part.
+pub spec fn quoted_parts(all: AllOf) -> [Schema] {
+  if all.stands_alone() { [all.merged] } else { all.parts }
+}
+
+// The rest of the package goes through the parts by this and `part_at`, so it needn't know whether
+// a choice stands alone. Putting that choice in `parts` would copy it, and change what callers see.
+pub fn part_count(all: AllOf) -> Size {
+  claim result == quoted_parts(all).size
+
+  if all.stands_alone() { 1 } else { all.parts.size }
+}
+
+pub fn part_at(all: AllOf, index: Size) -> read Schema {
+  require index < part_count(all)
+  claim identical(result, quoted_parts(all)[index])
+
+  if all.stands_alone() { all.merged } else { all.parts[index] }
+}
 
 // Marks a choice as a document's. A clash does without those if it can, which it doesn't for one
 // that's built in code.
@@ -130,20 +150,24 @@ fn flattened(inputs: [Schema]) -> List<Schema> {
   claim every value: Value { all_allow(result, value) == all_allow(inputs, value) }
 
   var rules = List<Schema>()
-  for input in inputs {
-    match input {
-      :anything => {}
-      :all_of(all) if all.stands_alone() => rules.append(flattened([all.merged]))
-      :all_of(all) => {
-        if all.record is some(record) { rules.push(:record(record)) }
-        rules.append(flattened(all.parts))
-      }
-      else =>
-        rules.push(if listed_values(input) is some(literals) { :one_of(literals) } else { input })
-    }
+  for input in inputs { add_rules(edit rules, input) }
+  rules
+}
+
+fn add_rules(edit rules: List<Schema>, schema: Schema) {
+  claim every value: Value {
+    all_allow(rules, value) == (all_allow(old rules, value) and allows(schema, value))
   }
 
-  rules
+  match schema {
+    :anything => {}
+    :all_of(all) => {
+      if all.record is some(record) { rules.push(:record(record)) }
+      for index in 0..part_count(all) { add_rules(edit rules, part_at(all, index)) }
+    }
+    else =>
+      rules.push(if listed_values(schema) is some(literals) { :one_of(literals) } else { schema })
+  }
 }
 
 // Settles each choice as far as the other rules do. A union may have many alternatives that the
@@ -229,23 +253,4 @@ fn record_count(schema: Schema) -> Int {
 // True if the schema keeps any rules, at any depth. Marking a choice keeps none.
 pub fn keeps_rules(schema: Schema) -> Bool {
   any_inside(schema, each => each is :all_of(all) and not all.stands_alone())
-}
-
-// True if the test holds of the schema, or of any rule inside it.
-fn any_inside(schema: Schema, test: fn(Schema) -> Bool) -> Bool {
-  test(schema) or match schema {
-    :anything | :nothing | :one_of(_) | :whole(_) | :text(_) => false
-    :list(list) => any_inside(list.items, test)
-    :record(record) => any_in_record(record, test)
-    :any_of(branches) => branches.any(branch => any_inside(branch, test))
-    :all_of(all) if all.stands_alone() => any_inside(all.merged, test)
-    :all_of(all) => all.parts.any(part => any_inside(part, test))
-      or (all.record is some(record) and any_in_record(record, test))
-  }
-}
-
-fn any_in_record(record: RecordSchema, test: fn(Schema) -> Bool) -> Bool {
-  any_inside(record.others, test) or record.fields.any((_, field) => {
-    field is :required(inner) | :optional(inner) and any_inside(inner, test)
-  })
 }

@@ -1,6 +1,6 @@
 // Takes schemas apart into single constraints.
 
-import ./all_of { AllOf, rules_allow }
+import ./all_of { AllOf, part_at, part_count, quoted_parts, rules_allow }
 import ./meaning {
   alternatives_ask_less, meets_all, meets_alternative, obeys, parts_ask_less, requires_field,
 }
@@ -272,11 +272,9 @@ fn constraints_of_rules(all: Frozen<AllOf>, origin: Origin) -> List<Constraint> 
     }
   }
 
-  if all.stands_alone() { return constraints_of(all.merged, origin.inside(:part(0))) }
-
   var found = List<Constraint>()
   if all.record is some(record) { found = constraints_of_record(record, origin) }
-  for index, part in all.parts {
+  for index in 0..part_count(all) {
     invariant origin.encloses(found) and is_laid_out(found)
     invariant every each in found {
       each.path.get(depth) is some(level) and if level is :part(done) { done < index }
@@ -284,11 +282,11 @@ fn constraints_of_rules(all: Frozen<AllOf>, origin: Origin) -> List<Constraint> 
 
     invariant every value: Value {
       if (all.record is none or value is :record(_)) and meets_all(found, depth, value) {
-        rules_allow(all.record, all.parts[..index], value)
+        rules_allow(all.record, quoted_parts(all)[..index], value)
       }
     }
 
-    more = constraints_of(part, origin.inside(:part(index)))
+    more = constraints_of(part_at(all, index), origin.inside(:part(index)))
     proof parts_ask_less(found, more, depth)
     found.append(more)
   }

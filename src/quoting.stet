@@ -1,5 +1,6 @@
 // What it means for a constraint to quote its source truly. Only claims use this.
 
+import ./all_of { quoted_parts }
 import ./clashes { Source }
 import ./constraints { Constraint, PathPart, Rule }
 import ./schemas { Schema, record_in }
@@ -44,8 +45,7 @@ pub spec fn schema_inside(schema: Schema, level: PathPart) -> Schema? {
     (:list(list), :items) => list.items
     (:any_of(branches), :alternative(alternative)) if alternative.count == branches.size =>
       branches[alternative.index]
-    (:all_of(all), :part(index)) if index < all.parts.size => all.parts[index]
-    (:all_of(all), :part(0)) if all.stands_alone() => all.merged
+    (:all_of(all), :part(index)) => quoted_parts(all).get(index)
     else => none
   }
 }

@@ -1,6 +1,6 @@
 // Schemas, and which values each one accepts.
 
-import ./all_of { AllOf }
+import ./all_of { AllOf, part_at, part_count }
 import ./lengths { Lengths }
 import ./values { Literal, Value }
 import ./wholes { Wholes }
@@ -206,6 +206,29 @@ pub fn record_in(schema: Schema) -> read RecordSchema? {
 
 pub fn requires(record: RecordSchema, name: Str) -> Bool {
   record.fields.get(name) is some(:required(_))
+}
+
+// True if the test holds of the schema, or of any rule inside it.
+pub fn any_inside(schema: Schema, test: fn(Schema) -> Bool) -> Bool {
+  test(schema) or match schema {
+    :anything | :nothing | :one_of(_) | :whole(_) | :text(_) => false
+    :list(list) => any_inside(list.items, test)
+    :record(record) => any_in_record(record, test)
+    :any_of(branches) => branches.any(branch => any_inside(branch, test))
+    :all_of(all) => {
+      for index in 0..part_count(all) {
+        if any_inside(part_at(all, index), test) { return true }
+      }
+
+      all.record is some(record) and any_in_record(record, test)
+    }
+  }
+}
+
+fn any_in_record(record: RecordSchema, test: fn(Schema) -> Bool) -> Bool {
+  any_inside(record.others, test) or record.fields.any((_, field) => {
+    field is :required(inner) | :optional(inner) and any_inside(inner, test)
+  })
 }
 
 // What a record asks of one field, whether or not it names it.
