@@ -7,7 +7,9 @@ import ./meet { has_alternatives }
 import ./overlap { has_value, overlaps }
 import ./refusals { Refusal }
 import ./room { Room }
-import ./schemas { RecordSchema, Schema, all_allow, allows, any_inside, record_allows, record_in }
+import ./schemas {
+  Field, RecordSchema, Schema, all_allow, allows, any_inside, record_allows, record_in,
+}
 import ./tags { listed_values }
 import ./values { Value }
 import ./views { clash_outside_choices, without_kept_rules }
@@ -99,6 +101,12 @@ pub fn keeping_rules(inputs: [Schema], edit room: Room) -> Schema fails Refusal 
   kept: Schema = :all_of(Frozen.of(AllOf { record, parts, merged }))
   room.keep_only(kept, before)
   kept
+}
+
+// An impossible required field is kept, so that merging can name it.
+pub fn kept_field(take schema: Schema, is_required: Bool) -> Field {
+  if is_required { return :required(schema) }
+  if schema is :nothing { :forbidden } else { :optional(schema) }
 }
 
 fn keeps_a_record(schema: Schema) -> Bool {

@@ -1,16 +1,14 @@
 // Combines the rules that one document has for one value. It follows meet.stet, but can run out of
 // room, and doesn't compare each pair in a long list of alternatives.
 
-import ./all_of { keeping_rules }
+import ./all_of { keeping_rules, kept_field }
 import ./alternatives { union }
 import ./lengths
 import ./meet { has_alternatives, meet }
+import ./records { common_record }
 import ./refusals { Refusal }
 import ./room { Room }
-import ./schemas {
-  Field, ListSchema, RecordSchema, Schema, accepted_literals, all_allow, allows, allows_at,
-  field_allows, record_allows, requires, schema_at, single_values,
-}
+import ./schemas { ListSchema, Schema, accepted_literals, all_allow, allows, single_values }
 import ./simplify { pruned_field, pruned_list, pruned_literals }
 import ./tags { tags_clash }
 import ./values { Value }
@@ -66,7 +64,12 @@ fn both(a: Schema, b: Schema, detail: Detail, edit room: Room) -> Schema fails R
     }
     (:record(x), :record(y)) => {
       if detail is :merged and tags_clash(x, y) { return :nothing }
-      :record(both_records(x, y, detail, edit room) else return :nothing)
+      record = match detail {
+        :kept => common_record(x, y, (p, q) => both(p, q, :kept, edit room), kept_field)
+        :merged => common_record(x, y, (p, q) => both(p, q, :merged, edit room), pruned_field)
+      }
+
+      :record(record else return :nothing)
     }
     (:list(x), :list(y)) if detail is :kept => :list(ListSchema {
       items: both(x.items, y.items, detail, edit room),
@@ -120,51 +123,4 @@ fn add_pairs(edit found: List<Schema>, a: Schema, b: Schema, edit room: Room) fa
 
 spec fn any_allows(branches: [Schema], value: Value) -> Bool {
   any branch in branches { allows(branch, value) }
-}
-
-// Returns none if a required field is impossible, unless it's kept so that merging can name it.
-fn both_records(a: RecordSchema, b: RecordSchema, detail: Detail, edit room: Room) -> RecordSchema?
-    fails Refusal {
-  claim if succeeds {
-    every members: Map<Text, Value> {
-      (result is some(common) and record_allows(common, members))
-        == (record_allows(a, members) and record_allows(b, members))
-    }
-  }
-
-  names = a.fields.keys() + b.fields.keys().filter(name => not a.fields.has(name))
-  var fields = Map<Text, Field>()
-  for at, name in names {
-    invariant every other: Text { fields.has(other) == names[..at].has(other) }
-    invariant every done, field in fields {
-      every member: Value? {
-        field_allows(field, member) == (allows_at(a, done, member) and allows_at(b, done, member))
-      }
-    }
-
-    schema = both(schema_at(a, name), schema_at(b, name), detail, edit room)
-    is_required = requires(a, name) or requires(b, name)
-    fields[name] = if is_required and detail is :kept {
-      :required(schema)
-    } else {
-      try pruned_field(schema, is_required)
-    }
-  }
-
-  common = RecordSchema { fields, others: both(a.others, b.others, detail, edit room) }
-  prove every name: Text {
-    every member: Value? {
-      allows_at(common, name, member) == (allows_at(a, name, member) and allows_at(b, name, member))
-    }
-  }
-
-  prove every members: Map<Text, Value> {
-    record_allows(common, members) == (record_allows(a, members) and record_allows(b, members))
-  } by {
-    schemas.field_by_field(a, members)
-    schemas.field_by_field(b, members)
-    schemas.field_by_field(common, members)
-  }
-
-  common
 }

@@ -2,9 +2,9 @@
 
 import ./alternatives { union }
 import ./lengths
+import ./records { common_record }
 import ./schemas {
-  Field, RecordSchema, Schema, accepted_literals, all_allow, allows, allows_at, field_allows,
-  has_example, is_field_pruned, is_pruned, record_allows, requires, schema_at,
+  RecordSchema, Schema, accepted_literals, all_allow, allows, has_example, is_pruned, record_allows,
 }
 import ./search { finds_common_value }
 import ./simplify { pruned_field, pruned_list, pruned_literals, pruned_wholes, simplify }
@@ -131,39 +131,5 @@ fn meet_records(a: RecordSchema, b: RecordSchema) -> Schema {
 
   claim if is_pruned(:record(a)) and is_pruned(:record(b)) { is_pruned(result) }
 
-  names = a.fields.keys() + b.fields.keys().filter(name => not a.fields.has(name))
-  var fields = Map<Text, Field>()
-  for at, name in names {
-    invariant every other: Text { fields.has(other) == names[..at].has(other) }
-    invariant every done, field in fields {
-      every member: Value? {
-        field_allows(field, member) == (allows_at(a, done, member) and allows_at(b, done, member))
-      }
-    }
-
-    invariant if is_pruned(:record(a)) and is_pruned(:record(b)) {
-      every _, field in fields { is_field_pruned(field) }
-    }
-
-    schema = meet(schema_at(a, name), schema_at(b, name))
-    is_required = requires(a, name) or requires(b, name)
-    fields[name] = pruned_field(schema, is_required) else return :nothing
-  }
-
-  both = RecordSchema { fields, others: meet(a.others, b.others) }
-  prove every name: Text {
-    every member: Value? {
-      allows_at(both, name, member) == (allows_at(a, name, member) and allows_at(b, name, member))
-    }
-  }
-
-  prove every members: Map<Text, Value> {
-    record_allows(both, members) == (record_allows(a, members) and record_allows(b, members))
-  } by {
-    schemas.field_by_field(a, members)
-    schemas.field_by_field(b, members)
-    schemas.field_by_field(both, members)
-  }
-
-  :record(both)
+  :record(common_record(a, b, meet, pruned_field) else return :nothing)
 }

@@ -3,7 +3,7 @@
 //
 // It takes `oneOf` as `anyOf`. exclusive.stet finds where that would be wrong.
 
-import ./all_of { keeping_rules, marked }
+import ./all_of { keeping_rules, kept_field, marked }
 import ./combine { Detail }
 import ./documents {
   Counts, Keywords, NumberKeywords, Subschema, Type, keywords_validate, member_validates,
@@ -227,7 +227,7 @@ fn record_of(keywords: Keywords, detail: Detail, edit room: Room) -> RecordSchem
 
     invariant every given, _ in keywords.properties { _rest.has(given) or fields.has(given) }
 
-    fields[name] = field_of(
+    fields[name] = kept_field(
       inner_schema_of(property, detail, edit room),
       is_required: keywords.required.has(name),
     )
@@ -266,10 +266,4 @@ spec fn is_field_for(keywords: Keywords, name: Text, field: Field) -> Bool {
   every member: Value? {
     field_allows(field, member) == member_validates(keywords, name, member, :at_least_one)
   }
-}
-
-// An impossible required field is kept, so that merging can name it.
-fn field_of(take schema: Schema, is_required: Bool) -> Field {
-  if is_required { return :required(schema) }
-  if schema is :nothing { :forbidden } else { :optional(schema) }
 }
