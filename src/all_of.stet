@@ -1,18 +1,10 @@
-// Keeps a document's rules for one value beside what they come to, wherever that alone would hide a
-// rule that a clash has to quote.
+// A document's rules for one value, kept beside what they come to so that a clash can quote them.
+// keeping.stet decides which to keep.
 
-import ./combine
-import ./covering { covers }
-import ./meet { has_alternatives }
-import ./overlap { has_value, overlaps }
-import ./refusals { Refusal }
-import ./room { Room }
-import ./schemas {
-  Field, RecordSchema, Schema, all_allow, allows, any_inside, record_allows, record_in,
-}
-import ./tags { listed_values }
+part keeping
+
+import ./schemas { RecordSchema, Schema, all_allow, allows, any_inside, record_allows }
 import ./values { Value }
-import ./views { clash_outside_choices, without_kept_rules }
 
 // Rules that all apply, and what they come to. Those about a record's fields that are outside every
 // alternative are gathered in `record`, so that a clash can follow its required fields.
@@ -62,200 +54,6 @@ pub fn marked(take schema: Schema) -> Schema {
 pub spec fn rules_allow(record: RecordSchema?, parts: [Schema], value: Value) -> Bool {
   (if record is some(fields) { value is :record(members) and record_allows(fields, members) })
     and all_allow(parts, value)
-}
-
-// Returns a schema that accepts what all of these do, and merges just as `combine.all_of`'s does.
-pub fn keeping_rules(inputs: [Schema], edit room: Room) -> Schema fails Refusal {
-  claim if succeeds {
-    every value: Value { allows(result, value) == all_allow(inputs, value) }
-  }
-
-  // allow(may-not-terminate): `combine` goes one level into records or lists before it calls this.
-  if are_alike(inputs) { return combine.all_of(inputs, :kept, edit room) }
-
-  // More rules would add nothing to a conflict, unless they're about fields.
-  if inputs is [:all_of(_), later]
-      and record_in(later) is none
-      and clash_outside_choices(inputs[..1]) {
-    return copy inputs[0]
-  }
-
-  before = room
-  merged = combine.all_of(inputs.map(input => without_kept_rules(input)), :merged, edit room)
-  is_conflicted = may_hide_a_conflict(merged, inputs)
-  if not is_conflicted and not has_alternatives(merged) { return merged }
-
-  var rules = settled(flattened(inputs), merged)
-  if not is_conflicted and is_shorter(merged, rules) {
-    // A schema further out may settle a choice such as a record or null. So that stays, if `merged`
-    // mixes the record's fields into alternatives.
-    has_variants = record_count(merged) > 1
-    rules.retain(rule => {
-      rule is not :any_of(_) or (record_count(rule) == 1 and (has_variants or keeps_a_record(rule)))
-    })
-
-    rules.push(merged)
-  }
-
-  (record, parts) = gathered(rules, edit room)
-  kept: Schema = :all_of(Frozen.of(AllOf { record, parts, merged }))
-  room.keep_only(kept, before)
-  kept
-}
-
-// An impossible required field is kept, so that merging can name it.
-pub fn kept_field(take schema: Schema, is_required: Bool) -> Field {
-  if is_required { return :required(schema) }
-  if schema is :nothing { :forbidden } else { :optional(schema) }
-}
-
-fn keeps_a_record(schema: Schema) -> Bool {
-  any_inside(schema, each => each is :all_of(all) and all.record is not none)
-}
-
-// True if they can be combined field by field or item by item, or there's nothing to combine.
-fn are_alike(inputs: [Schema]) -> Bool {
-  inputs.count(input => input is not :anything) <= 1
-    or inputs.all(input => input is :anything | :record(_))
-    or inputs.all(input => input is :anything | :list(_))
-}
-
-// True if `merged` allows no value at some place, since that may be all that's left of a conflict.
-// But where no rule limits the values of other fields, a closed record was written that way.
-fn may_hide_a_conflict(merged: Schema, inputs: [Schema]) -> Bool {
-  limits_others = inputs.any(input => any_inside(input, each => {
-    record_in(each) is some(record) and record.others is not :anything | :nothing
-  }))
-
-  merged is :nothing or any_inside(merged, each => match each {
-    :list(list) => list.items is :nothing
-    :record(record) => (limits_others and record.others is :nothing)
-      or record.fields.any((_, field) => field is :forbidden)
-    :any_of(branches) => branches.has(:nothing)
-    else => false
-  })
-}
-
-// Combines the rules that are records, and those that are lists.
-fn gathered(rules: [Schema], edit room: Room) -> (RecordSchema?, List<Schema>) fails Refusal {
-  claim if succeeds {
-    every value: Value {
-      rules_allow(result.0, result.1, value) == all_allow(rules, value)
-    }
-  }
-
-  records = combine.all_of(rules.filter(rule => rule is :record(_)), :kept, edit room)
-  lists = combine.all_of(rules.filter(rule => rule is :list(_)), :kept, edit room)
-  var parts = rules.filter(rule => rule is not :record(_) | :list(_))
-  if lists is not :anything { parts.insert(0, lists) }
-  if records is :record(record) { return (record, parts) }
-  if records is not :anything { panic("records whose rules are kept combine into a record") }
-  (none, parts)
-}
-
-// Returns the rules one by one. Values that have titles count as one list, and not as a choice.
-fn flattened(inputs: [Schema]) -> List<Schema> {
-  claim every value: Value { all_allow(result, value) == all_allow(inputs, value) }
-
-  var rules = List<Schema>()
-  for input in inputs { add_rules(edit rules, input) }
-  rules
-}
-
-fn add_rules(edit rules: List<Schema>, schema: Schema) {
-  claim every value: Value {
-    all_allow(rules, value) == (all_allow(old rules, value) and allows(schema, value))
-  }
-
-  match schema {
-    :anything => {}
-    :all_of(all) => {
-      if all.record is some(record) { rules.push(:record(record)) }
-      for index in 0..part_count(all) { add_rules(edit rules, part_at(all, index)) }
-    }
-    else =>
-      rules.push(if listed_values(schema) is some(literals) { :one_of(literals) } else { schema })
-  }
-}
-
-// Settles each choice as far as the other rules do. A union may have many alternatives that the
-// document itself rules out, and a clash would have to go through them all.
-fn settled(rules: [Schema], merged: Schema) -> List<Schema> {
-  claim if come_to(rules, merged) { come_to(result, merged) }
-
-  outside = rules.filter(rule => rule is not :any_of(_))
-  left = rules.map(rule => narrowed(rule, outside, merged))
-  if left.count(rule => rule is :any_of(_)) == rules.size - outside.size { return flattened(left) }
-
-  // allow(may-not-terminate): a choice has given way to one of its alternatives.
-  settled(flattened(left), merged)
-}
-
-spec fn come_to(rules: [Schema], merged: Schema) -> Bool {
-  every value: Value { all_allow(rules, value) == allows(merged, value) }
-}
-
-// Returns a rule that accepts no more than this one, but still all that `merged` does.
-fn narrowed(rule: Schema, outside: [Schema], merged: Schema) -> Schema {
-  claim every value: Value {
-    if allows(result, value) { allows(rule, value) }
-  }
-
-  claim every value: Value {
-    if allows(merged, value) and allows(rule, value) and all_allow(outside, value) {
-      allows(result, value)
-    }
-  }
-
-  :any_of(branches) = rule else return rule
-
-  // Each alternative may be part of a conflict. But if only one is the record that's needed, its
-  // required fields can have clashes of their own.
-  if not has_value(merged) {
-    records = branches.filter(branch => record_count(branch) > 0)
-    return if records is [only] and outside.any(other => other is :record(_)) { only } else { rule }
-  }
-
-  left = branches.filter(branch => outside.all(other => overlaps(other, branch)))
-  if left is [only] { return only }
-
-  // The sample saves going through all of `merged` for each alternative.
-  sample = sample_of(merged)
-  left.first_where(branch => covers(branch, sample) and covers(branch, merged)) else :any_of(left)
-}
-
-// Returns the schema's first alternative or allowed value.
-fn sample_of(schema: Schema) -> Schema {
-  match schema {
-    :any_of([first, ..]) => sample_of(first)
-    :one_of([first, ..]) => :one_of([first])
-    else => schema
-  }
-}
-
-// True unless the choices only multiply records, each of which then has a copy of the other rules.
-// Where choices rule out each other's alternatives, it takes fewer words to quote what's left.
-fn is_shorter(merged: Schema, rules: [Schema]) -> Bool {
-  var product = 1
-  for rule in rules {
-    if rule is :any_of(_) { product = product.saturating_mul(record_count(rule)) }
-  }
-
-  rules.any(rule => rule is :any_of(_)) and record_count(merged) < max(product, 2)
-}
-
-// Returns how many of the schema's alternatives accept records.
-fn record_count(schema: Schema) -> Int {
-  match schema {
-    :anything | :record(_) => 1
-    :nothing | :one_of(_) | :whole(_) | :text(_) | :list(_) => 0
-    :any_of(branches) => {
-      var count = 0
-      for branch in branches { count = count.saturating_add(record_count(branch)) }
-      count
-    }
-    :all_of(all) => record_count(all.merged)
-  }
 }
 
 // True if the schema keeps any rules, at any depth. Marking a choice keeps none.

@@ -1,14 +1,13 @@
-// Combines the rules that one document has for one value. It follows meet.stet, but can run out of
-// room, and doesn't compare each pair in a long list of alternatives.
+// Works out what one document's rules for one value come to. It follows meet.stet, but can run out
+// of room, and doesn't compare each pair in a long list of alternatives.
 
-import ./all_of { keeping_rules, kept_field }
 import ./alternatives { union }
 import ./lengths
 import ./meet { has_alternatives, meet }
 import ./records { common_record }
 import ./refusals { Refusal }
 import ./room { Room }
-import ./schemas { ListSchema, Schema, accepted_literals, all_allow, allows, single_values }
+import ./schemas { Schema, accepted_literals, all_allow, allows, single_values }
 import ./simplify { pruned_field, pruned_list, pruned_literals }
 import ./tags { tags_clash }
 import ./values { Value }
@@ -16,33 +15,43 @@ import ./values { Value }
 // Dropping covered alternatives keeps a repeated choice from multiplying, but compares each pair.
 const most_alternatives_to_compare = 1000
 
-// Whether rules are kept where a clash may have to quote them, or only what they come to.
-pub type Detail = kept | merged
-
 // Returns a schema that accepts what all of these do.
-pub fn all_of(inputs: [Schema], detail: Detail, edit room: Room) -> Schema fails Refusal {
+pub fn combined(inputs: [Schema], edit room: Room) -> Schema fails Refusal {
+  claim if succeeds {
+    every value: Value { allows(result, value) == all_allow(inputs, value) }
+  }
+
+  two_at_a_time(inputs, edit room, both)
+}
+
+// Combines all the inputs by a function that combines two, and only pays for the result.
+pub fn two_at_a_time(
+  inputs: [Schema],
+  edit room: Room,
+  combine_two: fn(Schema, Schema, edit Room) -> Schema fails Refusal,
+) -> Schema fails Refusal {
   claim if succeeds {
     every value: Value { allows(result, value) == all_allow(inputs, value) }
   }
 
   before = room
 
-  // One at a time, a record's first fields would be copied again for each later input. But choices
-  // stay in order, since an earlier input may settle them.
+  // In order, a record's first fields would be copied again for each later input. But choices stay
+  // in order, since an earlier input may settle them.
   if inputs.size > 2 and not inputs.any(input => has_alternatives(input)) {
     middle = inputs.size / 2
 
     // allow(deep-input): the inputs halve with each call.
-    first = all_of(inputs[..middle], detail, edit room)
-    second = all_of(inputs[middle..], detail, edit room)
-    common = both(first, second, detail, edit room)
+    first = two_at_a_time(inputs[..middle], edit room, combine_two)
+    second = two_at_a_time(inputs[middle..], edit room, combine_two)
+    common = combine_two(first, second, edit room)
     room.keep_only(common, before)
     return common
   }
 
   var merged: Schema = :anything
   for input in inputs {
-    merged = both(merged, input, detail, edit room)
+    merged = combine_two(merged, input, edit room)
     room.keep_only(merged, before)
   }
 
@@ -50,7 +59,7 @@ pub fn all_of(inputs: [Schema], detail: Detail, edit room: Room) -> Schema fails
 }
 
 // What only one side asks for is left as it is.
-fn both(a: Schema, b: Schema, detail: Detail, edit room: Room) -> Schema fails Refusal {
+fn both(a: Schema, b: Schema, edit room: Room) -> Schema fails Refusal {
   claim if succeeds {
     every value: Value {
       allows(result, value) == (allows(a, value) and allows(b, value))
@@ -62,20 +71,6 @@ fn both(a: Schema, b: Schema, detail: Detail, edit room: Room) -> Schema fails R
       room.spend_on(only)
       return copy only
     }
-    (:record(x), :record(y)) => {
-      if detail is :merged and tags_clash(x, y) { return :nothing }
-      record = match detail {
-        :kept => common_record(x, y, (p, q) => both(p, q, :kept, edit room), kept_field)
-        :merged => common_record(x, y, (p, q) => both(p, q, :merged, edit room), pruned_field)
-      }
-
-      :record(record else return :nothing)
-    }
-    (:list(x), :list(y)) if detail is :kept => :list(ListSchema {
-      items: both(x.items, y.items, detail, edit room),
-      lengths: lengths.tighter(x.lengths, y.lengths),
-    })
-    _ if detail is :kept => return keeping_rules([copy a, copy b], edit room)
     (:one_of(literals), other) | (other, :one_of(literals)) =>
       pruned_literals(accepted_literals(other, literals))
     // Values that have titles are one list, and needn't be tried pair by pair.
@@ -90,7 +85,12 @@ fn both(a: Schema, b: Schema, detail: Detail, edit room: Room) -> Schema fails R
     }
     (:list(x), :list(y)) => {
       range = lengths.overlap(x.lengths, y.lengths) else return :nothing
-      pruned_list(both(x.items, y.items, detail, edit room), range)
+      pruned_list(both(x.items, y.items, edit room), range)
+    }
+    (:record(x), :record(y)) => {
+      if tags_clash(x, y) { return :nothing }
+      record = common_record(x, y, (p, q) => both(p, q, edit room), pruned_field)
+      :record(record else return :nothing)
     }
     else => meet(a, b)
   }
@@ -113,7 +113,7 @@ fn add_pairs(edit found: List<Schema>, a: Schema, b: Schema, edit room: Room) fa
     (_, :any_of(branches)) => for branch in branches { add_pairs(edit found, a, branch, edit room) }
     else => {
       before = room
-      common = both(a, b, :merged, edit room)
+      common = both(a, b, edit room)
       if common is :nothing { return room.keep_only(common, before) }
       room.spend_on_alternative()
       found.push(common)

@@ -1,7 +1,7 @@
 // Checks that the alternatives of each `oneOf` exclude one another. Then a value that matches any
 // of them matches exactly one, and so they can be read like those of `anyOf`.
 
-import ./combine
+import ./combine { combined }
 import ./documents {
   Keywords, Subschema, Type, keywords_validate, type_of, typed_keywords_validate, validates,
 }
@@ -214,7 +214,7 @@ fn pair_among(parts: [Subschema], types: [Type], includers: [Includer], given: R
     }
 
     rules[0] = alternative
-    narrowed.push(combine.all_of(rules, :merged, edit room))
+    narrowed.push(combined(rules, edit room))
   }
 
   overlapping_pair(narrowed)

@@ -4,7 +4,7 @@
 // It takes `oneOf` as `anyOf`. exclusive.stet finds where that would be wrong.
 
 import ./all_of { keeping_rules, kept_field, marked }
-import ./combine { Detail }
+import ./combine { combined }
 import ./documents {
   Counts, Keywords, NumberKeywords, Subschema, Type, keywords_validate, member_validates,
   members_validate, type_of, typed_keywords_validate, validates,
@@ -18,6 +18,9 @@ import ./schemas {
 }
 import ./values { Value }
 import ./wholes { Wholes }
+
+// Whether rules are kept where a clash may have to quote them, or only what they come to.
+pub type Detail = kept | merged
 
 // Fails only if it runs out of room.
 pub fn schema_of(subschema: Subschema, detail: Detail, edit room: Room) -> Schema fails Refusal {
@@ -64,7 +67,7 @@ fn schema_among(subschema: Subschema, types: [Type], detail: Detail, edit room: 
 
   merged = match detail {
     :kept => keeping_rules(rules, edit room)
-    :merged => combine.all_of(rules, :merged, edit room)
+    :merged => combined(rules, edit room)
   }
 
   room.keep_only(merged, before)
