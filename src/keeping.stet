@@ -23,35 +23,61 @@ pub fn keeping_rules(inputs: [Schema], edit room: Room) -> Schema fails Refusal 
 
   // allow(may-not-terminate): it goes one level into records or lists before it calls this again.
   if are_alike(inputs) { return two_at_a_time(inputs, edit room, both_kept) }
-
-  // More rules would add nothing to a conflict, unless they're about fields.
-  if inputs is [:all_of(_), later]
-      and record_in(later) is none
-      and clash_outside_choices(inputs[..1]) {
-    return copy inputs[0]
-  }
+  if adds_nothing_to_a_conflict(inputs) { return copy inputs[0] }
 
   before = room
   merged = combined(inputs.map(input => without_kept_rules(input)), edit room)
-  is_conflicted = may_hide_a_conflict(merged, inputs)
-  if not is_conflicted and not has_alternatives(merged) { return merged }
-
-  var rules = settled(flattened(inputs), merged)
-  if not is_conflicted and is_shorter(merged, rules) {
-    // A schema further out may settle a choice such as a record or null. So that stays, if `merged`
-    // mixes the record's fields into alternatives.
-    has_variants = record_count(merged) > 1
-    rules.retain(rule => {
-      rule is not :any_of(_) or (record_count(rule) == 1 and (has_variants or keeps_a_record(rule)))
-    })
-
-    rules.push(merged)
+  rules = match what_to_keep(inputs, merged) {
+    :no_rules => return merged
+    :every_rule => settled(flattened(inputs), merged)
+    :rules_beside_choices => with_shortest_choices(settled(flattened(inputs), merged), merged)
   }
 
   (record, parts) = gathered(rules, edit room)
   kept: Schema = :all_of(Frozen.of(AllOf { record, parts, merged }))
   room.keep_only(kept, before)
   kept
+}
+
+// Which of the rules for one value a clash may have to quote.
+type Keep =
+  | every_rule            // They may conflict, and what they come to wouldn't say how.
+  | rules_beside_choices  // Merging copies them into each alternative. The choices may be merged.
+  | no_rules              // With no conflict and no choice, what they come to is as good to quote.
+
+fn what_to_keep(inputs: [Schema], merged: Schema) -> Keep {
+  if may_hide_a_conflict(merged, inputs) { return :every_rule }
+  if has_alternatives(merged) { :rules_beside_choices } else { :no_rules }
+}
+
+// True if `merged` allows no value at some place, since that may be all that's left of a conflict.
+// But where no rule limits the values of other fields, a closed record was written that way.
+fn may_hide_a_conflict(merged: Schema, inputs: [Schema]) -> Bool {
+  limits_others = inputs.any(input => any_inside(input, each => {
+    record_in(each) is some(record) and record.others is not :anything | :nothing
+  }))
+
+  merged is :nothing or any_inside(merged, each => match each {
+    :list(list) => list.items is :nothing
+    :record(record) => (limits_others and record.others is :nothing)
+      or record.fields.any((_, field) => field is :forbidden)
+    :any_of(branches) => branches.has(:nothing)
+    else => false
+  })
+}
+
+// True if the first input already keeps rules that conflict, and one more follows. That's only
+// worth keeping if it's about fields, since each of those can have a clash of its own.
+fn adds_nothing_to_a_conflict(inputs: [Schema]) -> Bool {
+  inputs is [:all_of(_), later] and record_in(later) is none and clash_outside_choices(inputs[..1])
+}
+
+// True if they can be combined field by field or item by item, or there's nothing to combine.
+// What's kept is then decided further in, for each field or item.
+fn are_alike(inputs: [Schema]) -> Bool {
+  inputs.count(input => input is not :anything) <= 1
+    or inputs.all(input => input is :anything | :record(_))
+    or inputs.all(input => input is :anything | :list(_))
 }
 
 // Two records are combined field by field, and two lists by their items. Nothing impossible is
@@ -87,50 +113,6 @@ fn both_kept(a: Schema, b: Schema, edit room: Room) -> Schema fails Refusal {
 pub fn kept_field(take schema: Schema, is_required: Bool) -> Field {
   if is_required { return :required(schema) }
   if schema is :nothing { :forbidden } else { :optional(schema) }
-}
-
-fn keeps_a_record(schema: Schema) -> Bool {
-  any_inside(schema, each => each is :all_of(all) and all.record is not none)
-}
-
-// True if they can be combined field by field or item by item, or there's nothing to combine.
-fn are_alike(inputs: [Schema]) -> Bool {
-  inputs.count(input => input is not :anything) <= 1
-    or inputs.all(input => input is :anything | :record(_))
-    or inputs.all(input => input is :anything | :list(_))
-}
-
-// True if `merged` allows no value at some place, since that may be all that's left of a conflict.
-// But where no rule limits the values of other fields, a closed record was written that way.
-fn may_hide_a_conflict(merged: Schema, inputs: [Schema]) -> Bool {
-  limits_others = inputs.any(input => any_inside(input, each => {
-    record_in(each) is some(record) and record.others is not :anything | :nothing
-  }))
-
-  merged is :nothing or any_inside(merged, each => match each {
-    :list(list) => list.items is :nothing
-    :record(record) => (limits_others and record.others is :nothing)
-      or record.fields.any((_, field) => field is :forbidden)
-    :any_of(branches) => branches.has(:nothing)
-    else => false
-  })
-}
-
-// Combines the rules that are records, and those that are lists.
-fn gathered(rules: [Schema], edit room: Room) -> (RecordSchema?, List<Schema>) fails Refusal {
-  claim if succeeds {
-    every value: Value {
-      rules_allow(result.0, result.1, value) == all_allow(rules, value)
-    }
-  }
-
-  records = two_at_a_time(rules.filter(rule => rule is :record(_)), edit room, both_kept)
-  lists = two_at_a_time(rules.filter(rule => rule is :list(_)), edit room, both_kept)
-  var parts = rules.filter(rule => rule is not :record(_) | :list(_))
-  if lists is not :anything { parts.insert(0, lists) }
-  if records is :record(record) { return (record, parts) }
-  if records is not :anything { panic("records whose rules are kept combine into a record") }
-  (none, parts)
 }
 
 // Returns the rules one by one. Values that have titles count as one list, and not as a choice.
@@ -213,6 +195,18 @@ fn sample_of(schema: Schema) -> Schema {
   }
 }
 
+// Leaves the choices as they're written, unless it takes fewer words to quote `merged` for them.
+fn with_shortest_choices(take rules: List<Schema>, merged: Schema) -> List<Schema> {
+  claim if come_to(old rules, merged) { come_to(result, merged) }
+
+  if not is_shorter(merged, rules) { return rules }
+
+  has_variants = record_count(merged) > 1
+  rules.retain(rule => rule is not :any_of(_) or may_be_settled_later(rule, has_variants))
+  rules.push(merged)
+  rules
+}
+
 // True unless the choices only multiply records, each of which then has a copy of the other rules.
 // Where choices rule out each other's alternatives, it takes fewer words to quote what's left.
 fn is_shorter(merged: Schema, rules: [Schema]) -> Bool {
@@ -222,6 +216,16 @@ fn is_shorter(merged: Schema, rules: [Schema]) -> Bool {
   }
 
   rules.any(rule => rule is :any_of(_)) and record_count(merged) < max(product, 2)
+}
+
+// A schema further out may settle a choice such as a record or null. So that stays beside `merged`,
+// if the record's fields would otherwise be mixed into alternatives.
+fn may_be_settled_later(choice: Schema, has_variants: Bool) -> Bool {
+  record_count(choice) == 1 and (has_variants or keeps_a_record(choice))
+}
+
+fn keeps_a_record(schema: Schema) -> Bool {
+  any_inside(schema, each => each is :all_of(all) and all.record is not none)
 }
 
 // Returns how many of the schema's alternatives accept records.
@@ -236,4 +240,21 @@ fn record_count(schema: Schema) -> Int {
     }
     :all_of(all) => record_count(all.merged)
   }
+}
+
+// Combines the rules that are records, and those that are lists.
+fn gathered(rules: [Schema], edit room: Room) -> (RecordSchema?, List<Schema>) fails Refusal {
+  claim if succeeds {
+    every value: Value {
+      rules_allow(result.0, result.1, value) == all_allow(rules, value)
+    }
+  }
+
+  records = two_at_a_time(rules.filter(rule => rule is :record(_)), edit room, both_kept)
+  lists = two_at_a_time(rules.filter(rule => rule is :list(_)), edit room, both_kept)
+  var parts = rules.filter(rule => rule is not :record(_) | :list(_))
+  if lists is not :anything { parts.insert(0, lists) }
+  if records is :record(record) { return (record, parts) }
+  if records is not :anything { panic("records whose rules are kept combine into a record") }
+  (none, parts)
 }
