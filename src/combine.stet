@@ -1,13 +1,14 @@
 // Works out what one document's rules for one value come to. It follows meet.stet, but can run out
 // of room, and doesn't compare each pair in a long list of alternatives.
 
+import ./allowed { accepted_literals, listed_values }
 import ./alternatives { union }
 import ./lengths
 import ./meet { has_alternatives, meet }
 import ./records { common_record }
 import ./refusals { Refusal }
 import ./room { Room }
-import ./schemas { Schema, accepted_literals, all_allow, allows, single_values }
+import ./schemas { Schema, all_allow, allows }
 import ./simplify { pruned_field, pruned_list, pruned_literals }
 import ./tags { tags_clash }
 import ./values { Value }
@@ -74,7 +75,7 @@ fn both(a: Schema, b: Schema, edit room: Room) -> Schema fails Refusal {
     (:one_of(literals), other) | (other, :one_of(literals)) =>
       pruned_literals(accepted_literals(other, literals))
     // Values that have titles are one list, and needn't be tried pair by pair.
-    (:any_of(branches), :any_of(_)) if single_values(branches) is some(literals) =>
+    (:any_of(_), :any_of(_)) if listed_values(a) is some(literals) =>
       pruned_literals(accepted_literals(b, literals))
     (:any_of(_), _) | (_, :any_of(_)) => {
       var found = List<Schema>()

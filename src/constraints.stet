@@ -7,8 +7,7 @@ import ./meaning {
 import ./proofs/layout { is_laid_out, joined_parts }
 import ./quoting { is_written_in, schema_along, schema_inside, states }
 import ./schemas {
-  Field, ListSchema, RecordSchema, Schema, allows, all_allow, field_allows, record_allows,
-  record_in,
+  Field, ListSchema, RecordSchema, Schema, allows, field_allows, record_allows, record_in,
 }
 import ./steps { Step }
 import ./values { Literal, Value }

@@ -1,10 +1,8 @@
 // Recognizes when one schema accepts all that another does.
 
+import ./allowed { accepted_literals, listed_values }
 import ./lengths
-import ./schemas {
-  RecordSchema, Schema, accepted_literals, allows, allows_at, record_allows, requires, schema_at,
-  single_values,
-}
+import ./schemas { RecordSchema, Schema, allows, allows_at, record_allows, requires, schema_at }
 import ./values { Value }
 import ./wholes
 
@@ -22,7 +20,7 @@ pub fn covers(wide: Schema, narrow: Schema) -> Bool {
     // allow(may-not-terminate): each call goes one level into a schema, and no higher in the other.
     (:all_of(all), _) => covers(all.merged, narrow)
     (_, :all_of(all)) => covers(wide, all.merged)
-    (_, :any_of(branches)) => match single_values(branches) {
+    (_, :any_of(branches)) => match listed_values(narrow) {
       some(literals) => accepted_literals(wide, literals).size == literals.size
       none => branches.all(branch => covers(wide, branch))
     }

@@ -3,6 +3,7 @@
 
 part of all_of
 
+import ./allowed { listed_values }
 import ./combine { combined, two_at_a_time }
 import ./covering { covers }
 import ./lengths
@@ -12,7 +13,6 @@ import ./records { common_record }
 import ./refusals { Refusal }
 import ./room { Room }
 import ./schemas { Field, ListSchema, record_in }
-import ./tags { listed_values }
 import ./views { clash_outside_choices, without_kept_rules }
 
 // Returns a schema that accepts what all of these do, and merges just as `combined`'s does.

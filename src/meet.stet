@@ -1,11 +1,10 @@
 // The intersection itself. The meet of two schemas accepts what both of them accept.
 
+import ./allowed { accepted_literals }
 import ./alternatives { union }
 import ./lengths
 import ./records { common_record }
-import ./schemas {
-  RecordSchema, Schema, accepted_literals, all_allow, allows, has_example, is_pruned, record_allows,
-}
+import ./schemas { RecordSchema, Schema, all_allow, allows, has_example, is_pruned, record_allows }
 import ./search { finds_common_value }
 import ./simplify { pruned_field, pruned_list, pruned_literals, pruned_wholes, simplify }
 import ./tags { tags_clash }

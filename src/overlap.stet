@@ -1,11 +1,10 @@
 // Finds schemas that have a value in common, without building what they share.
 
+import ./allowed { accepted_literals, listed_values }
 import ./lengths
-import ./schemas {
-  RecordSchema, Schema, accepted_literals, allows, record_allows, requires, schema_at,
-}
+import ./schemas { RecordSchema, Schema, allows, record_allows, requires, schema_at }
 import ./simplify { simplify }
-import ./tags { listed_values, tags_clash }
+import ./tags { tags_clash }
 import ./values { Literal, Value }
 import ./wholes
 

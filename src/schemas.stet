@@ -134,55 +134,6 @@ fn Field.accepts(self, member: read Value?) -> Bool {
   }
 }
 
-// Returns the literals that the schema accepts, in their order.
-pub fn accepted_literals(schema: Schema, literals: [Literal]) -> List<Literal> {
-  claim result == literals.filter(literal => allows(schema, literal.value()))
-
-  // Between two long lists, `accepts` would search all of one for each item of the other.
-  if literals.size > 1 and schema is :one_of(others) {
-    allowed = Set.of(others)
-    return literals.filter(literal => allowed.has(literal))
-  }
-
-  // One of the alternatives may be such a list.
-  if literals.size > 1 and schema is :any_of(branches) {
-    var allowed = Set<Literal>()
-    for at, branch in branches {
-      invariant every literal in literals {
-        allowed.has(literal) == any done in branches[..at] { allows(done, literal.value()) }
-      }
-
-      if branch is :one_of(others) {
-        allowed.extend(others)
-      } else {
-        allowed.extend(accepted_literals(branch, literals))
-      }
-    }
-
-    prove every literal in literals { allowed.has(literal) == allows(schema, literal.value()) }
-    return literals.filter(literal => allowed.has(literal))
-  }
-
-  literals.filter(literal => schema.accepts(literal.value()))
-}
-
-// Returns the values if each alternative allows just one, as where a document gives each a title.
-pub fn single_values(branches: [Schema]) -> List<Literal>? {
-  claim if result is some(literals) {
-    every value: Value {
-      allows(:one_of(literals), value) == any branch in branches { allows(branch, value) }
-    }
-  }
-
-  var literals = List<Literal>()
-  for branch in branches {
-    :one_of([literal]) = branch else return none
-    literals.push(literal)
-  }
-
-  literals
-}
-
 const no_value: Schema = :nothing
 
 // Returns the schema that a field has to satisfy if it's present, whether or not the record names

@@ -1,10 +1,8 @@
 // A tag is a required field that lists its values, so that it can tell two records apart.
 
-import ./schemas {
-  RecordSchema, Schema, accepted_literals, allows, record_allows, requires, schema_at,
-  single_values,
-}
-import ./values { Literal, Value }
+import ./allowed { accepted_literals, listed_values }
+import ./schemas { RecordSchema, Schema, record_allows, requires, schema_at }
+import ./values { Value }
 
 // Returns true only if no record satisfies both. It tries the shortest lists of values first, so
 // two variants of a union are told apart without going through a long one that they share.
@@ -45,17 +43,4 @@ fn tag_clashes(a: RecordSchema, b: RecordSchema, name: Str) -> Bool {
   (requires(a, name) or requires(b, name))
     and listed_values(schema_at(a, name)) is some(literals)
     and accepted_literals(schema_at(b, name), literals).is_empty()
-}
-
-// Returns the schema's values if it lists them, with titles or without.
-pub fn listed_values(schema: Schema) -> List<Literal>? {
-  claim if result is some(literals) {
-    every value: Value { allows(schema, value) == allows(:one_of(literals), value) }
-  }
-
-  match schema {
-    :one_of(literals) => literals
-    :any_of(branches) => single_values(branches)
-    else => none
-  }
 }

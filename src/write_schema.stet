@@ -6,9 +6,7 @@ import ./documents {
   Counts, Keywords, NumberKeywords, Subschema, keywords_validate, member_validates,
   members_validate, validates,
 }
-import ./schemas {
-  Field, RecordSchema, Schema, allows, allows_at, record_allows, requires, schema_at,
-}
+import ./schemas { RecordSchema, Schema, allows, allows_at, record_allows, requires, schema_at }
 import ./steps { divides }
 import ./values { Literal, Value }
 import ./wholes { Wholes }

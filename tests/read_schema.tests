@@ -1,4 +1,4 @@
-import intersect { Schema, boolean, list, null, read_schema, read_value, record, text, whole }
+import intersect { boolean, list, null, read_schema, read_value, record, text, whole }
 
 pub fn accepts(document: Str, value: Str) -> Bool {
   read_schema(document).accepts(read_value(value))
