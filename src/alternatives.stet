@@ -1,7 +1,8 @@
 // Joins alternatives into one schema.
 
-import ./covering { covers, may_cover, telling_order }
+import ./covering { covers }
 import ./schemas { Schema, allows, is_pruned }
+import ./tags { may_cover, telling_order }
 import ./values { Literal, Value }
 
 // Returns a schema that accepts what any of the branches does. It has no impossible or nested

@@ -69,7 +69,7 @@ fn record_covers(wide: RecordSchema, narrow: RecordSchema) -> Bool {
   true
 }
 
-fn field_covers(wide: RecordSchema, narrow: RecordSchema, name: Text) -> Bool {
+pub fn field_covers(wide: RecordSchema, narrow: RecordSchema, name: Text) -> Bool {
   claim if result {
     every member: Value? {
       if allows_at(narrow, name, member) { allows_at(wide, name, member) }
@@ -78,45 +78,4 @@ fn field_covers(wide: RecordSchema, narrow: RecordSchema, name: Text) -> Bool {
 
   (requires(narrow, name) or not requires(wide, name))
     and covers(schema_at(wide, name), schema_at(narrow, name))
-}
-
-// Returns false if one of these fields shows that `wide` doesn't cover `narrow`.
-pub fn may_cover(wide: Schema, narrow: Schema, names: [Text]) -> Bool {
-  (:record(x), :record(y)) = (wide, narrow) else return true
-  names.all(name => field_covers(x, y, name))
-}
-
-// Returns a record's fields in the order that should soonest tell it from the alternatives around
-// it. A tag differs from the neighbor's, and is smaller than most other fields that do.
-pub fn telling_order(schema: Schema, neighbor: read Schema?) -> List<Text> {
-  :record(record) = schema else return []
-  var ranked = record.fields.map((name, field) => {
-    is_shared = neighbor is some(:record(other)) and other.fields.get(name) == field
-    (is_shared, size_of(schema_at(record, name)), name)
-  })
-
-  ranked.sort()
-  ranked.map(((_, _, name)) => name)
-}
-
-// Counts the schemas and allowed values in a schema.
-fn size_of(schema: Schema) -> Int {
-  var size = 1
-  match schema {
-    :anything | :nothing | :whole(_) | :text(_) => {}
-    :one_of(literals) => size = literals.size
-    :list(list) => size = size.saturating_add(size_of(list.items))
-    :record(record) => {
-      size = size.saturating_add(size_of(record.others))
-      for _, field in record.fields {
-        if field is :required(inner) | :optional(inner) {
-          size = size.saturating_add(size_of(inner))
-        }
-      }
-    }
-    :any_of(branches) => for branch in branches { size = size.saturating_add(size_of(branch)) }
-    :all_of(all) => size = size_of(all.merged)
-  }
-
-  size
 }
