@@ -69,6 +69,32 @@ test "an alternative that can't be read isn't blamed for an overlap too" {
   expect refused_at(`{"oneOf":[true,` + alternative + "]}") == ["/oneOf/1{pointer}"]
 }
 
+test "any fault in an alternative's own keywords keeps it out of an overlap" {
+  keyword = each(
+    `"minimum":0.5`,
+    `"multipleOf":0`,
+    `"maxItems":-1`,
+    `"enum":[null,[]]`,
+    `"enum":[null,"\ud800"]`,
+    `"const":"\ud800"`,
+    `"required":[1]`,
+    `"required":["a","a"]`,
+    `"required":["\ud800"]`,
+    `"properties":[]`,
+    `"properties":{"\ud800":true}`,
+    `"allOf":[]`,
+    `"allOf":{}`,
+    `"$id":"a"`,
+    `"$defs":1`,
+  )
+  expect not refused_at(`{"type":["null","string"],"oneOf":[true,{` + keyword + "}]}").has("/oneOf")
+}
+
+test "a fault in a schema further in doesn't" {
+  keyword = each(`"items":1`, `"items":{"not":1}`, `"anyOf":[true,{"not":1}]`, `"anyOf":[1,true]`)
+  expect refused_at(`{"type":"null","oneOf":[true,{` + keyword + "}]}") is ["/oneOf", _]
+}
+
 // These overlap on a record that has no `kind`.
 const by_kind = `"oneOf":[{"properties":{"kind":{"const":"disk"}},"required":["size"]},`
   + `{"properties":{"kind":{"const":"memory"}}}]`
