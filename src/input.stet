@@ -80,14 +80,7 @@ fn repeated_name(top: Part) -> Place {
 }
 
 // The problems that have been found so far in one text, by their positions.
-pub type Findings {
-  faults: Map<List<Size>, Fault> = Map(),
-  has_half_pair: Bool,
-  room: Room,
-
-  // Each problem sets this, and the caller may clear it.
-  pub has_new: Bool = false,
-}
+pub type Findings { faults: Map<List<Size>, Fault> = Map(), has_half_pair: Bool, room: Room }
 
 type Fault { pointer: Text, reasons: List<Text> = [] }
 
@@ -101,7 +94,6 @@ pub fn Findings.add(edit self, place: Place, reason: Str) fails Refusal {
   @room.spend(pointer.size + 8 * position.size)
   edit fault = @faults.get_or_insert(position, Fault { pointer })
   fault.reasons.push_unique(reason)
-  @has_new = true
 }
 
 pub spec fn Findings.is_empty(self) -> Bool { @faults.is_empty() }
@@ -135,9 +127,10 @@ pub fn Findings.whole(edit self, part: Part) -> Int? {
   }
 }
 
-// The parser reads half of a surrogate pair as U+FFFD, which would make it a different text.
-pub fn Findings.check_text(edit self, text: Str, place: Place) {
-  if @has_half_pair and text.contains("\u{fffd}") {
-    @add(place, "can't have half of a surrogate pair")
-  }
+// Returns false after adding a problem. The parser reads half of a surrogate pair as U+FFFD, which
+// would make it a different text.
+pub fn Findings.check_text(edit self, text: Str, place: Place) -> Bool {
+  has_half = @has_half_pair and text.contains("\u{fffd}")
+  if has_half { @add(place, "can't have half of a surrogate pair") }
+  not has_half
 }

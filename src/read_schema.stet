@@ -1,14 +1,13 @@
 // Reads a JSON Schema document, and finds all that's wrong with it.
 
 import json
-import ./documents { Count, Keywords, OneOf, Subschema, Type, validates }
+import ./documents { Keywords, OneOf, Subschema, validates }
+import ./drafts { Draft }
 import ./exclusive
-import ./input { Findings, Part, Parts, parts_of }
-import ./read_value { literal_of }
+import ./input { Findings, Part, parts_of }
 import ./refusals { Place, Refusal }
 import ./room { Room }
 import ./schemas { Schema, allows }
-import ./steps { Step }
 import ./translate
 import ./values { Value }
 
@@ -76,8 +75,7 @@ fn definitions_in(top: json.Node) -> Map<Text, Part> {
   definitions
 }
 
-// After a problem, it goes on with a stand-in for what was wrong, only so as to find the rest. A
-// schema with a problem of its own accepts nothing, so that it can't make alternatives overlap.
+// After a problem, it goes on with a stand-in for what was wrong, only so as to find the rest.
 type Reader {
   findings: Findings,
   definitions: Map<Text, Part>,
@@ -107,8 +105,7 @@ data Scope { depth: Depth, is_typed: Bool }
 
 fn Reader.subschema(edit self, part: Part, outer: Scope) -> Subschema fails Refusal {
   @reach(1, outer.depth + 1, part.place)
-  outer_has_problem = replace(edit @findings.has_new, false)
-  subschema: Subschema = match part.node.value() {
+  match part.node.value() {
     :bool(flag) => :boolean(flag)
     // allow(may-not-terminate): each call is one level deeper, and `reach` limits those.
     :object(_) => :object(Frozen.of(@keywords(part, Scope { ..outer, depth: outer.depth + 1 })))
@@ -117,9 +114,6 @@ fn Reader.subschema(edit self, part: Part, outer: Scope) -> Subschema fails Refu
       :boolean(false)
     }
   }
-
-  @findings.has_new = outer_has_problem
-  subschema
 }
 
 // Counts some more schemas, of which the deepest is at `depth`.
@@ -138,81 +132,98 @@ fn Reader.reach(edit self, count: SchemaCount, depth: Int, place: Place) fails R
 
 fn Reader.keywords(edit self, part: Part, outer: Scope) -> Keywords fails Refusal {
   scope = Scope { ..outer, is_typed: outer.is_typed or part.node.get("type") is not none }
-  var keywords = Keywords {}
+  var draft = Draft()
   for member in part.parts() {
-    if not @read_typed_keyword(member, edit keywords, Scope { ..scope, is_typed: false }) {
-      @read_general_keyword(member, edit keywords, scope)
+    if not @read_typed_keyword(edit draft, member, Scope { ..scope, is_typed: false }) {
+      @read_general_keyword(edit draft, member, scope)
     } else if not scope.is_typed {
-      @findings.add(member.place, "needs a `type` beside it, or in a schema that includes it")
+      draft.report(
+        edit @findings,
+        member.place,
+        "needs a `type` beside it, or in a schema that includes it",
+      )
     }
   }
 
-  if @findings.has_new { keywords.enum = List() }
-  keywords
+  draft.finish()
 }
 
 // Returns false if the member isn't a keyword about numbers, texts, lists or records.
-fn Reader.read_typed_keyword(edit self, member: Part, edit keywords: Keywords, inner: Scope) -> Bool
+fn Reader.read_typed_keyword(edit self, edit draft: Draft, member: Part, inner: Scope) -> Bool
     fails Refusal {
   match member.name {
-    "minimum" => keywords.numbers.minimum = @findings.whole(member)
-    "maximum" => keywords.numbers.maximum = @findings.whole(member)
-    "exclusiveMinimum" => keywords.numbers.exclusive_minimum = @findings.whole(member)
-    "exclusiveMaximum" => keywords.numbers.exclusive_maximum = @findings.whole(member)
-    "multipleOf" => keywords.numbers.multiple_of = @step(member) else 1
-    "minLength" => keywords.characters.min = @count(member) else 0
-    "maxLength" => keywords.characters.max = @count(member)
-    "items" => keywords.items = @subschema(member, inner)
-    "minItems" => keywords.item_counts.min = @count(member) else 0
-    "maxItems" => keywords.item_counts.max = @count(member)
-    "properties" => for property in @members(member) {
-      @findings.check_text(property.name, property.place)
-      keywords.properties[property.name] = @subschema(property, inner)
+    "minimum" => draft.keywords.numbers.minimum = draft.whole(edit @findings, member)
+    "maximum" => draft.keywords.numbers.maximum = draft.whole(edit @findings, member)
+    "exclusiveMinimum" =>
+      draft.keywords.numbers.exclusive_minimum = draft.whole(edit @findings, member)
+    "exclusiveMaximum" =>
+      draft.keywords.numbers.exclusive_maximum = draft.whole(edit @findings, member)
+    "multipleOf" => draft.keywords.numbers.multiple_of = draft.step(edit @findings, member) else 1
+    "minLength" => draft.keywords.characters.min = draft.count(edit @findings, member) else 0
+    "maxLength" => draft.keywords.characters.max = draft.count(edit @findings, member)
+    "items" => draft.keywords.items = @subschema(member, inner)
+    "minItems" => draft.keywords.item_counts.min = draft.count(edit @findings, member) else 0
+    "maxItems" => draft.keywords.item_counts.max = draft.count(edit @findings, member)
+    "properties" => for property in draft.members(edit @findings, member) {
+      draft.check_text(edit @findings, property.name, property.place)
+      draft.keywords.properties[property.name] = @subschema(property, inner)
     }
-    "required" => keywords.required = @names(member)
-    "additionalProperties" => keywords.additional_properties = @subschema(member, inner)
+    "required" => draft.keywords.required = draft.names(edit @findings, member)
+    "additionalProperties" => draft.keywords.additional_properties = @subschema(member, inner)
     else => return false
   }
 
   true
 }
 
-fn Reader.read_general_keyword(edit self, member: Part, edit keywords: Keywords, scope: Scope)
+fn Reader.read_general_keyword(edit self, edit draft: Draft, member: Part, scope: Scope)
     fails Refusal {
   match member.name {
-    "type" => keywords.types = @types(member)
-    "enum" => keywords.enum = @items(member).filter_map(item => literal_of(item, edit @findings))
-    "const" => keywords.constant = literal_of(member, edit @findings)
-    "anyOf" => keywords.any_of = @subschemas(member, scope)
+    "type" => draft.keywords.types = draft.types(edit @findings, member)
+    "enum" => draft.keywords.enum =
+      draft.items(edit @findings, member).filter_map(item => draft.literal(edit @findings, item))
+    "const" => draft.keywords.constant = draft.literal(edit @findings, member)
+    "anyOf" => draft.keywords.any_of = @subschemas(edit draft, member, scope)
     "oneOf" => {
       @has_one_of = true
-      alternatives = @subschemas(member, scope)
-      keywords.one_of = Frozen.of(OneOf { alternatives, place: member.place })
+      alternatives = @subschemas(edit draft, member, scope)
+      draft.keywords.one_of = Frozen.of(OneOf { alternatives, place: member.place })
     }
-    "allOf" => keywords.all_of.append(@subschemas(member, scope))
-    "$ref" => if @reference(member, scope) is some(target) { keywords.all_of.push(target) }
-    "$defs" | "definitions" => _ = @members(member)  // An entry is only read if it's referred to.
-    "$id" => if scope.depth > 1 { @findings.add(member.place, "is only allowed at the top") }
+    "allOf" => draft.keywords.all_of.append(@subschemas(edit draft, member, scope))
+    "$ref" => if @reference(edit draft, member, scope) is some(target) {
+      draft.keywords.all_of.push(target)
+    }
+    // An entry is only read if it's referred to.
+    "$defs" | "definitions" => _ = draft.members(edit @findings, member)
+    "$id" => if scope.depth > 1 {
+      draft.report(edit @findings, member.place, "is only allowed at the top")
+    }
     else => if not ignored_keywords.has(member.name) and not member.name.starts_with("x-") {
-      @findings.add(member.place, "isn't a keyword that can be read")
+      draft.report(edit @findings, member.place, "isn't a keyword that can be read")
     }
   }
 }
 
-fn Reader.subschemas(edit self, part: Part, scope: Scope) -> List<Subschema> fails Refusal {
-  @some_items(part).map(item => @subschema(item, scope))
+fn Reader.subschemas(edit self, edit draft: Draft, part: Part, scope: Scope) -> List<Subschema>
+    fails Refusal {
+  draft.some_items(edit @findings, part).map(item => @subschema(item, scope))
 }
 
 // Returns what a `$ref` leads to, or none after adding a problem.
-fn Reader.reference(edit self, part: Part, scope: Scope) -> Subschema? fails Refusal {
+fn Reader.reference(edit self, edit draft: Draft, part: Part, scope: Scope) -> Subschema?
+    fails Refusal {
   pointer = @target_of(part) else {
-    @findings.add(part.place, "must lead to an entry in the top's `$defs` or `definitions`")
+    draft.report(
+      edit @findings,
+      part.place,
+      "must lead to an entry in the top's `$defs` or `definitions`",
+    )
     return none
   }
 
-  @findings.check_text(pointer, part.place)
+  draft.check_text(edit @findings, pointer, part.place)
   if @unfinished.has(pointer) {
-    @findings.add(part.place, "leads back into itself")
+    draft.report(edit @findings, part.place, "leads back into itself")
     return none
   }
 
@@ -249,73 +260,4 @@ fn Reader.definition(edit self, pointer: Text, scope: Scope) -> Definition fails
 
   @finished[key] = definition
   definition
-}
-
-fn Reader.types(edit self, part: Part) -> List<Type> {
-  names: List<Part> = if part.node.value() is :list(_) { @some_items(part).list() } else { [part] }
-  var types = Set<Type>()
-  for name in names {
-    if name.node.as_text() is some(text) and Type.from_name(text) is some(named) {
-      if not types.add(named) { @findings.add(name.place, "is listed twice") }
-    } else if name.node.as_text() == "number" {
-      @findings.add(name.place, `can't be "number", since only whole numbers can be read`)
-    } else {
-      @findings.add(name.place, "must be one of {Type.all.map(each => each.name).join(", ")}")
-    }
-  }
-
-  types.keys()
-}
-
-fn Reader.names(edit self, part: Part) -> Set<Text> {
-  var names = Set<Text>()
-  for item in @items(part) {
-    name = item.node.as_text() else {
-      @findings.add(item.place, "must be a text")
-      continue
-    }
-
-    @findings.check_text(name, item.place)
-    if not names.add(name) { @findings.add(item.place, "is listed twice") }
-  }
-
-  names
-}
-
-fn Reader.step(edit self, part: Part) -> Step? {
-  step = Step.of(try @findings.whole(part))
-  if step is none { @findings.add(part.place, "must be at least 1") }
-  step
-}
-
-fn Reader.count(edit self, part: Part) -> Count? {
-  count = Count.of(try @findings.whole(part))
-  if count is none { @findings.add(part.place, "can't be negative") }
-  count
-}
-
-fn Reader.members(edit self, part: Part) -> Parts {
-  from part
-
-  if part.node.value() is :object(_) { return part.parts() }
-  @findings.add(part.place, "must be an object")
-  Parts.empty()
-}
-
-fn Reader.items(edit self, part: Part) -> Parts {
-  from part
-
-  if part.node.value() is :list(_) { return part.parts() }
-  @findings.add(part.place, "must be a list")
-  Parts.empty()
-}
-
-fn Reader.some_items(edit self, part: Part) -> Parts {
-  from part
-
-  if part.node.value() is :list(items) and items.count() == 0 {
-    @findings.add(part.place, "can't be an empty list")
-  }
-
-  @items(part)
 }

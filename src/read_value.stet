@@ -23,7 +23,7 @@ fn value_of(part: Part, edit findings: Findings) -> Value? {
     :object(_) => {
       var members = Map<Text, Value>()
       for member in part.parts() {
-        findings.check_text(member.name, member.place)
+        _ = findings.check_text(member.name, member.place)
         members[member.name] = value_of(member, edit findings) else continue
       }
 
@@ -40,7 +40,7 @@ pub fn literal_of(part: Part, edit findings: Findings) -> Literal? {
     :bool(flag) => :boolean(flag)
     :number(_) => :whole(try findings.whole(part))
     :text(text) => {
-      findings.check_text(text, part.place)
+      _ = findings.check_text(text, part.place)
       :text(text)
     }
     :list(_) | :object(_) => {
