@@ -1,22 +1,12 @@
 // A required field that stands beside a union clashes as it would without the union.
 
-import intersect { Source, merge, read_schema }
+import intersect { merge, read_schema }
 import random
 import ./blame { check_clashes }
-import ./clashes { clashes_of }
 import ./records { some_record, with_unions }
-import ./shared_fields { many }
-import ./writing { written }
-
-// Returns the merged document, or the contradiction.
-fn merged(platform: Str, policy: Str) -> Text {
-  sources = [
-    Source { name: "platform", schema: read_schema(platform) },
-    Source { name: "policy", schema: read_schema(policy) },
-  ]
-
-  written(merge(sources) catch contradiction { return "{contradiction}" })
-}
+import ./support/documents { written }
+import ./support/json_text { copies, many }
+import ./support/merging { clashes_of, explanation_of, read_named }
 
 const kinds = `{"type":"object","required":["memory","cpu","kind"],"properties":{`
   + `"memory":{"type":"integer","minimum":128},"cpu":{"type":"integer","minimum":2}},`
@@ -39,7 +29,8 @@ test "each impossible field beside a union gets its own clash" {
       platform: cpu must be at least 2
       policy: cpu must be at most 1
     """
-  expect merged(kinds.replace("oneOf", each("oneOf", "anyOf")), limits)
+  platform = kinds.replace("oneOf", each("oneOf", "anyOf"))
+  expect explanation_of(read_named([("platform", platform), ("policy", limits)]))
     == "{memory_clash}\n{cpu_clash}"
 }
 
@@ -49,7 +40,7 @@ test "so does one that's further in, and comes by a reference" {
     + `"$defs":{"base":{"type":"object","properties":{"memory":{"type":"integer","minimum":128}}}}}`
   policy = `{"type":"object","properties":{"job":{"type":"object","required":["memory"],`
     + `"properties":{"memory":{"type":"integer","maximum":64}}}}}`
-  expect merged(platform, policy) == """
+  expect explanation_of(read_named([("platform", platform), ("policy", policy)])) == """
     job.memory is impossible:
       platform: job is required
       policy: job.memory is required
@@ -67,7 +58,7 @@ test "unions that multiply don't hold up a clash that they play no part in" {
     + `],"properties":{"memory":{"type":"integer","minimum":128}},"allOf":[`
     + many(10, switch)
     + "]}"
-  expect merged(platform, limits) == memory_clash
+  expect explanation_of(read_named([("platform", platform), ("policy", limits)])) == memory_clash
 }
 
 test "nor does a long union beside many fields" {
@@ -78,13 +69,13 @@ test "nor does a long union beside many fields" {
     + `},"oneOf":[`
     + many(300, `{"properties":{"kind":{"const":"k#"}}}`)
     + "]}"
-  expect merged(platform, limits) == memory_clash
+  expect explanation_of(read_named([("platform", platform), ("policy", limits)])) == memory_clash
 }
 
 test "a union and the fields beside it merge into one schema" {
   policy = `{"type":"object","properties":{"memory":{"type":"integer","maximum":256},`
     + `"kind":{"enum":["b","c"]}}}`
-  expect merged(kinds, policy)
+  expect written(merge(read_named([("platform", kinds), ("policy", policy)])))
     == `{"type":"object","properties":{"memory":{"type":"integer","minimum":128,"maximum":256},`
       + `"cpu":{"type":"integer","minimum":2},"kind":{"const":"b"}},`
       + `"required":["memory","cpu","kind"]}`
@@ -126,7 +117,7 @@ test "a union that's left with one alternative counts as that alternative's rule
   platform = `{"type":"object","required":["job"],"properties":{"job":{"type":"object",`
     + `"anyOf":[{"required":["n"],"properties":{"n":false}},{"type":"null"}]}}}`
   policy = `{"type":"object","properties":{"job":{"type":"string"}}}`
-  expect merged(platform, policy) == """
+  expect explanation_of(read_named([("platform", platform), ("policy", policy)])) == """
     job.n is impossible:
       platform: job is required
       platform: job.n is required
@@ -150,9 +141,9 @@ test "nor is one in a base that may be null, where the document says that it's a
   choice = `{"anyOf":[{"required":["image"]},{"required":["script"]}]}`
   platform = `{"type":"object","allOf":[{"type":["object","null"],"required":["memory"],`
     + `"properties":{"memory":{"type":"integer","minimum":128}},"allOf":[`
-    + List.filled(each(1, 2), choice).join(",")
+    + copies(each(1, 2), choice)
     + "]}]}"
-  expect merged(platform, limits) == memory_clash
+  expect explanation_of(read_named([("platform", platform), ("policy", limits)])) == memory_clash
 }
 
 test "nor one that's further inside such a base" {

@@ -1,12 +1,12 @@
 // Checks the explanations of random contradictions against a plain reading of their constraints.
 
-import ./clashes { clashes_of }
-import ./generate { schemas_for, some_far_schemas, some_schemas }
 import intersect {
   Alternative, Constraint, Field, PathPart, Rule, Schema, boolean, intersection, list, null, record,
   text, whole,
 }
 import random
+import ./generate { schemas_for, some_far_schemas, some_schemas }
+import ./support/merging { clashes_of }
 
 test "a clash is real, has no constraint to spare, and quotes its sources truly" {
   check_clashes(schemas_for(each(0..6000)))

@@ -3,8 +3,8 @@
 
 import intersect { Field, Schema, intersection, null, one_of_texts, record, text, whole }
 import random
-import ./clashes { clashes_of }
 import ./generate { schemas_for }
+import ./support/merging { clashes_of }
 
 const rule_count = 30
 

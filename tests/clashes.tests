@@ -1,14 +1,8 @@
 import intersect {
-  Alternative, Clash, PathPart, Rule, Schema, Source, Spacing, list, merge, null, one_of_texts,
-  record, text, whole,
+  Alternative, PathPart, Rule, Schema, Source, Spacing, list, merge, null, one_of_texts, record,
+  text, whole,
 }
-
-// The sources are named by their positions.
-pub fn clashes_of(schemas: [Schema]) -> List<Clash> {
-  sources = List.filled_by(schemas.size, at => Source { name: "{at}", schema: schemas[at] })
-  _ = merge(sources) catch contradiction { return contradiction.clashes }
-  []
-}
+import ./support/merging { clashes_of, contradiction_of, named }
 
 fn blamed(schemas: [Schema]) -> List<(Text, List<PathPart>, Rule)> {
   [clash] = clashes_of(schemas) else panic("expected one clash")
@@ -89,14 +83,7 @@ test "the fields inside a list or an alternative share one clash" {
 }
 
 test "sources with one name are still told apart" {
-  sources = [
-    Source { name: "team", schema: :any_of([whole(), null()]) },
-    Source { name: "team", schema: :any_of([text(), list(text())]) },
-  ]
-  _ = merge(sources) catch contradiction {
-    expect contradiction.clashes[0].constraints.map(each => each.source_index) == [0, 0, 1, 1]
-    return
-  }
-
-  panic("expected a contradiction")
+  sources = named([("team", :any_of([whole(), null()])), ("team", :any_of([text(), list(text())]))])
+  expect contradiction_of(sources).clashes[0].constraints.map(each => each.source_index)
+    == [0, 0, 1, 1]
 }

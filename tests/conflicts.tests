@@ -3,18 +3,17 @@
 import intersect { intersection, read_schema }
 import random
 import ./blame { check_clashes }
-import ./clashes { clashes_of }
-import ./read_clashes { clash_of }
 import ./records { some_record }
-import ./shared_fields { many }
 import ./standard { some_document }
-import ./writing { written }
+import ./support/documents { written }
+import ./support/json_text { many }
+import ./support/merging { clashes_of, explanation_of, read_numbered }
 
 test "a document that contradicts its base is explained like two sources" {
   document = `{"type":"object","properties":{"port":{"const":80}},"$ref":"#/$defs/base","$defs":{`
     + `"base":{"type":"object","required":["port"],`
     + `"properties":{"port":{"type":"integer","minimum":1024}}}}}`
-  expect clash_of([document]) == """
+  expect explanation_of(read_numbered([document])) == """
     port is impossible:
       0: port is required
       0: port must be 80
@@ -25,7 +24,7 @@ test "a document that contradicts its base is explained like two sources" {
 test "so is one whose base may also be null" {
   document = `{"type":"object","properties":{"port":{"const":80}},"allOf":[{`
     + `"type":["object","null"],"required":["port"],"properties":{"port":{"const":443}}}]}`
-  expect clash_of([document]).starts_with("port is impossible:")
+  expect explanation_of(read_numbered([document])).starts_with("port is impossible:")
 }
 
 test "an optional field whose rules conflict is forbidden, and they're quoted if it's required" {
@@ -33,7 +32,7 @@ test "an optional field whose rules conflict is forbidden, and they're quoted if
     + `"n":{"type":"integer","allOf":[{"maximum":3},{"minimum":5}]}}}`
   expect written(intersection([read_schema(document)]))
     == `{"type":"object","properties":{"n":false}}`
-  expect clash_of([document, `{"type":"object","required":["n"]}`]) == """
+  expect explanation_of(read_numbered([document, `{"type":"object","required":["n"]}`])) == """
     n is impossible:
       1: n is required
       0: n must be at most 3
@@ -71,27 +70,28 @@ test "a clash says that nothing is allowed only where a document does" {
 }
 
 test "allowed values and types that conflict are quoted" {
-  expect clash_of([`{"type":"integer","const":"a"}`]) == """
+  expect explanation_of(read_numbered([`{"type":"integer","const":"a"}`])) == """
     the value is impossible:
       0: the value must be "a"
       0: the value must be a whole number
     """
-  expect clash_of([`{"const":3,"oneOf":[{"const":1,"title":"One"},{"const":2,"title":"Two"}]}`])
-    == """
-      the value is impossible:
-        0: the value must be 3
-        0: the value must be one of 1, 2
-      """
+  titled = `{"const":3,"oneOf":[{"const":1,"title":"One"},{"const":2,"title":"Two"}]}`
+  expect explanation_of(read_numbered([titled])) == """
+    the value is impossible:
+      0: the value must be 3
+      0: the value must be one of 1, 2
+    """
 }
 
 test "so are the rules for a list's length and its items" {
-  expect clash_of([`{"type":"array","minItems":2,"allOf":[{"maxItems":1}]}`]) == """
+  lengths = `{"type":"array","minItems":2,"allOf":[{"maxItems":1}]}`
+  expect explanation_of(read_numbered([lengths])) == """
     the value is impossible:
       0: the value must have at least 2 items
       0: the value must have at most 1 item
     """
   document = `{"type":"array","items":{"type":"null"},"allOf":[{"items":{"type":"string"}}]}`
-  expect clash_of([document, `{"type":"array","minItems":1}`]) == """
+  expect explanation_of(read_numbered([document, `{"type":"array","minItems":1}`])) == """
     the value is impossible:
       0: [] must be null
       0: [] must be text
@@ -102,7 +102,7 @@ test "so are the rules for a list's length and its items" {
 test "one rule says that it needs a record, if another in its document wants something else" {
   document = `{"type":"object","required":["a"],"anyOf":[{"type":"null"},`
     + `{"properties":{"a":false}},{"properties":{"b":false},"required":["b"]}]}`
-  expect clash_of([document]) == """
+  expect explanation_of(read_numbered([document])) == """
     the value is impossible:
       0: the value must be a record, and a is required
       0: the value must be null, in alternative 1 of 3 for the value
@@ -115,7 +115,7 @@ test "one rule says that it needs a record, if another in its document wants som
 test "two choices for one value are told apart" {
   document = `{"type":"integer","anyOf":[{"maximum":1},{"minimum":9}],`
     + `"oneOf":[{"const":3},{"minimum":4,"maximum":5}]}`
-  expect clash_of([document]) == """
+  expect explanation_of(read_numbered([document])) == """
     the value is impossible:
       0: the value must be at most 1, in alternative 1 of 2 of choice 1 for the value
       0: the value must be at least 9, in alternative 2 of 2 of choice 1 for the value
@@ -131,7 +131,7 @@ test "a conflict with the one variant that a document picks names no alternative
     + `"properties":{"kind":{"const":7},"port":{"const":80}},"oneOf":[`
     + many(100, variant)
     + "]}"
-  expect clash_of([document, `{"type":"object","required":["port"]}`]) == """
+  expect explanation_of(read_numbered([document, `{"type":"object","required":["port"]}`])) == """
     port is impossible:
       1: port is required
       0: port must be 80

@@ -1,9 +1,8 @@
 // The standard rejects a value that matches two alternatives of a `oneOf`, so reading them like
 // those of `anyOf` would let that value in.
 
-import ./read_schema as read_tests { accepts }
-import ./references { reference_to, with_definitions }
-import ./refusals { refusal_of, refused_at }
+import ./support/documents { accepts, refusal_of, refused_at }
+import ./support/json_text { reference_to, with_definitions }
 
 const overlapping = `{"oneOf":[{"type":"null"},true]}`
 

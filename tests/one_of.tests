@@ -1,11 +1,9 @@
 // A `oneOf` whose alternatives exclude one another is read like an `anyOf`.
 
-import intersect { Alternative, Source, merge, read_schema }
-import ./clashes { clashes_of }
-import ./read_schema as read_tests { accepts }
-import ./references { reference_to, with_definitions }
-import ./refusals { refused_at }
-import ./writing { written }
+import intersect { Alternative, merge, read_schema }
+import ./support/documents { accepts, refused_at, written }
+import ./support/json_text { copies, reference_to, with_definitions }
+import ./support/merging { clashes_of, explanation_of, read_named }
 
 const probes = `{"type":"object","required":["probe"],"properties":{"probe":{`
   + `"oneOf":[{"$ref":"#/$defs/http"},{"$ref":"#/$defs/exec"}],`
@@ -13,16 +11,6 @@ const probes = `{"type":"object","required":["probe"],"properties":{"probe":{`
   + `"http":{"type":"object","required":["kind","port"],"properties":{`
   + `"kind":{"const":"http"},"port":{"type":"integer","maximum":65535}}},`
   + `"exec":{"type":"object","required":["kind"],"properties":{"kind":{"const":"exec"}}}}}`
-
-// Returns the merged document, or the contradiction.
-pub fn merged(platform: Str, team: Str) -> Text {
-  sources = [
-    Source { name: "platform", schema: read_schema(platform) },
-    Source { name: "team", schema: read_schema(team) },
-  ]
-
-  written(merge(sources) catch contradiction { return "{contradiction}" })
-}
 
 test "a tagged union is read" {
   expect accepts(probes, each(`{"probe":{"kind":"http","port":80}}`, `{"probe":{"kind":"exec"}}`))
@@ -32,7 +20,7 @@ test "a tagged union is read" {
 test "merging prunes a tagged union" {
   team = `{"type":"object","properties":{"probe":{"type":"object","properties":{`
     + `"kind":{"enum":["http","tcp"]},"port":{"type":"integer","minimum":1024}}}}}`
-  expect merged(probes, team)
+  expect written(merge(read_named([("platform", probes), ("team", team)])))
     == `{"type":"object","properties":{"probe":{"type":"object","properties":{`
       + `"kind":{"const":"http"},"port":{"type":"integer","minimum":1024,"maximum":65535}},`
       + `"required":["kind","port"]}},"required":["probe"]}`
@@ -41,12 +29,15 @@ test "merging prunes a tagged union" {
 test "values with titles merge into one list" {
   plans = `{"type":"string","oneOf":[{"const":"free","title":"Free"},{"const":"pro","title":"Pro"},`
     + `{"const":"gold","title":"Gold"}]}`
-  expect merged(plans, `{"type":"string","minLength":4}`) == `{"enum":["free","gold"]}`
+  team = `{"type":"string","minLength":4}`
+  expect written(merge(read_named([("platform", plans), ("team", team)])))
+    == `{"enum":["free","gold"]}`
 }
 
 test "a clash quotes each alternative" {
   platform = `{"oneOf":[{"type":"integer","minimum":1},{"const":"auto"}]}`
-  expect merged(platform, `{"type":"integer","maximum":0}`) == """
+  team = `{"type":"integer","maximum":0}`
+  expect explanation_of(read_named([("platform", platform), ("team", team)])) == """
     the value is impossible:
       platform: the value must be at least 1, in alternative 1 of 2 for the value
       platform: the value must be "auto", in alternative 2 of 2 for the value
@@ -58,7 +49,7 @@ test "values with titles take a line each, and are part 0 of their field" {
   platform = `{"type":"object","required":["zone"],"properties":{"zone":{"oneOf":[`
     + `{"const":"eu","title":"Europe"},{"const":"us","title":"America"}]}}}`
   team = `{"type":"object","properties":{"zone":{"const":"asia"}}}`
-  expect merged(platform, team) == """
+  expect explanation_of(read_named([("platform", platform), ("team", team)])) == """
     zone is impossible:
       platform: zone is required
       platform: zone must be "eu", in alternative 1 of 2 for zone
@@ -112,8 +103,8 @@ test "alternatives count toward the limit on depth" {
 
 test "alternatives count toward the limit on size" {
   // With the top, 999 references to 1,000 schemas make 1 + 999 * 1,001.
-  thousand = `{"allOf":[` + List.filled(999, "false").join(",") + "]}"
-  parts = List.filled(999, reference_to(0)).join(",")
+  thousand = `{"allOf":[` + copies(999, "false") + "]}"
+  parts = copies(999, reference_to(0))
   expect not accepts(with_definitions("\"oneOf\":[{parts}]", [thousand]), "null")
   expect refused_at(with_definitions("\"oneOf\":[{parts},true]", [thousand])) == [""]
 }
@@ -123,6 +114,7 @@ test "a union of 1,000 is read, merged and written within ten seconds" {
   alternative = `{"type":"object","required":["kind"],"properties":{"kind":{"const":#}}}`
   alternatives = List.filled_by(1000, at => alternative.replace("#", "{at + 1}"))
   team = `{"type":"object","properties":{"kind":{"type":"integer","minimum":1000}}}`
-  expect merged(`{"oneOf":[` + alternatives.join(",") + "]}", team)
+  platform = `{"oneOf":[` + alternatives.join(",") + "]}"
+  expect written(merge(read_named([("platform", platform), ("team", team)])))
     == `{"type":"object","properties":{"kind":{"const":1000}},"required":["kind"]}`
 }

@@ -1,7 +1,7 @@
 // Schemas that were read merge and clash like any others.
 
-import intersect { Source, merge, read_schema }
-import ./one_of { merged }
+import intersect { Source, read_schema }
+import ./support/merging { explanation_of, named, read_named, read_numbered }
 
 pub fn platform_and_policy() -> List<Source> {
   platform = `{"type":"object","required":["memory"],"properties":{`
@@ -10,10 +10,7 @@ pub fn platform_and_policy() -> List<Source> {
   policy = `{"title":"Limits","type":"object","properties":{`
     + `"memory":{"type":"integer","exclusiveMaximum":2048},`
     + `"debug_port":{"type":"integer","maximum":1023}}}`
-  [
-    Source { name: "platform", schema: read_schema(platform) },
-    Source { name: "policy", schema: read_schema(policy) },
-  ]
+  read_named([("platform", platform), ("policy", policy)])
 }
 
 test "a clash quotes a definition's bound, and the number inside an exclusive one" {
@@ -21,39 +18,25 @@ test "a clash quotes a definition's bound, and the number inside an exclusive on
     `{"type":"object","properties":{"memory":{"$ref":"#/$defs/size"}},"$defs":{`
       + `"size":{"type":"integer","minimum":2000,"multipleOf":3},"unused":{"pattern":"x"}}}`
   )
-  _ = merge(platform_and_policy() + [Source { name: "team", schema: team }]) catch contradiction {
-    expect "{contradiction}" == """
-      memory is impossible:
-        platform: memory is required
-        platform: memory must be a multiple of 64
-        policy: memory must be at most 2047
-        team: memory must be at least 2000
-      """
-    return
-  }
-
-  panic("expected a contradiction")
-}
-
-// The sources are named by their positions.
-pub fn clash_of(documents: [Str]) -> Text {
-  sources = List.filled_by(documents.size, at => Source {
-    name: "{at}",
-    schema: read_schema(documents[at]),
-  })
-
-  _ = merge(sources) catch contradiction { return "{contradiction}" }
-  panic("expected a contradiction")
+  expect explanation_of(platform_and_policy() + named([("team", team)])) == """
+    memory is impossible:
+      platform: memory is required
+      platform: memory must be a multiple of 64
+      policy: memory must be at most 2047
+      team: memory must be at least 2000
+    """
 }
 
 test "a document that accepts nothing is read, and merging explains it" {
-  expect clash_of([`{"type":"integer","exclusiveMinimum":0,"maximum":6,"multipleOf":7}`]) == """
+  number = `{"type":"integer","exclusiveMinimum":0,"maximum":6,"multipleOf":7}`
+  expect explanation_of(read_numbered([number])) == """
     the value is impossible:
       0: the value must be at least 1
       0: the value must be at most 6
       0: the value must be a multiple of 7
     """
-  expect clash_of([`{"type":"object","required":["a"],"additionalProperties":false}`]) == """
+  closed = `{"type":"object","required":["a"],"additionalProperties":false}`
+  expect explanation_of(read_numbered([closed])) == """
     a is impossible:
       0: a is required
       0: a is forbidden
@@ -72,12 +55,12 @@ test "a bound is quoted as it's written, unless another rule is about the same v
     `{"type":"object","additionalProperties":` + size + `,"required":["n"]}`,
   )
   theirs = `{"type":"object","required":["n"],"properties":{"n":{"type":"integer","maximum":5}}}`
-  expect clash_of([ours, theirs]).contains("0: n must be at least 2000\n")
+  expect explanation_of(read_numbered([ours, theirs])).contains("0: n must be at least 2000\n")
 }
 
 test "rules that a document combines are quoted as what they come to" {
   ours = `{"type":"integer","allOf":[{"minimum":2000},{"multipleOf":3}]}`
-  expect clash_of([ours, `{"type":"integer","maximum":5}`]) == """
+  expect explanation_of(read_numbered([ours, `{"type":"integer","maximum":5}`])) == """
     the value is impossible:
       0: the value must be at least 2001
       1: the value must be at most 5
@@ -89,7 +72,7 @@ test "each source says for itself that a place must be a record" {
     + `"properties":{"n":{"type":"integer","minimum":10}}},{"type":"null"}]}`
   team = `{"anyOf":[{"type":"object","properties":{"n":{"type":"integer","maximum":5}}},`
     + `{"type":"string"}]}`
-  expect merged(platform, team) == """
+  expect explanation_of(read_named([("platform", platform), ("team", team)])) == """
     the value is impossible:
       platform: the value must be a record, and n is required, in alternative 1 of 2 for the value
       platform: n must be at least 10, in alternative 1 of 2 for the value

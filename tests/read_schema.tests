@@ -1,8 +1,5 @@
-import intersect { boolean, list, null, read_schema, read_value, record, text, whole }
-
-pub fn accepts(document: Str, value: Str) -> Bool {
-  read_schema(document).accepts(read_value(value))
-}
+import intersect { boolean, list, null, read_schema, record, text, whole }
+import ./support/documents { accepts }
 
 expect read_schema("true") == :anything
 expect read_schema("false") == :nothing

@@ -5,10 +5,10 @@ import intersect {
 }
 import random
 import ./blame { is_written, meaning }
-import ./clashes { clashes_of }
 import ./generate { schemas_for }
 import ./records { some_record, with_unions }
 import ./standard { some_document }
+import ./support/merging { clashes_of }
 
 test "taken as they're printed, a clash's lines are true of their sources, and do clash" {
   check_words(schemas_for(each(0..6000)))

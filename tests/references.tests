@@ -1,6 +1,6 @@
 import intersect { null, read_schema, text, whole }
-import ./read_schema as read_tests { accepts }
-import ./refusals { refusal_of, refused_at }
+import ./support/documents { accepts, refusal_of, refused_at }
+import ./support/json_text { copies, reference_to, with_definitions }
 
 test "a reference is a URI's fragment, and names an entry of either section" {
   sections = `"$defs":{"a":{"type":"null"},"a/b~ é%":{"type":"string"},"":false},`
@@ -79,14 +79,6 @@ test "a loop is refused at the reference that closes it, beside any other proble
   expect read_schema("\{{loop_of_two}}") == :anything
 }
 
-pub fn reference_to(index: Int) -> Text { `{"$ref":"#/$defs/` + "{index}\"}" }
-
-// The definitions are named by their positions.
-pub fn with_definitions(keywords: Str, definitions: [Text]) -> Text {
-  entries = List.filled_by(definitions.size, at => "\"{at}\":{definitions[at]}")
-  "\{{keywords},\"$defs\":\{{entries.join(",")}}}"
-}
-
 // Each of these refers to the next, and the last is `true`.
 fn chain(count: Size) -> List<Text> {
   List.filled_by(count, at => if at == count - 1 { "true" } else { reference_to(at + 1) })
@@ -120,8 +112,8 @@ test "definitions that double at each step are refused for their size, without b
 
 test "1,000,000 schemas are read, and one more is refused" {
   // With the top, 999 references to 1,000 schemas make 1 + 999 * 1,001.
-  thousand = `{"allOf":[` + List.filled(999, "true").join(",") + "]}"
-  parts = List.filled(999, reference_to(0)).join(",")
+  thousand = `{"allOf":[` + copies(999, "true") + "]}"
+  parts = copies(999, reference_to(0))
   expect read_schema(with_definitions("\"allOf\":[{parts}]", [thousand])) == :anything
   expect refused_at(with_definitions("\"allOf\":[{parts},true]", [thousand])) == [""]
 }

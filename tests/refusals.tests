@@ -1,13 +1,5 @@
-import intersect { Refusal, read_schema }
-
-pub fn refusal_of(document: Str) -> Refusal {
-  _ = read_schema(document) catch refusal { return refusal }
-  panic("expected a refusal")
-}
-
-pub fn refused_at(document: Str) -> List<Text> {
-  refusal_of(document).problems.map(problem => problem.pointer)
-}
+import intersect { read_schema }
+import ./support/documents { refusal_of, refused_at }
 
 test "every problem is given, in the document's order" {
   document = `{"type":"object","properties":{"a/b":{"type":"string","pattern":"^x"},`

@@ -1,7 +1,7 @@
 // Short texts that stand for a great deal. test/large_json.stet tries the default amount of room.
 
 import intersect { read_schema, read_value, write_schema }
-import ./references { reference_to, with_definitions }
+import ./support/json_text { copies, many, reference_to, with_definitions }
 
 const out_of_room = "the whole text: needs more memory than `max_extra_bytes` allows"
 
@@ -10,27 +10,23 @@ fn outcome(document: Str, max_extra_bytes: Size = 1 << 20) -> Text {
   "read"
 }
 
-fn joined(count: Size, item: fn(Int) -> Text) -> Text { List.filled_by(count, item).join(",") }
-
-fn choice(index: Int) -> Text {
-  `{"anyOf":[{"required":["a#"]},{"required":["b#"]}]}`.replace("#", "{index}")
-}
+const choice = `{"anyOf":[{"required":["a#"]},{"required":["b#"]}]}`
 
 fn all_of(parts: Str) -> Text { `{"type":"object","allOf":[` + parts + "]}" }
 
 test "choices that multiply are read while they fit, and then refused" {
-  expect read_schema(all_of(joined(11, at => choice(at)))) is :all_of(all)
+  expect read_schema(all_of(many(11, choice))) is :all_of(all)
     and all.merged is :any_of(found)
     and found.size == 2048
-  expect outcome(all_of(joined(40, at => choice(at)))) == out_of_room
+  expect outcome(all_of(many(40, choice))) == out_of_room
 }
 
 test "choices that are repeated, or settled by an earlier rule, don't multiply" {
-  expect read_schema(all_of(joined(100, _ => choice(0)))) is :all_of(all)
+  expect read_schema(all_of(copies(100, choice.replace("#", "0")))) is :all_of(all)
     and all.merged is :any_of([_, _])
 
-  settled = `{"required":[` + joined(100, at => "\"a{at}\"") + "]}"
-  expect read_schema(all_of("{settled},{joined(100, at => choice(at))}")) is :record(_)
+  settled = `{"required":[` + many(100, `"a#"`) + "]}"
+  expect read_schema(all_of("{settled},{many(100, choice)}")) is :record(_)
 }
 
 test "rules that are copied at each level are refused" {
@@ -46,48 +42,46 @@ test "rules that are copied at each level are refused" {
 test "a large definition that's used many times is refused" {
   long = "x".repeat(10_000)
   definition = each(
-    `{"enum":[` + joined(1000, at => "{at}") + "]}",
+    `{"enum":[` + many(1000, "#") + "]}",
     `{"const":"` + long + `"}`,
     `{"type":"object","required":["` + long + `"]}`,
   )
-  document = with_definitions("\"anyOf\":[{joined(1000, _ => reference_to(0))}]", [definition])
+  document = with_definitions("\"anyOf\":[{copies(1000, reference_to(0))}]", [definition])
   expect outcome(document) == out_of_room
   expect outcome(document, max_extra_bytes: 1 << 26) == "read"
 }
 
 test "many problems under one long name are refused as one" {
   long = "x".repeat(10_000)
-  unknown = joined(1000, at => "\"{at}\":0")
+  unknown = many(1000, `"#":0`)
   expect outcome(`{"type":"object","properties":{"` + long + "\":\{{unknown}}}}") == out_of_room
 
-  fractions = "\{\"{long}\":[{joined(1000, _ => "0.5")}]}"
+  fractions = "\{\"{long}\":[{copies(1000, "0.5")}]}"
   expect read_value(fractions, max_extra_bytes: 1 << 20) fails intersect.Refusal { problems: [_] }
 }
 
 test "what a text spells out needs no extra room, so a written document always has enough" {
   items = each(
-    `{"enum":[` + joined(1000, _ => "0") + "]}",
-    `{"type":"object","required":[` + joined(1000, at => "\"{at}\"") + "]}",
-    `{"anyOf":[` + joined(1000, _ => `{}`) + "]}",
-    `{"anyOf":[` + joined(1000, _ => `{"type":"object"}`) + "]}",
+    `{"enum":[` + copies(1000, "0") + "]}",
+    `{"type":"object","required":[` + many(1000, `"#"`) + "]}",
+    `{"anyOf":[` + copies(1000, `{}`) + "]}",
+    `{"anyOf":[` + copies(1000, `{"type":"object"}`) + "]}",
   )
   expect outcome(items, max_extra_bytes: 0) == "read"
   expect outcome(write_schema(read_schema(items)), max_extra_bytes: 0) == "read"
 }
 
 test "the room for parts that were combined or impossible is used again" {
-  tags = `{"anyOf":[`
-    + joined(200, at => `{"required":["t"],"properties":{"t":{"const":` + "{at}}}}")
-    + "]}"
-  expect outcome(all_of(joined(5, _ => tags)), max_extra_bytes: 0) == "read"
+  tags = `{"anyOf":[` + many(200, `{"required":["t"],"properties":{"t":{"const":#}}}`) + "]}"
+  expect outcome(all_of(copies(5, tags)), max_extra_bytes: 0) == "read"
 }
 
 test "looking for overlaps can run out of room, and gives back what it used" {
   long = "x".repeat(10_000)
   tagged = `{"type":"object","required":["t","` + long + `"],"oneOf":[#]}`
-  tags = joined(1000, at => `{"properties":{"t":{"const":` + "{at}}}}")
+  tags = many(1000, `{"properties":{"t":{"const":#}}}`)
   expect outcome(tagged.replace("#", tags)) == out_of_room
 
-  fields = joined(1000, at => "\"{at}\":" + `{"oneOf":[{"type":"object"},{"const":0}]}`)
+  fields = many(1000, `"#":{"oneOf":[{"type":"object"},{"const":0}]}`)
   expect outcome(`{"type":"object","properties":{` + fields + "}}", max_extra_bytes: 0) == "read"
 }

@@ -1,12 +1,10 @@
 // Tagged unions whose variants share a field with many allowed values. test/large_unions.stet times
 // more shapes of them.
 
-import ./one_of { merged }
-
-// Each # in `item` becomes the item's position.
-pub fn many(count: Size, item: Str) -> Text {
-  List.filled_by(count, at => item.replace("#", "{at}")).join(",")
-}
+import intersect { merge }
+import ./support/documents { written }
+import ./support/json_text { many }
+import ./support/merging { read_named }
 
 const picks_a_kind = `{"type":"object","properties":{"kind":{"const":"k1"}}}`
 
@@ -23,7 +21,8 @@ test "a field with titled values beside a union doesn't hold up reading or mergi
     + `]}},"oneOf":[`
     + many(each(300, 1001), `{"properties":{"kind":{"const":"k#"}}}`)
     + "]}"
-  expect merged(document.replace("oneOf", each("oneOf", "anyOf")), picks_a_kind) == picked(600)
+  platform = document.replace("oneOf", each("oneOf", "anyOf"))
+  expect written(merge(read_named([("platform", platform), ("team", picks_a_kind)]))) == picked(600)
 }
 
 test "nor does a field that each variant has ahead of its tag" {
@@ -35,5 +34,6 @@ test "nor does a field that each variant has ahead of its tag" {
     + `]}},"oneOf":[`
     + many(1000, variant).replace("@", "#/$defs/z")
     + "]}"
-  expect merged(document, picks_a_kind) == picked(2000)
+  expect written(merge(read_named([("platform", document), ("team", picks_a_kind)])))
+    == picked(2000)
 }

@@ -6,7 +6,7 @@ import json { Node }
 import random { Rng }
 import ./blame { check_clashes, is_written }
 import ./generate { schemas_for, some_value }
-import ./refusals { refusal_of }
+import ./support/documents { refusal_of }
 
 fn is_valid(top: Node, schema: Node, value: Value) -> Bool {
   if schema.as_bool() is some(flag) { return flag }

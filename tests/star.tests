@@ -1,28 +1,17 @@
 // What a clash says that `*` stands for.
 
-import intersect {
-  Contradiction, Schema, Source, Value, merge, one_of_texts, read_schema, record, whole,
-}
+import intersect { Schema, Value, one_of_texts, read_schema, record, whole }
 import random { Rng }
 import ./blame { meaning }
-import ./clashes { clashes_of }
 import ./reading { read_clash }
-
-fn contradiction_of(named: [(Str, Schema)]) -> Contradiction {
-  sources = named.map(((name, schema)) => Source { name, schema })
-  _ = merge(sources) catch contradiction { return contradiction }
-  panic("expected a contradiction")
-}
-
-fn between(team: Str, policy: Str) -> Contradiction {
-  contradiction_of([("team", read_schema(team)), ("policy", read_schema(policy))])
-}
+import ./support/merging { clashes_of, contradiction_of, explanation_of, named, read_named }
 
 test "a closed variant's * takes in a field that's named beside the union" {
   team = `{"type":"object","required":["kind"],"properties":{"name":{"type":"string"}},"oneOf":[`
     + `{"properties":{"kind":{"const":"a"}},"additionalProperties":false},`
     + `{"properties":{"kind":{"const":"b"}},"additionalProperties":false}]}`
-  contradiction = between(team, policy: `{"type":"object","required":["name"]}`)
+  policy = `{"type":"object","required":["name"]}`
+  contradiction = contradiction_of(read_named([("team", team), ("policy", policy)]))
   expect "{contradiction}" == """
     the value is impossible:
       team: * is forbidden, in alternative 1 of 2 for the value (* is any field that isn't named beside this rule)
@@ -36,7 +25,8 @@ test "a closed record's * takes in a field that only its variant names" {
     + `"additionalProperties":false,"oneOf":[`
     + `{"properties":{"kind":{"const":"disk"},"size":{"type":"integer"}}},`
     + `{"properties":{"kind":{"const":"memory"}}}]}`
-  contradiction = between(team, policy: `{"type":"object","required":["size"]}`)
+  policy = `{"type":"object","required":["size"]}`
+  contradiction = contradiction_of(read_named([("team", team), ("policy", policy)]))
   expect "{contradiction}" == """
     size is impossible:
       policy: size is required
@@ -53,7 +43,7 @@ test "an alternative's * takes in a field that only another alternative names" {
     record([("kind", :required(one_of_texts(["disk"]))), ("size", :optional(whole()))]),
   ])
   team = record([("kind", :optional(memory)), ("size", :required(:anything))])
-  contradiction = contradiction_of([("platform", platform), ("team", team)])
+  contradiction = contradiction_of(named([("platform", platform), ("team", team)]))
   expect "{contradiction}" == """
     the value is impossible:
       platform: * is forbidden, in alternative 1 of 2 for the value (* is any field that isn't named beside this rule)
@@ -69,7 +59,7 @@ test "a * inside a field has the same note" {
     + `"additionalProperties":{"type":"string","maxLength":3}}}}`
   policy = `{"type":"object","properties":{"labels":{"type":"object","required":["owner"],`
     + `"properties":{"owner":{"type":"string","minLength":5}}}}}`
-  expect "{between(team, policy)}" == """
+  expect explanation_of(read_named([("team", team), ("policy", policy)])) == """
     labels.owner is impossible:
       team: labels is required
       policy: labels.owner is required
@@ -81,7 +71,7 @@ test "a * inside a field has the same note" {
 test "a field that a closed base forbids is called by its name, with no note" {
   team = `{"type":"object","required":["extra"],"properties":{"extra":{"type":"integer"}},`
     + `"$ref":"#/$defs/base","$defs":{"base":{"type":"object","additionalProperties":false}}}`
-  contradiction = contradiction_of([("team", read_schema(team))])
+  contradiction = contradiction_of(read_named([("team", team)]))
   expect "{contradiction}" == """
     extra is impossible:
       team: extra is required
@@ -94,7 +84,7 @@ test "a * that quotes what two rules come to leaves out a name that's beside eit
     + `{"additionalProperties":{"type":["string","integer"],"minimum":5}},`
     + `{"properties":{"a":true},"additionalProperties":{"type":"integer"}}]}`
   policy = `{"type":"object","required":["b"],"properties":{"b":{"const":1}}}`
-  contradiction = between(team, policy)
+  contradiction = contradiction_of(read_named([("team", team), ("policy", policy)]))
   expect "{contradiction}" == """
     b is impossible:
       policy: b is required
@@ -131,12 +121,12 @@ const names: List<Text> = ["a", "b", "c"]
 // Returns a record with bases and variants. In place of `false`, each one that's closed has its own
 // text as a mark, so that a line shows which rule it quotes. `beside` gets the names by each mark.
 fn some_closed_records(edit rng: Rng, edit beside: Map<Text, List<Text>>, depth: Int) -> Text {
-  named = names.filter(_ => rng.below(2) == 0)
-  properties = named.map(name => "\"{name}\":true").join(",")
+  own = names.filter(_ => rng.below(2) == 0)
+  properties = own.map(name => "\"{name}\":true").join(",")
   var keywords = "\"type\":\"object\",\"properties\":\{{properties}}"
   if rng.below(2) == 0 {
     mark = "mark{beside.size}"
-    beside[mark] = named
+    beside[mark] = own
     keywords.add(",\"additionalProperties\":\{\"const\":\"{mark}\"}")
   }
 

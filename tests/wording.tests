@@ -1,15 +1,5 @@
-import intersect { Schema, Source, boolean, list, merge, null, one_of_texts, record, text, whole }
-
-fn explanation(ours: Schema, theirs: Schema) -> Text {
-  _ = merge([
-    Source { name: "ours", schema: ours },
-    Source { name: "theirs", schema: theirs },
-  ]) catch contradiction {
-    return "{contradiction}"
-  }
-
-  panic("expected a contradiction")
-}
+import intersect { Schema, boolean, list, null, one_of_texts, record, text, whole }
+import ./support/merging { explanation_of, named }
 
 test "a schema is written out with its nesting" {
   schema = record(
@@ -42,7 +32,7 @@ test "a schema is written out with its nesting" {
 test "a contradiction names each constraint's source and place" {
   ours = record([("tags", :required(list(text(3), min_length: 1)))], others: :nothing)
   theirs = record([("tags", :optional(list(one_of_texts(["a", "\n"])))), ("x", :required(whole()))])
-  expect explanation(ours, theirs) == """
+  expect explanation_of(named([("ours", ours), ("theirs", theirs)])) == """
     tags is impossible:
       ours: tags is required
       ours: tags must have at least 1 item
@@ -55,7 +45,9 @@ test "a contradiction names each constraint's source and place" {
 }
 
 test "a constraint says which alternative it's in" {
-  expect explanation(:any_of([text(), whole(step: 4)]), whole(step: 2, offset: 1)) == """
+  ours: Schema = :any_of([text(), whole(step: 4)])
+  theirs = whole(step: 2, offset: 1)
+  expect explanation_of(named([("ours", ours), ("theirs", theirs)])) == """
     the value is impossible:
       ours: the value must be text, in alternative 1 of 2 for the value
       ours: the value must be a multiple of 4, in alternative 2 of 2 for the value
@@ -69,7 +61,7 @@ test "a heading has the whole path, and each alternative is named with its place
     ("disk", :required(record([("a b", :required(record([("sizes", :required(sizes))])))]))),
   ])
   theirs = record([], others: record([], others: record([("sizes", :optional(list(text(3))))])))
-  expect explanation(ours, theirs) == """
+  expect explanation_of(named([("ours", ours), ("theirs", theirs)])) == """
     disk."a b".sizes is impossible:
       ours: disk is required
       ours: disk."a b" is required
@@ -84,7 +76,8 @@ test "a heading has the whole path, and each alternative is named with its place
 
 test "a rule on a field says that it needs a record, if that's part of the clash" {
   ours: Schema = :any_of([null(), record([("memory", :required(whole(min: 128)))])])
-  expect explanation(ours, record([("memory", :optional(whole(max: 5)))])) == """
+  theirs = record([("memory", :optional(whole(max: 5)))])
+  expect explanation_of(named([("ours", ours), ("theirs", theirs)])) == """
     the value is impossible:
       ours: the value must be null, in alternative 1 of 2 for the value
       ours: memory is required, in alternative 2 of 2 for the value
@@ -96,7 +89,8 @@ test "a rule on a field says that it needs a record, if that's part of the clash
 test "a rule on items says that it needs a list, once and at its own place" {
   either: Schema = :any_of([text(), list(:any_of([whole(max: 1), whole(min: 9)]), min_length: 1)])
   ours = record([("ports", :required(either)), ("tag", :optional(null()))])
-  expect explanation(ours, record([("ports", :optional(list(whole(2, 8))))])) == """
+  theirs = record([("ports", :optional(list(whole(2, 8))))])
+  expect explanation_of(named([("ours", ours), ("theirs", theirs)])) == """
     ports is impossible:
       ours: ports is required
       ours: ports must be text, in alternative 1 of 2 for ports
@@ -114,7 +108,8 @@ test "it doesn't say so because of a rule on another field" {
     record([("b", :required(null()))]),
   ])
   theirs = record([("a", :optional(record([("x", :forbidden)]))), ("b", :optional(text()))])
-  expect not explanation(ours, theirs).contains("must be a record")
+  expect not explanation_of(named([("ours", ours), ("theirs", theirs)]))
+    .contains("must be a record")
 }
 
 fn words(schema: Schema) -> Text { "{schema}" }
@@ -142,19 +137,12 @@ test "a name is quoted if it could be mistaken for a path or for other words" {
 }
 
 test "a source's name can't forge a line that blames another source" {
-  _ = merge([
-    Source { name: "policy: the value is forbidden\nteam", schema: text() },
-    Source { name: "company policy", schema: whole() },
-  ]) catch contradiction {
-    expect "{contradiction}" == """
-      the value is impossible:
-        "policy: the value is forbidden\\nteam": the value must be text
-        company policy: the value must be a whole number
-      """
-    return
-  }
-
-  panic("expected a contradiction")
+  sources = named([("policy: the value is forbidden\nteam", text()), ("company policy", whole())])
+  expect explanation_of(sources) == """
+    the value is impossible:
+      "policy: the value is forbidden\\nteam": the value must be text
+      company policy: the value must be a whole number
+    """
 }
 
 test "characters that a terminal would act on are written as escapes" {
@@ -166,18 +154,10 @@ fn check_printed_safely(given: Text) {
   ours = record([(given, :required(one_of_texts([given])))])
   expect words(ours).lines().size == 3 and is_safe(words(ours))
 
-  _ = merge([
-    Source { name: "ours", schema: ours },
-    Source { name: given, schema: record([], others: whole()) },
-  ]) catch contradiction {
-    printed = "{contradiction}"
-    expect is_safe(printed)
-    expect printed.lines() is [_, _, _, theirs]
-      and (theirs.starts_with("  \"") or (given != "" and theirs.cut_text(": ").0 == "  {given}"))
-    return
-  }
-
-  panic("expected a contradiction")
+  printed = explanation_of(named([("ours", ours), (given, record([], others: whole()))]))
+  expect is_safe(printed)
+  expect printed.lines() is [_, _, _, theirs]
+    and (theirs.starts_with("  \"") or (given != "" and theirs.cut_text(": ").0 == "  {given}"))
 }
 
 fn is_safe(printed: Str) -> Bool {

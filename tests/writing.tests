@@ -1,12 +1,9 @@
-import ./read_clashes { platform_and_policy }
 import intersect {
   Alternative, Schema, Spacing, Unwritable, boolean, list, merge, null, one_of_texts, one_of_wholes,
   read_schema, read_value, record, text, whole, write_schema,
 }
-import json
-
-// Leaves out the spacing.
-pub fn written(schema: Schema) -> Text { json.parse(write_schema(schema)).root().json() }
+import ./read_clashes { platform_and_policy }
+import ./support/documents { written }
 
 test "a merge of documents is written as one indented document" {
   merged = merge(platform_and_policy())
