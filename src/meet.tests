@@ -1,4 +1,4 @@
-import ../tests/generate { schemas_for }
+import ../tests/support/random_schemas { schemas_for }
 
 expect not are_contradictory([])
 

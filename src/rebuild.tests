@@ -1,6 +1,6 @@
 import intersect { Alternative, record }
 import random
-import ../tests/generate { some_schemas, some_value }
+import ../tests/support/random_schemas { some_schemas, some_value }
 import ./constraints { Origin, constraints_of }
 
 test "a schema's constraints together say what it does" {

@@ -2,11 +2,11 @@
 
 import intersect { merge, read_schema }
 import random
-import ./blame { check_clashes }
-import ./records { some_record, with_unions }
+import ./support/clash_model { check_clashes }
 import ./support/documents { written }
 import ./support/json_text { copies, many }
 import ./support/merging { clashes_of, explanation_of, read_named }
+import ./support/random_documents { some_record, with_unions }
 
 const kinds = `{"type":"object","required":["memory","cpu","kind"],"properties":{`
   + `"memory":{"type":"integer","minimum":128},"cpu":{"type":"integer","minimum":2}},`

@@ -3,8 +3,8 @@
 
 import intersect { Field, Schema, intersection, null, one_of_texts, record, text, whole }
 import random
-import ./generate { schemas_for }
 import ./support/merging { clashes_of }
+import ./support/random_schemas { schemas_for }
 
 const rule_count = 30
 

@@ -2,12 +2,11 @@
 
 import intersect { intersection, read_schema }
 import random
-import ./blame { check_clashes }
-import ./records { some_record }
-import ./standard { some_document }
+import ./support/clash_model { check_clashes }
 import ./support/documents { written }
 import ./support/json_text { many }
 import ./support/merging { clashes_of, explanation_of, read_numbered }
+import ./support/random_documents { some_document, some_record }
 
 test "a document that contradicts its base is explained like two sources" {
   document = `{"type":"object","properties":{"port":{"const":80}},"$ref":"#/$defs/base","$defs":{`

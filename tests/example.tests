@@ -1,6 +1,6 @@
 import intersect { example, intersection, list, record, text, whole }
 import random
-import ./generate { some_schemas, some_value }
+import ./support/random_schemas { some_schemas, some_value }
 
 expect example(whole(min: 1, max: 4, step: 5)) is none
 expect example(whole(max: -1, step: 5)) == :whole(-5)

@@ -3,7 +3,7 @@
 import intersect {
   Field, Schema, intersection, list, null, one_of_wholes, read_schema, record, text, whole,
 }
-import ./generate { schemas_for }
+import ./support/random_schemas { schemas_for }
 
 fn optional(names: [Str]) -> Schema { record(names.map(name => (name, Field.optional(:anything)))) }
 

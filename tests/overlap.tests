@@ -3,7 +3,7 @@
 import intersect { Field, Schema, intersection, list, null, one_of_wholes, record, text, whole }
 import random { Rng }
 import ../src/overlap { Pair, overlapping_pair }
-import ./generate { schemas_for }
+import ./support/random_schemas { schemas_for }
 
 fn pair_by_merging(schemas: [Schema]) -> Pair? {
   for later, schema in schemas {

@@ -4,11 +4,10 @@ import intersect {
   Alternative, Clash, Constraint, Literal, PathPart, Rule, Schema, Spacing, read_schema,
 }
 import random
-import ./blame { is_written, meaning }
-import ./generate { schemas_for }
-import ./records { some_record, with_unions }
-import ./standard { some_document }
+import ./support/clash_model { is_written, meaning }
 import ./support/merging { clashes_of }
+import ./support/random_documents { some_document, some_record, with_unions }
+import ./support/random_schemas { schemas_for }
 
 test "taken as they're printed, a clash's lines are true of their sources, and do clash" {
   check_words(schemas_for(each(0..6000)))

@@ -4,9 +4,10 @@
 import intersect { Schema, Value, example, intersection, read_schema, write_schema }
 import json { Node }
 import random { Rng }
-import ./blame { check_clashes, is_written }
-import ./generate { schemas_for, some_value }
+import ./support/clash_model { check_clashes, is_written }
 import ./support/documents { refusal_of }
+import ./support/random_documents { some_document, some_subschema, some_typed_keywords }
+import ./support/random_schemas { schemas_for, some_value }
 
 fn is_valid(top: Node, schema: Node, value: Value) -> Bool {
   if schema.as_bool() is some(flag) { return flag }
@@ -63,87 +64,6 @@ fn is_same(given: Node, value: Value) -> Bool {
     :text(text) => given.as_text() == text[..]
     :list(_) | :record(_) => false
   }
-}
-
-// The definitions are named 0 and 1, and each may refer to those before it.
-pub fn some_document(edit rng: Rng) -> Text {
-  definitions = List.filled_by(2, at => "\"{at}\":{some_subschema(edit rng, 1, false, at)}")
-  keywords = some_keywords(edit rng, 2, false, 2) + ["\"$defs\":\{{definitions.join(",")}}"]
-  "\{{keywords.join(",")}}"
-}
-
-fn some_subschema(edit rng: Rng, depth: Int, is_typed: Bool, definitions: Int) -> Text {
-  if depth < 0 or rng.below(8) == 0 { return "{rng.below(4) > 0}" }
-  "\{{some_keywords(edit rng, depth, is_typed, definitions).join(",")}}"
-}
-
-fn some_keywords(edit rng: Rng, depth: Int, was_typed: Bool, definitions: Int) -> List<Text> {
-  var found = List<Text>()
-  if rng.below(4) < if was_typed { 1 } else { 3 } {
-    types = some_of(edit rng, ["null", "boolean", "integer", "string", "array", "object"])
-    found.push(if types.size < 2 { `"type":"object"` } else { "\"type\":{json.encode(types)}" })
-  }
-
-  is_typed = was_typed or not found.is_empty()
-  if is_typed {
-    found.append(some_typed_keywords(edit rng, depth, definitions))
-  }
-
-  if rng.below(12) == 0 {
-    found.push("\"const\":{some_literals(edit rng).first() else "0"}")
-  }
-
-  if rng.below(8) == 0 { found.push("\"enum\":[{some_literals(edit rng).join(",")}]") }
-  if definitions > 0 and rng.below(5) == 0 {
-    found.push("\"$ref\":\"#/$defs/{rng.below(definitions)}\"")
-  }
-
-  for keyword in ["anyOf", "allOf"] {
-    if rng.below(3) > 0 { continue }
-    parts = List.filled_by(1 + rng.below(3), _ => {
-      some_subschema(edit rng, depth - 1, is_typed, definitions)
-    })
-
-    found.push("\"{keyword}\":[{parts.join(",")}]")
-  }
-
-  rng.shuffle(edit found)
-  found
-}
-
-fn some_typed_keywords(edit rng: Rng, depth: Int, definitions: Int) -> List<Text> {
-  var found = List<Text>()
-  for keyword in some_of(edit rng, ["minimum", "exclusiveMinimum", "maximum", "exclusiveMaximum"]) {
-    found.push("\"{keyword}\":{rng.below(9) - if keyword.ends_with("inimum") { 6 } else { 0 }}")
-  }
-
-  for keyword in some_of(edit rng, ["minLength", "maxLength", "minItems", "maxItems"]) {
-    found.push("\"{keyword}\":{rng.below(3)}")
-  }
-
-  for keyword in some_of(edit rng, ["items", "additionalProperties"]) {
-    found.push("\"{keyword}\":{some_subschema(edit rng, depth - 1, false, definitions)}")
-  }
-
-  properties = some_of(edit rng, ["a", "b", "c"]).map(name => {
-    "\"{name}\":{some_subschema(edit rng, depth - 1, false, definitions)}"
-  })
-
-  if rng.below(3) > 0 { found.push("\"properties\":\{{properties.join(",")}}") }
-  if rng.below(3) == 0 { found.push("\"multipleOf\":{1 + rng.below(4)}") }
-  if rng.below(2) == 0 {
-    found.push("\"required\":{json.encode(some_of(edit rng, ["a", "b", "c"]))}")
-  }
-
-  found
-}
-
-fn some_literals(edit rng: Rng) -> List<Text> {
-  some_of(edit rng, ["-2", "0", "1", "4", `""`, `"é"`, `"éé"`, "null", "true", "false"])
-}
-
-fn some_of(edit rng: Rng, choices: [Str]) -> List<Text> {
-  choices.filter_map(choice => if rng.below(3) == 0 { copy choice } else { none })
 }
 
 // Returns how many of the values the document accepts.

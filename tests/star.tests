@@ -2,8 +2,8 @@
 
 import intersect { Schema, Value, one_of_texts, read_schema, record, whole }
 import random { Rng }
-import ./blame { meaning }
 import ./reading { read_clash }
+import ./support/clash_model { meaning }
 import ./support/merging { clashes_of, contradiction_of, explanation_of, named, read_named }
 
 test "a closed variant's * takes in a field that's named beside the union" {
