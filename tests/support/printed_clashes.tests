@@ -1,49 +1,6 @@
-// Reads the printed explanations of random contradictions back, as a user would have to.
+// Reads a printed clash back, as a user would have to.
 
-import intersect {
-  Alternative, Clash, Constraint, Literal, PathPart, Rule, Schema, Spacing, read_schema,
-}
-import random
-import ./support/clash_model { is_written, meaning }
-import ./support/merging { clashes_of }
-import ./support/random_documents { some_document, some_record, with_unions }
-import ./support/random_schemas { schemas_for }
-
-test "taken as they're printed, a clash's lines are true of their sources, and do clash" {
-  check_words(schemas_for(each(0..6000)))
-}
-
-test "that goes for schemas that were read too" {
-  seed = each(0..4000)
-  var rng = random.new(seed / 2)
-  documents = List.filled_by(1 + rng.below(3), _ => {
-    if seed % 2 == 0 { return some_document(edit rng) }
-    plain = some_record(edit rng)
-    with_unions(edit rng, plain)
-  })
-
-  check_words(documents.map(document => read_schema(document)))
-}
-
-// The words have to clash even if a rule on a field isn't taken to ask for a record.
-fn check_words(sources: [Schema]) {
-  for clash in clashes_of(sources) {
-    var told = List<Constraint>()
-    for at, line in read_clash(clash) {
-      constraint = clash.constraints[at]
-      expect is_written(sources[constraint.source_index], constraint.path, constraint.rule)
-
-      // `is_written` has checked that the source names just these beside the rule.
-      beside = constraint.path.filter_map(level => {
-        if level is :other_fields(named) { copy named.value } else { none }
-      })
-
-      told.append(line.statements(left_out: beside))
-    }
-
-    expect meaning(told, :loosely) == :nothing
-  }
-}
+import intersect { Alternative, Clash, Constraint, Literal, PathPart, Rule, Spacing }
 
 // Returns the printed lines, and checks that they give back the clash's place and constraints.
 pub fn read_clash(clash: Clash) -> List<Line> {
