@@ -2,8 +2,7 @@ import intersect {
   Alternative, Schema, Spacing, Unwritable, boolean, list, merge, null, one_of_texts, one_of_wholes,
   read_schema, read_value, record, text, whole, write_schema,
 }
-import ./read_clashes { platform_and_policy }
-import ./support/documents { written }
+import ./support/documents { platform_and_policy, written }
 
 test "a merge of documents is written as one indented document" {
   merged = merge(platform_and_policy())
