@@ -2,6 +2,7 @@
 
 import intersect { Field, Schema, Source, list, merge, null, one_of_wholes, record, text, whole }
 import tasks
+import ../tests/support/timing { timed }
 
 // Each case needs a small part of these, so that only work of a higher order goes over them.
 const limits = tasks.Limits { cpu: :total(20s), memory: 1 << 30 }
@@ -9,12 +10,7 @@ const limits = tasks.Limits { cpu: :total(20s), memory: 1 << 30 }
 // Checks the number of clashes and the number of constraints in them, which are 0 if it merges.
 fn check(title: Str, schemas: [Schema], expected: (Int, Int)) {
   sources = schemas.map(schema => Source { name: "source", schema })
-  start = Clock.monotonic()
-  found = tasks.isolated(limits, () => blame_counts(sources)) catch tasks.StopReport(report) {
-    panic("{title}: {report}")
-  }
-
-  Console.print("{title}: {(Clock.monotonic() - start).ms()} ms")
+  found = timed(title, limits, () => blame_counts(sources))
   if found != expected { panic("{title}: expected {expected}, and found {found}") }
 }
 

@@ -3,23 +3,17 @@
 
 import intersect { Source, merge, read_schema }
 import tasks
+import ../tests/support/json_text { copies, many }
+import ../tests/support/timing { timed }
 
 // Each case needs a small part of this, so that only work of a higher order goes over it.
 const limits = tasks.Limits { cpu: :total(20s) }
 
-// Each # in `item` becomes the item's position.
-fn many(count: Size, item: Str) -> Text {
-  List.filled_by(count, at => item.replace("#", "{at}")).join(",")
-}
-
 fn check(title: Str, documents: [Text], most_lines: Size) {
-  start = Clock.monotonic()
-  lines = tasks.isolated(limits, () => line_count(documents)) catch tasks.StopReport(report) {
-    panic("{title}: {report}")
+  lines = timed(title, limits, () => line_count(documents))
+  if lines > most_lines {
+    panic("{title}: expected at most {most_lines} lines, and found {lines}")
   }
-
-  Console.print("{title}: {lines} lines, {(Clock.monotonic() - start).ms()} ms")
-  if lines > most_lines { panic("{title}: expected at most {most_lines} lines") }
 }
 
 fn line_count(documents: [Text]) -> Size {
@@ -119,7 +113,7 @@ fn check_settled_unions() {
     more_lines: 22,
   )
 
-  repeated = List.filled(5, variants(200)).join(",")
+  repeated = copies(5, variants(200))
   check("five unions with the same tags", [object(all_of(repeated)), no_kind], 402)
 }
 

@@ -2,6 +2,8 @@
 
 import intersect { read_schema, read_value, write_schema }
 import tasks
+import ../tests/support/json_text { copies, many }
+import ../tests/support/timing { timed }
 
 // The memory is twice the default `max_extra_bytes`, since that's only an estimate.
 const limits = tasks.Limits { cpu: :total(30s), memory: 1 << 31 }
@@ -10,12 +12,7 @@ const out_of_room = "needs more memory than `max_extra_bytes` allows"
 
 // `outcome` returns some words that have to end with `expected`.
 fn check(title: Str, expected: Str, outcome: fn() -> Text) {
-  start = Clock.monotonic()
-  found = tasks.isolated(limits, () => outcome()) catch tasks.StopReport(report) {
-    panic("{title}: {report}")
-  }
-
-  Console.print("{title}: {(Clock.monotonic() - start).ms()} ms")
+  found = timed(title, limits, outcome)
   if not found.ends_with(expected) {
     Log.line("expected {expected}, and found {found.last_bytes(200)}")
     panic("a text had the wrong outcome")
@@ -38,11 +35,6 @@ fn check_value(title: Str, value: Str, expected: Str = "read") {
 
 fn last_problem(refusal: intersect.Refusal) -> Text {
   "{refusal.problems.last() else panic("a refusal has a problem")}"
-}
-
-// Each # in `item` becomes the item's position.
-fn many(count: Size, item: Str) -> Text {
-  List.filled_by(count, at => item.replace("#", "{at}")).join(",")
 }
 
 fn record_of(properties: Str) -> Text { `{"type":"object","properties":{` + properties + "}}" }
@@ -107,7 +99,7 @@ fn check_short_documents() {
     `{"$defs":{"a":{"enum":[`
       + many(100_000, `"#"`)
       + `]}},"anyOf":[`
-      + List.filled(100_000, `{"$ref":"#/$defs/a"}`).join(",")
+      + copies(100_000, `{"$ref":"#/$defs/a"}`)
       + "]}",
     out_of_room,
   )

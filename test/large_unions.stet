@@ -3,17 +3,14 @@
 
 import intersect { Schema, Source, merge, one_of_texts, read_schema, record }
 import tasks
+import ../tests/support/json_text { many }
+import ../tests/support/timing { timed }
 
 // Each case needs a small part of this, so that only work of a higher order goes over it.
 const limits = tasks.Limits { cpu: :total(10s) }
 
 const variant_count = 600
 const zone_count = 600
-
-// Each # in `item` becomes the item's position.
-fn many(count: Size, item: Str) -> Text {
-  List.filled_by(count, at => item.replace("#", "{at}")).join(",")
-}
 
 // Where the shared field is written, with @ for it, and the variants at the $.
 table Place      | frame: Str         | variant: Str {
@@ -54,12 +51,7 @@ fn Layout.expected(self) -> Schema {
 
 // The documents are merged, and then a last source picks one kind.
 fn check(title: Str, documents: [Text], is_right: fn(Schema) -> Bool) {
-  start = Clock.monotonic()
-  merged = tasks.isolated(limits, () => picked_from(documents)) catch tasks.StopReport(report) {
-    panic("{title}: {report}")
-  }
-
-  Console.print("{title}: {(Clock.monotonic() - start).ms()} ms")
+  merged = timed(title, limits, () => picked_from(documents))
   if not is_right(merged) { panic("{title}: the wrong schema") }
 }
 
