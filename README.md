@@ -1,7 +1,10 @@
 # intersect
-Combines several schemas into one that accepts just what they all accept. You get one simplified schema, or the constraints that clash and the source of each. Schemas can be built in code, or [read and written as JSON Schema](#json-schema).
+A value sometimes has to satisfy several schemas at once, such as a platform's, a company policy's and a team's own. This package merges them into one simplified schema that accepts just what they all accept. If no value could satisfy them all, it tells you which constraints clash and where each came from.
 
-Add it to a program with `stet add PATH/TO/THIS/FOLDER acme/intersect`, and then:
+You can build the schemas in code, or [read and write them as JSON Schema](#json-schema).
+
+## Merging schemas
+Add the package to your program with `stet add PATH/TO/THIS/FOLDER acme/intersect`. Then give each schema a name, and pass them all to `merge`.
 
 ```stet
 import acme/intersect { Source, merge, record, whole }
@@ -31,6 +34,7 @@ fn main() {
   }
 }
 ```
+It prints this:
 ```text
 a record {
   memory: required, a whole number (at least 192, at most 1920, a multiple of 192)
@@ -44,13 +48,50 @@ memory is impossible:
   policy: memory must be at most 2000
   team: memory must be a multiple of 500
 ```
+The first team's rules merge. The two steps become one, the bounds tighten to fit it, and `debug_port` is forbidden because no port suits both sources. The second team's rules leave no value for a required field, so `merge` fails with a *clash*: a list of constraints that can't all hold.
+
 demo/main.stet is a longer example. Build it with `stet build demo/main.stet -o tmp/demo`.
+
+## What's proved
+These hold for schemas of any size or depth, and for numbers anywhere in 64 bits.
+
+- **Merging is exact.** The merged schema accepts a value exactly when every source does. If `merge` fails, no value satisfies all the sources, and if it succeeds, some value does.
+- **Nothing impossible is left.** The merged schema has no impossible alternative, and no required or optional field that's impossible. Each bound on its numbers is itself an allowed number.
+- **A clash is real, and has nothing to spare.** A contradiction has at least one clash. No value meets all of a clash's constraints, but if any one is left out, some value meets the rest. Here a rule on a field [also asks for a record](#clashes).
+- **A clash points to the right places.** Each constraint is in the schema that it blames, at its `path`, with the same numbers. For a document, that's the schema that was read, which [can differ from its text](#clashes-in-documents). The clash's own `path` leads through required fields, and the last of them is impossible.
+- **Schemas and examples are what they say.** The functions that build schemas accept what [the table below](#schemas) says, and `record` keeps each field that it's given, in order. `example` returns an accepted value, or none only if there isn't one.
+- **Reading and writing keep the meaning of the keywords.** A schema that's read accepts just the values that its document's keywords do, and so do any rules that it keeps for a clash. A written document's keywords accept just the values that its schema does. Writing fails exactly when some step's offset isn't a multiple of that step.
+
+The proofs cover every call that returns or fails. They don't show that a call ends, or that it has enough stack or memory, and a value that they promise may be too long to fit in memory. They rule out a bad index and an overflow, apart from counters that go up by one, but not every panic: a few of the package's own assumptions are checked on every call instead, and so is the rule that `record` is given no name twice.
+
+## What's only tested
+- **The JSON text is only tested.** That covers taking keywords from it, following references, noticing that there's a `oneOf`, and printing a document. Thousands of random documents and schemas are compared with a plain validator, and what's read or merged is checked to be written and to read back.
+- **The printed words are only tested,** since the proofs are about a contradiction's data. Thousands of random clashes are read back from their words, which have to be true of their sources and to clash just as they're printed. Generated names and texts are checked not to add a line or control a terminal. A schema's own words are tested on examples.
+- **Which clashes are reported is only tested.** Random schemas and documents check that each impossible required field gets one, that a document's own conflicts are quoted, and that a union hides no field's clash. Tests also check that the earlier source is blamed where there's a choice, and that a clash quotes a document's own numbers.
+- **The shape of the merged schema is only tested.** That covers the order of its fields, alternatives and allowed values, that a side with no bound stays open, and that an alternative which another one plainly covers is dropped.
+- **Refusals, limits and `read_value` are only tested,** mostly on examples. Thousands of random documents check that a `oneOf` is only refused for an overlap if some value does match both alternatives, and otherwise gives the same schema as `anyOf`.
+- **That no text makes reading panic is only tested,** on damaged copies of the tests' texts, and on the largest and most explosive shapes that we know.
+- **That a program with `must only panic explicitly` can make every call** and still pass `stet prove` is only tested, by slow/importer.sh.
+
+## Schemas
+A `Value` is null, a boolean, a signed 64-bit whole number, a text, a list or a record. There are no fractions, so give those in a smaller unit, such as cents or millicores. Bounds are inclusive, and any of them can be left out.
+
+| Schema | Accepts |
+|-|-|
+| `:anything`, `:nothing`, `null()`, `boolean()` | What it says |
+| `whole(min, max, step, offset)` | Numbers that are a whole number of steps from `offset`. That's 0 unless you give it, whatever `min` is. `whole(step: 2, offset: 1)` is the odd numbers |
+| `text(min_length, max_length)` | Texts, measured in Unicode code points |
+| `one_of_texts(…)`, `one_of_wholes(…)`, `:one_of([:null, :text("auto")])` | Just these values, which can't be lists or records |
+| `list(items, min_length, max_length)` | Lists whose items all satisfy `items` |
+| `record(fields, others)` | Records. Each named field is `:required(schema)`, `:optional(schema)` or `:forbidden`, and naming one twice panics. The rest have to satisfy `others`, which is `:anything` unless you give it, so `others: :nothing` closes the record |
+| `:any_of([a, b])` | What at least one alternative accepts |
+| `:all_of(all)` | What `all.merged` does. Only `read_schema` makes one, [for the sake of clashes](#clashes-in-documents), and merging leaves none |
 
 ## Calls
 | Call | What it does |
 |-|-|
 | `merge(sources)` | Returns the merged schema, or fails with a `Contradiction`. |
-| `intersection(schemas)` | The same without names or an explanation. A contradiction is `:nothing`. |
+| `intersection(schemas)` | Merges without names, and spends no time on an explanation. A contradiction is `:nothing`. |
 | `simplify(schema)` | Tightens and prunes one schema. |
 | `schema.accepts(value)` | Checks a value. |
 | `example(schema)` | Returns a value that the schema accepts, if there is one. |
@@ -58,27 +99,14 @@ demo/main.stet is a longer example. Build it with `stet build demo/main.stet -o 
 | `write_schema(schema)` | Returns an indented JSON Schema document, or fails with `Unwritable`. |
 | `read_value(json)` | Reads a value from JSON, or fails with a `Refusal`. |
 
-A `Contradiction` has `clashes`: one for each impossible required field, or else one for the whole value. Each `Clash` lists constraints that can't all hold, and none of them can be left out. A `Constraint` has its `source`, its `path` in that source's schema, and its `rule`. To learn why an optional field became forbidden, merge again with a source that requires it.
+Schemas and contradictions print as above. They're also plain data that you can match on, as declared in src/schemas.stet and src/constraints.stet.
 
-A constraint also says what kind of value it's about. A rule on a field says that the value around it is a record, even if the field is optional, and a rule on items that it's a list. A bound or a step says that it's a number, and a length that it's a text or a list. So `:kind(:record)` is left out of a clash that already has a rule on one of that record's fields. If another constraint wants something else there, such as null, the printed clash spells it out: `policy: the value must be a record, and memory must be at most 5`.
+## Clashes
+A `Contradiction` has `clashes`: one for each impossible required field, or else one for the whole value. Each `Constraint` in a `Clash` has its `source`, its `path` in that source's schema, and its `rule`. To learn why an optional field became forbidden, merge again with a source that requires it.
+
+A constraint also says what kind of value it's about. A rule on a field says that the value around it is a record, even if the field is optional, and a rule on items says that it's a list. A bound or a step says that it's a number, and a length says that it's a text or a list. So `:kind(:record)` is left out of a clash that already has a rule on one of that record's fields. If another constraint wants something else there, such as null, the printed clash spells it out: `policy: the value must be a record, and memory must be at most 5`.
 
 A rule on a record's other fields is printed with a `*`, as in `team: * is forbidden (* is any field that isn't named beside this rule)`. That can be a field which the source names somewhere else, such as in another alternative.
-
-Schemas and contradictions are plain data that you can match on (src/schemas.stet and src/constraints.stet), and they print as above.
-
-## Schemas
-A `Value` is null, a boolean, a 64-bit whole number, a text, a list or a record. There are no fractions. Bounds are inclusive, and any of them can be left out.
-
-| Schema | Accepts |
-|-|-|
-| `:anything`, `:nothing`, `null()`, `boolean()` | What it says |
-| `whole(min, max, step, offset)` | Numbers that are a whole number of steps from `offset`, which is 0 unless you give it. `whole(step: 2, offset: 1)` is the odd numbers |
-| `text(min_length, max_length)` | Texts, measured in Unicode code points |
-| `one_of_texts(…)`, `one_of_wholes(…)`, `:one_of([:null, :text("auto")])` | Just these values, which can't be lists or records |
-| `list(items, min_length, max_length)` | Lists whose items all satisfy `items` |
-| `record(fields, others)` | Records. Each named field is `:required(schema)`, `:optional(schema)` or `:forbidden`, and naming one twice panics. The rest have to satisfy `others`, which is `:anything` unless you give it, so `others: :nothing` closes the record |
-| `:any_of([a, b])` | What at least one alternative accepts |
-| `:all_of(all)` | What `all.merged` does. Only `read_schema` makes one, to keep a document's rules [for a clash](#clashes), and merging leaves none |
 
 ## JSON Schema
 ```stet
@@ -107,7 +135,7 @@ true
 ```
 
 ### Reading
-`read_schema` takes text or bytes. It reads `true`, `false` and these keywords, with their meanings in draft 2020-12:
+`read_schema` takes text or bytes. It reads every document as draft 2020-12, even if its `$schema` names an older one. It reads `true`, `false` and these keywords:
 - `type` (one name or several, but never "number"), `enum`, `const`
 - `minimum`, `maximum`, `exclusiveMinimum`, `exclusiveMaximum`, `multipleOf`
 - `minLength`, `maxLength`, `items`, `minItems`, `maxItems`
@@ -125,9 +153,9 @@ Numbers are read exactly, and 5.0 and 1e3 are whole. It ignores `$schema`, `$com
 
 `read_value` refuses bad JSON, a repeated name, a fraction, a number beyond 64 bits and over 200 levels of lists and records.
 
-A `Refusal` has `problems`, each with its JSON `pointer` and a `reason`, and prints one line for each. It gives every problem once, in the text's order, though an overlap in a `oneOf` may only show once the schemas that it depends on can be read. Bad JSON, a repeated name or an exceeded limit is reported alone.
+A `Refusal` has `problems`, each with its JSON `pointer` and a `reason`, and prints one line for each. It gives every problem once, in the text's order. Bad JSON, a repeated name or an exceeded limit is reported alone.
 
-A short document can stand for more than any machine holds, since `allOf` multiplies choices, and references and required names copy schemas. So a document is also refused if those copies would take more than about 1 GiB, and so is any text whose problems' pointers would. Both calls take `max_extra_bytes` to change that. NOTES.md has the finer points of reading.
+A short document can stand for more than any machine holds, since `allOf` multiplies choices, and references and required names copy schemas. So a document is also refused if those copies would take more than about 1 GiB, and so is any text whose problems' pointers would. Both calls take `max_extra_bytes` to change that.
 
 ### Tagged unions and oneOf
 `oneOf` accepts a value that matches exactly one of its alternatives. It's read if no value can match two of them, as with a required tag that differs, different types, separate ranges or a `const` for each title. They're then merged, pruned and quoted like those of `anyOf`.
@@ -141,87 +169,54 @@ The keywords beside it help to keep the alternatives apart, and so do those of t
 ```text
 /oneOf: needs alternatives that exclude one another, but one value can match both oneOf/0 and oneOf/1
 ```
-To mend that, require the tag, or write `anyOf` if a value may match several. `discriminator` is ignored, whatever it holds, so it doesn't require the tag or choose an alternative.
+To mend that, require the tag, or write `anyOf` if a value may match several. A `discriminator` doesn't require the tag or choose an alternative.
 
-### Clashes
-Schemas that were read merge and clash like any others. A document that accepts nothing is still read, so that merging can explain it.
-
-A clash quotes bounds and steps as the document wrote them, and an exclusive bound as the next whole number inside it. Where `enum`, `const`, `anyOf`, `oneOf`, `allOf` or `$ref` combines rules that can hold together, it may quote what they come to, so `"allOf":[{"minimum":2000},{"multipleOf":3}]` is "at least 2001". A bound that no value here can reach, such as a `minLength` over 2^56, is "forbidden". A `type` with several names is quoted as that many alternatives.
-
-Rules that conflict within one document are explained like those of two sources. Here a document asks for port 80, and its `$ref` for at least 1024:
+### Clashes in documents
+A document that accepts nothing is still read, so that merging can explain it. Rules that conflict within one document are explained like those of two sources. Here a document asks for port 80, and its `$ref` asks for at least 1024:
 ```text
 port is impossible:
   team: port is required
   team: port must be 80
   team: port must be at least 1024
 ```
-A required field that's impossible by the rules outside all alternatives gets its own clash, which names no alternative, whatever unions stand beside it. NOTES.md has the one exception. If a clash quotes two unions for one value, it tells them apart as "choice 1" and "choice 2".
+What's quoted can differ from the document's text:
+- Bounds and steps are as the document wrote them, but an exclusive bound is the next whole number inside it.
+- Where `enum`, `const`, `anyOf`, `oneOf`, `allOf` or `$ref` combines rules that can hold together, a clash may quote what they come to. So `"allOf":[{"minimum":2000},{"multipleOf":3}]` is "at least 2001", and alternatives may differ in their order and count.
+- A `type` with several names is quoted as that many alternatives. Two unions for one value are told apart as "choice 1" and "choice 2".
+- Values with titles take a line each, so thousands of them take many seconds. But if another rule of the document is about the same value, they're quoted as one list.
 
-For this, a schema that's read may hold an `:all_of`, with those rules beside what they come to. A constraint's `path` reaches them by `:part(index)`, which printed words leave out. Keeping them counts toward `max_extra_bytes`. If they don't fit, the document is read without them, and its clashes only quote what its rules come to.
+So that it can be quoted, a schema that's read may hold an `:all_of`, which has the document's rules beside what they come to. A constraint's `path` reaches them by `:part(index)`, which printed words leave out. A choice that stands alone for a field or an item is part 0. Keeping these rules counts toward `max_extra_bytes`. If they don't fit, the document is read without them, and its clashes only quote what its rules come to.
 
 ### Writing
-`write_schema` uses only the keywords above, with no references and no keyword at its default. It writes alternatives with `anyOf`, and never uses `oneOf` or `discriminator`. Fields keep their order, and a forbidden one is `false`. No keyword says "1 more than a multiple of 2", so such a step fails with an `Unwritable`, which has its `path` and `spacing`. Whatever was read, or merged from what was read, can be written.
+`write_schema` uses only the keywords that can be read, with no references and no keyword at its default. The keywords that reading ignored, such as `format` and `default`, are missing from what's written. Alternatives are written with `anyOf`, and never `oneOf`. Fields keep their order, and a forbidden one is `false`.
 
-A document reads back unless it's over the limits on depth and size. A `type` with several names is written as `anyOf`, which counts as a level.
-
-## What's proved
-These hold at any size or depth, for every call that returns or fails.
-
-Merging:
-- The merged schema accepts a value exactly when every source does. That includes steps and bounds anywhere in 64 bits, and steps whose combination is larger than that.
-- If `merge` fails, no value satisfies all the sources. If it succeeds, some value does.
-- The merged schema has no impossible alternative, and no required or optional field that's impossible. Each bound on its numbers is itself an allowed number.
-
-Clashes:
-- A contradiction has at least one clash, and no value meets all of a clash's constraints.
-- If any one constraint is left out of a clash, some value meets the rest.
-- Each constraint is in the schema that it blames, at its `path`, with the same numbers. That's the schema that `merge` was given. If it was read from a document, its numbers and the order and count of its alternatives [can differ from the text's](#clashes).
-- A clash's `path` leads through required fields, and the last of them is impossible.
-
-Building schemas and examples:
-- The functions that build schemas accept what the table above says, and `record` keeps each field that it's given, in order.
-- `example` returns an accepted value, or none only if there isn't one.
-
-JSON Schema:
-- A schema that's read accepts just the values that its document's keywords do, so a `oneOf` asks for exactly one of its alternatives. Taking those keywords from the text is only tested, including following references and noticing that there's a `oneOf`.
-- Where an `:all_of` keeps rules, together they accept just what its `merged` does.
-- A written document's keywords accept just the values that its schema does. Printing them as text is only tested.
-- Writing fails exactly when some step's offset isn't a multiple of that step.
-
-Where the proofs stop:
-- They don't show that a call ends, or has enough stack or memory.
-- They don't rule out every panic. The package's indexes are proved to be in range, and its arithmetic not to overflow, apart from counters that go up by one. But a few of its own assumptions are checked on every call instead, and so is the rule that `record` is given no name twice.
-- They don't say which documents are refused, or cover `read_value`.
-- They're about a contradiction's data, and not its printed words. In that data, a rule on a field also asks for a record, as described under [Calls](#calls).
-- Where "some value" is promised, it may be too long to fit in memory.
-
-The claims are in intersect.stet, proved.stet, src/all_of.stet, src/read_schema.stet and src/write_schema.stet. They rest on definitions of what a schema accepts (`allows` in src/schemas.stet), what keywords accept (`validates` in src/documents.stet) and what a constraint says (src/meaning.stet and src/quoting.stet).
-
-## What's only tested
-The tests use examples, and up to 6,000 random sets of schemas. Half of those have numbers anywhere in 64 bits, and up to nine levels.
-- Which clashes are reported: one for each impossible required field, under its whole path, and with the earlier source blamed where there's a choice.
-- That a document's conflicts are quoted, and that a union hides no field's clash. Thousands of random documents are compared with their parts as separate sources, and with themselves before unions were added.
-- The printed words. Random clashes, of schemas that were built in code or read, are read back from their words and compared with their data. The words are also checked to clash for a reader who takes `*` as its note says, and doesn't know that a rule on a field asks for a record. Generated names and texts are checked not to add a line or control a terminal. Apart from that, a schema's own words are only tested on examples.
-- The order of merged fields, alternatives and allowed values, and that a side with no bound stays open.
-- That an alternative which another one plainly covers is dropped. It may stay if covering it takes several of the other's inner alternatives or allowed values, as with a field of 1 to 2 beside one that allows 1, 2 and 3. Dropping one is proved to change nothing.
-- That a document's text means what the standard says, as it's read and as it's written. Thousands of random documents and schemas are compared with a plain validator (tests/standard.tests), which also checks that what's read or merged can be written and reads back.
-- That a `oneOf` is only refused for an overlap if some value does match both alternatives, and otherwise gives the same schema as `anyOf`. Those are tested on thousands of random documents.
-- Refusals, the limits, reading values, and that a clash quotes a document's own numbers. Those are tested on examples.
-- That no text makes reading panic. The tests try damaged copies of their texts, and the largest and most explosive shapes that we know (test/large_json.stet).
-- That a program with `must only panic explicitly` can make every call and still pass `stet prove` (slow/importer.sh, which the gate doesn't run).
+No keyword says "1 more than a multiple of 2", so such a step fails with an `Unwritable`, which has its `path` and `spacing`. Whatever was read, or merged from what was read, can be written. It reads back unless it's over the limits on depth and size. That can happen to a deep document, since a `type` with several names is written as `anyOf`, which counts as a level.
 
 ## Speed
-Two records of 20,000 fields, or two lists of 200,000 allowed values, merge or are explained in a few tenths of a second, or a second or two inside a list or an alternative (test/large.stet). Alternatives are the costly part:
-- They multiply, in the order of the sources. Ten sources that each offer two unrelated choices can merge into 1,024 alternatives, and each pair of those is compared. So put a source that settles those choices first.
-- Explaining merges again for each constraint that it blames. For 100 alternatives that all clash with 100 others, that takes a second or two, and it grows with the cube of their number. It takes about ten seconds for 1,000 against one, or for 300 against one inside a list.
-- Explaining also tries doing without the constraints that settle choices, so those can multiply even though the merge was instant. Inside a list, 14 two-way choices that all play a part in a clash take more than 20 seconds.
+Size alone is cheap. Two records of 20,000 fields, or two lists of 200,000 allowed values, merge or are explained in a second or two at most. A document of 1,000,000 schemas is read, written and read back in about six seconds, with under 2 GB. But `accepts` goes through the allowed values one at a time.
 
-`intersection` skips the explanation. `accepts` goes through the allowed values one at a time, for each item that it checks.
+Alternatives are the costly part, since they multiply in the order of the sources. Ten sources that each offer two unrelated choices can merge into 1,024 alternatives, and each pair of those is compared. So put a source that settles those choices first. Reading multiplies a document's unions for one value too, and many parts of an `allOf` that offer choices take time by the square of their number.
 
-A document of 1,000,000 schemas is read, written and read back in about six seconds, with under 2 GB. Reading limits memory but not time. Two long lists of alternatives that apply to one value are tried pair by pair, and many parts of an `allOf` that offer choices take time by the square of their number. If documents come from strangers, limit the CPU time for reading and merging them, and the memory for merging.
+Explaining merges again for each constraint that it blames, and tries doing without those that settle choices. So it can be slow even though the merge was instant. A document's unions add little to a clash that they play no part in.
 
-A `oneOf` of 1,000,000 schemas is read in about two seconds, if its alternatives are allowed values, or records that a required `const` or `enum` field tells apart. Other alternatives are compared pair by pair, so 5,000 ranges take half a second and 40,000 about 40 seconds. A schema is gone through again for each `oneOf` around it, so 1,000,000 schemas inside 99 of them take about 30 seconds.
+| Job | Time |
+|-|-|
+| Explaining 100 alternatives against 100 | 1 or 2 s, by the cube of their number |
+| Explaining 1,000 alternatives against one, or 300 inside a list | 10 s |
+| Explaining 14 two-way choices inside a list, which all play a part | Over 20 s |
+| Reading and merging 1,000 tagged records, even if they share 2,000 allowed values, with any order of fields and with titles or without | 1 s |
+| Reading a `oneOf` of 1,000,000 schemas that are allowed values, or records that a required `const` or `enum` tells apart | 2 s |
+| Reading a `oneOf` of 5,000 ranges, or of 40,000, which are compared pair by pair | 0.5 s, or 40 s |
+| Reading 1,000,000 schemas inside 99 `oneOf`s, each of which goes through them again | 30 s |
 
-A union of 1,000 tagged records is read and merged in about a second, wherever the tag stands among their fields, and even if they share a field with 2,000 allowed values, with titles or without (test/large_unions.stet). Unions add little to the time for a clash that they play no part in (test/large_clashes.stet), though reading still multiplies those that apply to one value.
+## Schemas from strangers
+Reading limits memory but not time. So if documents come from strangers, limit the CPU time for reading and merging them, and the memory for merging.
 
-Schemas that are built in code are trusted. They have no limit on size or depth, and nesting that is deep enough to overflow the stack panics. `example` builds a text or a list as long as its minimum, so `text(min_length: 1 << 40)` uses up the memory. That goes for a `minLength` that was read too. If you build schemas from strangers' data, limit their depth, the CPU time and the memory, and check that no record names a field twice.
+Schemas that are built in code are trusted. They have no limit on size or depth, and nesting that's deep enough to overflow the stack panics. If you build them from strangers' data, limit their depth, the CPU time and the memory, and check that no record names a field twice.
+
+`example` builds a text or a list as long as its minimum. So `text(min_length: 1 << 40)` uses up the memory, and so does such a `minLength` in a document.
+
+## Where to read more
+[NOTES.md](NOTES.md) has the rules that must always hold, and the finer points that this page leaves out. [AGENTS.md](AGENTS.md) says where the code and the tests are.
+
+The claims are in intersect.stet, proved.stet, src/all_of.stet, src/read_schema.stet and src/write_schema.stet. They rest on definitions of what a schema accepts (`allows` in src/schemas.stet), what keywords accept (`validates` in src/documents.stet) and what a constraint says (src/meaning.stet, src/quoting.stet and `quoted_parts` in src/all_of.stet).
